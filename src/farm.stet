@@ -1,0 +1,28 @@
+// What the operators recorded. All times are on the farm's own clock, which is held as if it were
+// UTC, so `time.date` gives the farm's date.
+
+pub data Farm { rows: List<Row>, rain: List<Rain> }
+
+// A row of panels. Its hours and its passes are in order of time.
+pub data Row { name: Text, hours: List<Hour> = [], passes: List<Pass> = [] }
+
+pub data Hour { start: Moment, reading: Reading }
+
+// A limited hour keeps none of its numbers, so no later step can mistake them for dust.
+pub type Reading = producing(Output) | limited | idle | missing
+
+pub data Output { energy_kwh: Energy, sunlight: Sunlight, panel_celsius: Celsius }
+
+pub data Pass { at: Moment, robot: Text }
+
+pub data Rain { during: Period, mm: Millimeters }
+
+// The time from `start` up to `end`, which it doesn't include.
+pub data Period { start: Moment, end: Moment }
+
+// These ranges only keep out what no instrument could have measured, such as a logger's -9999.
+// Meters and light sensors do read a little below zero at night.
+pub type Energy = F64 where -100.0 <= it <= 1_000_000.0, "must be from -100 to 1,000,000"
+pub type Sunlight = F64 where -50.0 <= it <= 2000.0, "must be from -50 to 2,000"
+pub type Celsius = F64 where -50.0 <= it <= 120.0, "must be from -50 to 120"
+pub type Millimeters = F64 where 0.0 <= it <= 2000.0, "must be from 0 to 2,000"

@@ -1,0 +1,152 @@
+// Reads the operators' CSV files into a Farm.
+import csv
+import time
+import ./farm {
+  Celsius, Energy, Farm, Hour, Millimeters, Output, Pass, Period, Rain, Reading, Row, Sunlight,
+}
+
+pub table Source | file_name: Str {
+  readings       | "readings.csv"
+  robots         | "robots.csv"
+  rain           | "rain.csv"
+}
+
+// The text of each file.
+pub data Records { readings: Text, robots: Text, rain: Text }
+
+pub data BadRecord { source: Source, problem: Text }
+
+type Name = Text where not it.is_empty(), "can't be blank"
+
+data ReadingLine {
+  time: Text,
+  row: Name,
+  energy_kwh: Energy?,
+  sunlight_w_m2: Sunlight?,
+  panel_temp_c: Celsius?,
+  limited: Bool,
+}
+
+data RobotLine { time: Text, robot: Name, row: Name }
+data RainLine { time: Text, rain_mm: Millimeters }
+
+ReadingLine is csv.Csv
+RobotLine is csv.Csv
+RainLine is csv.Csv
+
+table BadLine     | message: Str {
+  not_a_time      | "the time must be local, and look like 2026-03-01 09:00"
+  not_on_the_hour | "a reading covers one hour, so its time must be on the hour"
+}
+
+pub fn Records.parse(self) -> Farm {
+  var rows = Map<Text, Row>()
+  each_line<ReadingLine>(:readings, @readings, line => {
+    rows.get_or_insert_by(line.row, () => Row { name: line.row }).hours.push(line.hour())
+  })
+
+  if rows.is_empty() {
+    fail BadRecord { source: :readings, problem: "there are no readings" }
+  }
+
+  each_line<RobotLine>(:robots, @robots, line => {
+    pass = Pass { at: parse_time(line.time), robot: line.robot }
+    rows.get_or_insert_by(line.row, () => Row { name: line.row }).passes.push(pass)
+  })
+
+  Farm { rows: rows.map((_, row) => in_order(row)), rain: parse_rain(@rain) }
+}
+
+fn each_line<T: csv.Csv + Owned>(source: Source, text: Str, handle: fn(T) fails BadLine) {
+  var reader = csv.named_reader(text, ',') catch e { fail BadRecord { source, problem: "{e}" } }
+  for column in csv.column_names<T>() {
+    if not reader.names.any(name => name.trim() == column) {
+      fail BadRecord { source, problem: "the first line must name the column {column}" }
+    }
+  }
+
+  while (reader.next() catch e { fail BadRecord { source, problem: "{e}" } }) {
+    line = reader.decode<T>(csv.RecordOptions { trim_cells: true }) catch e {
+      fail BadRecord { source, problem: "{e}" }
+    }
+
+    handle(line) catch e {
+      fail BadRecord { source, problem: "line {reader.line}: {e.message}" }
+    }
+  }
+}
+
+fn ReadingLine.hour(self) -> Hour {
+  // An hour that's marked as limited is kept as limited, whatever its numbers are.
+  claim if succeeds { (result.reading is :limited) == @limited }
+
+  start = parse_time(@time)
+  if start.ms() % 1h.ms() != 0 { fail BadLine.not_on_the_hour }
+  Hour { start, reading: @reading() }
+}
+
+fn ReadingLine.reading(self) -> Reading {
+  if @limited { return :limited }
+  energy_kwh = @energy_kwh else return :missing
+  sunlight = @sunlight_w_m2 else return :missing
+  panel_celsius = @panel_temp_c else return :missing
+
+  // Dust never stops a row altogether, so this is night or an outage.
+  if energy_kwh <= 0.0 or sunlight <= 0.0 { return :idle }
+  :producing(Output { energy_kwh, sunlight, panel_celsius })
+}
+
+fn parse_time(text: Str) -> Moment {
+  (day, some(clock)) = text.cut(if text.has('T') { 'T' } else { ' ' }) else fail BadLine.not_a_time
+  date = time.Date.parse(day) else fail BadLine.not_a_time
+  date.at(time.TimeOfDay.parse(clock) else fail BadLine.not_a_time)
+}
+
+// Writes a time as the files do, to the minute.
+pub fn format_time(moment: Moment) -> Text {
+  clock = time.time_of_day(moment)
+  "{time.date(moment)} {clock.hour.zero_pad(2)}:{clock.minute.zero_pad(2)}"
+}
+
+fn in_order(take row: Row) -> Row {
+  row.hours.sort_by(hour => hour.start)
+  row.passes.sort_by(pass => (pass.at, pass.robot[..]))
+  for i in 1..row.hours.size {
+    start = row.hours[i].start
+    if start == row.hours[i - 1].start {
+      fail BadRecord {
+        source: :readings,
+        problem: "row {row.name} has two readings for {format_time(start)}",
+      }
+    }
+  }
+
+  row
+}
+
+fn parse_rain(text: Str) -> List<Rain> {
+  var records = List<Rain>()
+  each_line<RainLine>(:rain, text, line => {
+    records.push(Rain { during: rain_period(line.time), mm: line.rain_mm })
+  })
+
+  records.sort_by(rain => rain.during.start)
+  for i in 1..records.size {
+    start = records[i].during.start
+    if start == records[i - 1].during.start {
+      fail BadRecord { source: :rain, problem: "there are two records for {format_time(start)}" }
+    }
+  }
+
+  records.filter(rain => rain.mm > 0.0)
+}
+
+// A record covers the hour from its time, or the whole day if it only has a date.
+fn rain_period(text: Str) -> Period {
+  if time.Date.parse(text) is some(date) {
+    return Period { start: date.start_of_day(), end: date.start_of_day() + 24h }
+  }
+
+  start = parse_time(text)
+  Period { start, end: start + 1h }
+}

@@ -1,0 +1,73 @@
+const one_reading = "2026-03-01 09:00,A,30,700,45,false\n"
+
+fn records(readings: Str = one_reading, robots: Str = "", rain: Str = "") -> Records {
+  Records {
+    readings: "time,row,energy_kwh,sunlight_w_m2,panel_temp_c,limited\n{readings}",
+    robots: "time,robot,row\n{robots}",
+    rain: "time,rain_mm\n{rain}",
+  }
+}
+
+fn reading_of(cells: Str) -> Reading {
+  records("2026-03-01 09:00,A,{cells}").parse().rows[0].hours[0].reading
+}
+
+fn problem(given: Records) -> Text {
+  _ = given.parse() catch e { return "{e.source.file_name}: {e.problem}" }
+  "accepted"
+}
+
+test "an hour is producing, limited, idle or missing" {
+  expect reading_of("30.5, 700 ,45,false")
+    == :producing(Output { energy_kwh: 30.5, sunlight: 700.0, panel_celsius: 45.0 })
+  expect reading_of("{each("30,700,45", "0,700,45", ",,")},{each("true", "TRUE", "1", "yes")}")
+    == :limited
+  expect reading_of(each("0,700,45,0", "-0.02,-3,18,no")) == :idle
+  expect reading_of(each(",700,45,0", "30,,45,0", "30,700,,0")) == :missing
+}
+
+test "lines may come in any order" {
+  parsed = records(
+    "2026-03-02T09:00:00,A,1,1,1,0\n2026-03-01 09:00,B,1,1,1,0\n2026-03-01 10:00,A,1,1,1,0",
+    robots: "2026-03-05 22:10,R2,A\n2026-03-01 22:10,R1,A",
+  ).parse()
+  expect parsed.rows[0].hours.map(hour => format_time(hour.start))
+    == ["2026-03-01 10:00", "2026-03-02 09:00"]
+  expect parsed.rows[0].passes.map(pass => pass.robot) == ["R1", "R2"]
+}
+
+test "a pass over a row with no readings is kept" {
+  parsed = records(robots: "2026-03-01 22:10,R1,Z").parse()
+  expect parsed.rows.map(row => "{row.name} {row.hours.size} {row.passes.size}")
+    == ["A 1 0", "Z 0 1"]
+}
+
+test "rain covers an hour or a day, and a dry record is no rain" {
+  rain = records(rain: "2026-03-04,6\n2026-03-02 14:00,0.4\n2026-03-03,0").parse().rain
+  expect rain.map(fall => (fall.during.end - fall.during.start, fall.mm)) == [(1h, 0.4), (24h, 6.0)]
+}
+
+test "a bad record is refused, with its place" {
+  expect problem(records("")) == "readings.csv: there are no readings"
+  expect problem(records(one_reading + one_reading))
+    == "readings.csv: row A has two readings for 2026-03-01 09:00"
+  expect problem(records("2026-03-01 09:15,A,1,1,1,0"))
+    == "readings.csv: line 2: a reading covers one hour, so its time must be on the hour"
+  expect problem(
+    records(robots: "{each("2026-03-01", "2026-02-30 09:00", "2026-03-01T09:00:00Z")},R1,A")
+  ) == "robots.csv: line 2: the time must be local, and look like 2026-03-01 09:00"
+  expect problem(records(rain: "2026-03-01,2\n2026-03-01,3"))
+    == "rain.csv: there are two records for 2026-03-01 00:00"
+}
+
+test "a number that no instrument gives is refused, and so is an hour that may have been limited" {
+  expect problem(records("2026-03-01 09:00,A,1,{each("-9999", "NaN", "2001")},1,0"))
+    == "readings.csv: sunlight_w_m2: must be from -50 to 2,000, on line 2"
+  expect problem(records("2026-03-01 09:00,A,1,1,1,"))
+    == "readings.csv: limited: is empty, but must be true or false, on line 2"
+}
+
+test "a file without its header isn't taken for an empty one" {
+  expect problem(Records { ..records(), rain: each("", "2026-03-01,5") })
+    == "rain.csv: the first line must name the column time"
+}

@@ -26,3 +26,10 @@ pub type Energy = F64 where -100.0 <= it <= 1_000_000.0, "must be from -100 to 1
 pub type Sunlight = F64 where -50.0 <= it <= 2000.0, "must be from -50 to 2,000"
 pub type Celsius = F64 where -50.0 <= it <= 120.0, "must be from -50 to 120"
 pub type Millimeters = F64 where 0.0 <= it <= 2000.0, "must be from 0 to 2,000"
+
+pub fn Pass.during(self) -> Period { Period { start: @at, end: @at } }
+
+pub fn Period.middle(self) -> Moment { @start + (@end - @start) / 2 }
+
+// A period that only touches an end of the other doesn't interrupt it.
+pub fn Period.interrupts(self, other: Period) -> Bool { @start < other.end and other.start < @end }

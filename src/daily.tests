@@ -1,0 +1,52 @@
+import ./farm { Reading }
+import ./helpers { at, is_near }
+
+fn made(energy_kwh: F64, sunlight: F64 = 1000.0, panel_celsius: F64 = 25.0) -> Reading {
+  :producing(Output { energy_kwh, sunlight, panel_celsius })
+}
+
+// Measures these readings, of which the first is at 08:00.
+fn measured(readings: [Reading], washes: [Period] = []) -> List<Day> {
+  measure(
+    List.filled_by(readings.size, i => Hour { start: at(0, 8 + i), reading: readings[i] }),
+    washes,
+    0.4,
+  )
+}
+
+test "haze and heat aren't dust" {
+  days = measured([made(50.0, sunlight: 500.0), made(84.0, panel_celsius: 65.0)])
+  expect is_near(days[0].capacity_kw, 100.0)
+}
+
+test "limited, idle, missing and dim hours say nothing" {
+  unusable: Reading = each(:limited, :idle, :missing, made(19.0, sunlight: 199.0))
+  expect is_near(
+    measured([made(97.0), unusable, unusable, unusable, made(97.0)])[0].capacity_kw,
+    97.0,
+  )
+  expect measured([made(97.0), unusable, unusable]).is_empty()
+}
+
+test "a passing shadow is left out" {
+  expect is_near(measured([made(96.0), made(60.0), made(98.0)])[0].capacity_kw, 97.0)
+}
+
+test "a day with a pass is measured on its sunnier side" {
+  readings = [made(97.0), made(97.0), made(100.0), made(100.0), made(100.0)]
+  days = measured(readings, [Period { start: at(0, 10), end: at(0, 10) }])
+  expect days == [Day { measured: Period { start: at(0, 10), end: at(0, 13) }, capacity_kw: 100.0 }]
+}
+
+type HalfHour = Int where 0 <= it <= 100
+
+test "no measurement spans a wash" (given: List<(HalfHour, Bool)>) {
+  washes = given.map(((start, lasts)) => {
+    moment = at(0, 0) + 30m * start
+    Period { start: moment, end: if lasts { moment + 1h } else { moment } }
+  })
+
+  for day in measured(List.filled(40, made(100.0)), washes) {
+    expect washes.all(wash => wash.end <= day.measured.start or wash.start >= day.measured.end)
+  }
+}

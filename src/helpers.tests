@@ -1,6 +1,18 @@
+import ./farm { Period }
+import ./teeth { Point }
+
 // Returns this hour of a day, where day 0 is 1970-01-01.
 pub fn at(day: Int, hour: Int) -> Moment { Moment.epoch() + 24h * day + 1h * hour }
 
 pub fn is_near(actual: F64, expected: F64, tolerance: F64 = 0.000001) -> Bool {
   (actual - expected).abs() <= tolerance
+}
+
+// Returns a point for each day from day 0. A wash comes just before each of the `washed` days.
+pub fn daily_points(percents: [F64], washed: [Int] = []) -> List<Point> {
+  List.filled_by(percents.size, day => Point {
+    measured: Period { start: at(day, 8), end: at(day, 16) },
+    percent: percents[day],
+    follows_wash: washed.has(day),
+  })
 }

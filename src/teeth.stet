@@ -1,0 +1,172 @@
+// Fits a sawtooth to a row's daily performance: slow, straight declines, with sudden steps between.
+import sorted
+import ./farm { Period }
+
+// One day's performance, as a percentage of the clean reference. `follows_wash` says that a pass
+// or rain was logged since the point before.
+pub data Point { measured: Period, percent: F64, follows_wash: Bool }
+
+// The teeth are in order, and each point is in exactly one.
+pub data Sawtooth { points: List<Point>, teeth: List<Tooth>, scatter: Scatter }
+
+// The decline through `points[first..end]`.
+pub data Tooth { first: Size, end: Size, line: Line }
+
+// How a row's points usually move: by `daily_change` each day, give or take `noise`, which is a
+// standard deviation.
+pub data Scatter { daily_change: F64, noise: F64 }
+
+pub type Line {
+  center_day: F64,
+  center_percent: F64,
+  pub readonly daily_change: F64,
+  center_variance: F64,
+  slope_variance: F64,
+}
+
+pub fn Line.percent_at(self, moment: Moment) -> F64 {
+  @center_percent + @daily_change * (day_of(moment) - @center_day)
+}
+
+// Returns the square of the standard error of `percent_at`.
+pub fn Line.variance_at(self, moment: Moment) -> F64 {
+  @center_variance + @slope_variance * (day_of(moment) - @center_day).powi(2)
+}
+
+fn day_of(moment: Moment) -> F64 { F64(moment.ms()) / F64(24h.ms()) }
+
+fn Point.day(self) -> F64 { day_of(@measured.middle()) }
+
+// What a step has to save in squared error, in units of the noise. Where a wash was logged a step
+// is expected, so it needs less evidence.
+const logged_step_cost = 7.0
+const unlogged_step_cost = 22.0
+
+// Finds the cheapest of all the ways to cut the points into teeth (optimal partitioning).
+pub fn fit(take points: List<Point>) -> Sawtooth {
+  scatter = estimate_scatter(points)
+  days = points.map(point => point.day())
+
+  // For each n, the least cost of `points[..n]`, and where its last tooth starts.
+  var costs: List<F64> = [0.0], starts: List<Size> = [0]
+  for end in 1..=points.size {
+    var sums = Sums {}, least = F64.infinity(), start: Size = 0
+    for first in reverse 0..end {
+      sums.add(days[first], points[first].percent)
+      cost = costs[first] + points[first].step_cost() + sums.misfit(scatter)
+      if cost <= least {
+        least = cost
+        start = first
+      }
+    }
+
+    costs.push(least)
+    starts.push(start)
+  }
+
+  var teeth = List<Tooth>(), end = points.size
+  while end > 0 {
+    first = starts[end]
+    teeth.push(Tooth { first, end, line: fit_line(points[first..end], scatter) })
+    end = first
+  }
+
+  Sawtooth { points, teeth: teeth.reversed(), scatter }
+}
+
+fn Point.step_cost(self) -> F64 {
+  if @follows_wash { logged_step_cost } else { unlogged_step_cost }
+}
+
+pub fn fit_line(points: [Point], scatter: Scatter) -> Line {
+  require not points.is_empty()
+
+  var sums = Sums {}
+  for point in points { sums.add(point.day(), point.percent) }
+
+  Line {
+    center_day: sums.mean_x,
+    center_percent: sums.mean_y,
+    daily_change: sums.slope(scatter),
+    center_variance: scatter.noise.powi(2) / sums.count,
+    slope_variance: scatter.noise.powi(2) / (sums.xx + scatter.pull()),
+  }
+}
+
+// Running sums for least squares, taken about the means so that large dates lose no precision.
+type Sums {
+  count: F64 = 0.0,
+  mean_x: F64 = 0.0,
+  mean_y: F64 = 0.0,
+  xx: F64 = 0.0,
+  xy: F64 = 0.0,
+  yy: F64 = 0.0,
+}
+
+fn Sums.add(edit self, x: F64, y: F64) {
+  dx = x - @mean_x
+  dy = y - @mean_y
+  @count += 1.0
+  @mean_x += dx / @count
+  @mean_y += dy / @count
+  @xx += dx * (x - @mean_x)
+  @xy += dx * (y - @mean_y)
+  @yy += dy * (y - @mean_y)
+}
+
+// Dust only builds up, so a line may fall or stay level, and any gain has to be a step.
+fn Sums.slope(self, scatter: Scatter) -> F64 {
+  min((@xy + scatter.pull() * scatter.daily_change) / (@xx + scatter.pull()), 0.0)
+}
+
+fn Sums.misfit(self, scatter: Scatter) -> F64 {
+  slope = @slope(scatter)
+  squared_error = @yy - 2.0 * slope * @xy + slope * slope * @xx
+  (squared_error + scatter.pull() * (slope - scatter.daily_change).powi(2)) / scatter.noise.powi(2)
+}
+
+// How far one tooth's slope usually is from its row's, in points a day.
+const slope_spread = 0.3
+
+// How hard a slope is pulled toward the row's usual one. This steadies a tooth of two or three
+// days, and keeps a dust storm from being fitted as a steep decline.
+fn Scatter.pull(self) -> F64 { (@noise / slope_spread).powi(2) }
+
+// With fewer changes than this, the noise can't be told, and is taken to be at least
+// `unknown_noise`.
+const enough_changes = 8
+const unknown_noise = 0.5
+const least_noise = 0.1
+
+data Change { days: F64, percent: F64, was_washed: Bool }
+
+// Uses medians of the changes from one point to the next, which a few steps don't move.
+fn estimate_scatter(points: [Point]) -> Scatter {
+  var changes = List<Change>()
+  for i in 1..points.size {
+    changes.push(Change {
+      days: points[i].day() - points[i - 1].day(),
+      percent: points[i].percent - points[i - 1].percent,
+      was_washed: points[i].follows_wash,
+    })
+  }
+
+  if changes.count(change => not change.was_washed) >= enough_changes {
+    changes.retain(change => not change.was_washed)
+  }
+
+  if changes.is_empty() { return Scatter { daily_change: 0.0, noise: unknown_noise } }
+  daily_change = min(median(changes.map(change => change.percent / change.days)), 0.0)
+  deviation = median(changes.map(change => (change.percent - daily_change * change.days).abs()))
+
+  // Normal noise has a median size of 0.6745 deviations, and a change holds two points' noise.
+  noise = deviation / 0.6745 / (2.0).sqrt()
+  floor = if changes.size >= enough_changes { least_noise } else { unknown_noise }
+  Scatter { daily_change, noise: max(noise, floor) }
+}
+
+pub fn median(values: [F64]) -> F64 {
+  require not values.is_empty()
+
+  (sorted.quantiles(values, [0.5]) else panic("no measurement is NaN"))[0]
+}

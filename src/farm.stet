@@ -33,3 +33,7 @@ pub fn Period.middle(self) -> Moment { @start + (@end - @start) / 2 }
 
 // A period that only touches an end of the other doesn't interrupt it.
 pub fn Period.interrupts(self, other: Period) -> Bool { @start < other.end and other.start < @end }
+
+pub fn Period.is_within(self, outer: Period) -> Bool { outer.start <= @start and @end <= outer.end }
+
+pub fn Period.gap_to(self, later: Period) -> Period { Period { start: @end, end: later.start } }

@@ -141,7 +141,7 @@ const least_noise = 0.1
 data Change { days: F64, percent: F64, was_washed: Bool }
 
 // Uses medians of the changes from one point to the next, which a few steps don't move.
-fn estimate_scatter(points: [Point]) -> Scatter {
+pub fn estimate_scatter(points: [Point]) -> Scatter {
   var changes = List<Change>()
   for i in 1..points.size {
     changes.push(Change {

@@ -1,0 +1,82 @@
+// Compares a row's days with its clean reference, and fits their sawtooth.
+import ./daily { Day }
+import ./farm { Period }
+import ./teeth { Point, Sawtooth }
+
+// `clean_kw` is the reference, which is none if no day was measured. `odd_days` counts the days
+// that were left out because dust can't explain them.
+pub data Performance { clean_kw: F64?, sawtooth: Sawtooth, odd_days: Int }
+
+pub fn track(days: [Day], washes: [Period]) -> Performance {
+  if days.is_empty() {
+    return Performance { clean_kw: none, sawtooth: teeth.fit([]), odd_days: 0 }
+  }
+
+  clean_kw = estimate_clean_kw(days, washes)
+  sawtooth = fit_against(clean_kw, days, washes)
+  Performance { clean_kw, odd_days: days.size - sawtooth.points.size, sawtooth }
+}
+
+// A row is taken to be clean when it does its best after a wash or a step. The very best of those
+// are passed over, since one spell with a dirty light sensor would make the whole year look dusty,
+// and every pass a failure.
+fn estimate_clean_kw(days: [Day], washes: [Period]) -> F64 {
+  rough_kw = near_top(days.map(day => day.capacity_kw))
+  rough = fit_against(rough_kw, days, washes)
+  var peaks = List<F64>()
+  for tooth in rough.teeth {
+    for i, point in rough.points[tooth.first..tooth.end] {
+      if i == 0 or point.follows_wash { peaks.push(tooth.line.percent_at(point.measured.middle())) }
+    }
+  }
+
+  rough_kw * near_top(peaks) / 100.0
+}
+
+// Returns the greatest value, apart from the top tenth of them.
+fn near_top(values: [F64]) -> F64 {
+  require not values.is_empty()
+
+  values.sorted()[values.size - 1 - (values.size + 5) / 10]
+}
+
+// Outside this range, something is wrong with the row or with a sensor.
+const least_believable = 20.0
+const most_believable = 125.0
+
+fn fit_against(clean_kw: F64, days: [Day], washes: [Period]) -> Sawtooth {
+  believable = days.filter(day => least_believable <= percent(day, clean_kw) <= most_believable)
+  points = to_points(believable, clean_kw, washes)
+  noise = teeth.estimate_scatter(points).noise
+  var kept = List<Day>()
+  for i, day in believable {
+    is_inner = 0 < i < points.size - 1
+    if not (is_inner and is_glitch(points[i - 1], points[i], points[i + 1], noise)) {
+      kept.push(day)
+    }
+  }
+
+  teeth.fit(to_points(kept, clean_kw, washes))
+}
+
+fn percent(day: Day, clean_kw: F64) -> F64 { 100.0 * day.capacity_kw / clean_kw }
+
+fn to_points(days: [Day], clean_kw: F64, washes: [Period]) -> List<Point> {
+  List.filled_by(days.size, i => Point {
+    measured: days[i].measured,
+    percent: percent(days[i], clean_kw),
+    follows_wash: i > 0
+      and washes.any(wash => wash.is_within(days[i - 1].measured.gap_to(days[i].measured))),
+  })
+}
+
+// A glitch is a single day that's far below or above both its neighbors, with no wash to explain
+// the rise. It would otherwise be reported as a recovery.
+fn is_glitch(before: Point, point: Point, after: Point, noise: F64) -> Bool {
+  far = max(1.5, 5.0 * noise)
+  if point.percent < min(before.percent, after.percent) - far { return not after.follows_wash }
+
+  // No wash makes panels better than clean.
+  point.percent > max(before.percent, after.percent) + far
+    and (not point.follows_wash or point.percent > 100.0 + far)
+}

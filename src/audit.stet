@@ -1,0 +1,37 @@
+// Works out everything that the tables and the chart show.
+import ./daily { HeatLoss }
+import ./farm { Farm, Millimeters, Period, Rain, Row }
+import ./performance { Performance }
+
+pub data Settings { heat_loss: HeatLoss, min_rain_mm: Millimeters }
+
+// `rain` is only the rain that was enough to wash panels.
+pub data Audit { rows: List<RowAudit>, rain: List<Period> }
+
+pub data RowAudit { name: Text, performance: Performance }
+
+pub fn audit(farm: Farm, settings: Settings) -> Audit {
+  rain = washing_rain(farm.rain, settings.min_rain_mm)
+  rows = farm.rows.map(row => RowAudit { name: row.name, performance: track(row, rain, settings) })
+  Audit { rows, rain }
+}
+
+// A record counts if enough fell within this time of it, so a shower isn't split by the hour or at
+// midnight.
+const shower_reach = 12h
+
+fn washing_rain(records: [Rain], min_mm: Millimeters) -> List<Period> {
+  records.filter_map(rain => {
+    first = records.partition_point(other => other.during.start < rain.during.start - shower_reach)
+    end = records.partition_point(other => other.during.start <= rain.during.start + shower_reach)
+
+    // Rounding keeps ten records of 0.1 mm from adding up to less than 1 mm.
+    total = (records[first..end].sum(other => other.mm) * 1000.0).round() / 1000.0
+    if total >= min_mm { some(rain.during) } else { none }
+  })
+}
+
+fn track(row: Row, rain: [Period], settings: Settings) -> Performance {
+  washes = row.passes.map(pass => pass.during()) + rain
+  performance.track(daily.measure(row.hours, washes, settings.heat_loss), washes)
+}

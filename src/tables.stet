@@ -1,0 +1,59 @@
+// The numbers behind the chart, as CSV.
+import csv
+import time
+import ./audit { Audit, RowAudit }
+
+pub table Topic | header: Str {
+  days          | "row,date,performance_percent,fitted_percent"
+  declines      | "row,first_day,last_day,start_percent,end_percent,loss_per_day"
+}
+
+type Cells = List<Text>
+
+pub fn write(topic: Topic, found: Audit) -> Text {
+  lines = match topic {
+    :days => found.rows.flat_map(day_lines)
+    :declines => found.rows.flat_map(decline_lines)
+  }
+
+  var writer = csv.Writer.for_people(',', line_ending: :lf)
+  for column in topic.header.split(',') { writer.write_cell(column) }
+  for line in lines { writer.write_row(line) }
+  writer.take_text()
+}
+
+fn day_lines(row: RowAudit) -> List<Cells> {
+  sawtooth = row.performance.sawtooth
+  var lines = List<Cells>()
+  for tooth in sawtooth.teeth {
+    for point in sawtooth.points[tooth.first..tooth.end] {
+      fitted = tooth.line.percent_at(point.measured.middle())
+      lines.push([
+        row.name,
+        date_of(point.measured.start),
+        point.percent.to_fixed(2),
+        fitted.to_fixed(2),
+      ])
+    }
+  }
+
+  lines
+}
+
+fn decline_lines(row: RowAudit) -> List<Cells> {
+  sawtooth = row.performance.sawtooth
+  sawtooth.teeth.map(tooth => {
+    first = sawtooth.points[tooth.first].measured.middle()
+    last = sawtooth.points[tooth.end - 1].measured.middle()
+    [
+      row.name,
+      date_of(first),
+      date_of(last),
+      tooth.line.percent_at(first).to_fixed(2),
+      tooth.line.percent_at(last).to_fixed(2),
+      tooth.line.daily_change.abs().to_fixed(2),
+    ]
+  })
+}
+
+fn date_of(moment: Moment) -> Text { "{time.date(moment)}" }

@@ -6,6 +6,7 @@ import ./audit { Audit, Settings }
 import ./daily { HeatLoss }
 import ./farm { Millimeters }
 import ./records { BadRecord, Records, Source }
+import ./sample
 import ./tables { Topic }
 
 // Shows what dust costs each row of solar panels, and which cleaning robots aren't working.
@@ -13,6 +14,7 @@ data Options { command: Command }
 
 type Command =
   | list(topic: Topic, folder: cli.File, Analysis)  // print one table of findings as CSV
+  | sample(folder: cli.File)                        // save a made-up farm's records in a new folder
 
 data Analysis {
   heat_loss: HeatLoss = 0.35,   // percentage of output that panels lose for each degree C
@@ -37,12 +39,24 @@ fn audit_folder(folder: cli.File, analysis: Analysis) -> Audit {
   audit.audit(farm, Settings { heat_loss: analysis.heat_loss, min_rain_mm: analysis.min_rain })
 }
 
+// Made-up records must never replace real ones, or be mixed with them.
+fn save_sample(folder: cli.File) {
+  io.make_folders(folder.path())
+  if not io.list_names(folder.path()).is_empty() { fail io.error(folder.path(), :not_empty) }
+
+  made_up = sample.simulate().records
+  io.save_new(path_of(:robots, folder), made_up.robots)
+  io.save_new(path_of(:rain, folder), made_up.rain)
+  io.save_new(path_of(:readings, folder), made_up.readings)
+}
+
 fn run(command: Command) {
   match command {
     :list(topic, folder, analysis) => {
       text = tables.write(topic, audit_folder(folder, analysis))
       io.with_stdout(add => add(text))
     }
+    :sample(folder) => save_sample(folder)
   }
 }
 

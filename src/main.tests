@@ -1,5 +1,5 @@
 // These tests run the real main on a simulated machine.
-import server/scenarios { CommandResult, run_command, write_file }
+import server/scenarios { CommandResult, read_file, run_command, write_file }
 
 // Two rows of 100 kW lose 1% a day for twelve days. Robots pass over both on the sixth night, but
 // only row A recovers.
@@ -68,5 +68,15 @@ test "a bad record exits with 1, and a bad option or a missing file with 2" with
       exit_code: 1,
       stderr: "sawtooth: rain.csv: rain_mm: must be from 0 to 2,000, on line 2\n",
     }
+  })
+}
+
+test "the sample can be read back, and never replaces real records" with scenarios {
+  with_farm(() => {
+    expect run_command("sample demo") == CommandResult {}
+    expect listed("days demo").size == 6 * 115
+
+    expect run_command("sample farm").exit_code == 2
+    expect read_file("farm/robots.csv") == robot_log
   })
 }

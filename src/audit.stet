@@ -1,19 +1,20 @@
 // Works out everything that the tables and the chart show.
 import ./daily { HeatLoss }
 import ./farm { Farm, Millimeters, Period, Rain, Row }
+import ./gaps
 import ./performance { Performance }
+import ./recoveries { Recovery }
 
 pub data Settings { heat_loss: HeatLoss, min_rain_mm: Millimeters }
 
 // `rain` is only the rain that was enough to wash panels.
 pub data Audit { rows: List<RowAudit>, rain: List<Period> }
 
-pub data RowAudit { name: Text, performance: Performance }
+pub data RowAudit { name: Text, performance: Performance, recoveries: List<Recovery> }
 
 pub fn audit(farm: Farm, settings: Settings) -> Audit {
   rain = washing_rain(farm.rain, settings.min_rain_mm)
-  rows = farm.rows.map(row => RowAudit { name: row.name, performance: track(row, rain, settings) })
-  Audit { rows, rain }
+  Audit { rows: farm.rows.map(row => audit_row(row, rain, settings)), rain }
 }
 
 // A record counts if enough fell within this time of it, so a shower isn't split by the hour or at
@@ -29,6 +30,12 @@ fn washing_rain(records: [Rain], min_mm: Millimeters) -> List<Period> {
     total = (records[first..end].sum(other => other.mm) * 1000.0).round() / 1000.0
     if total >= min_mm { some(rain.during) } else { none }
   })
+}
+
+fn audit_row(row: Row, rain: [Period], settings: Settings) -> RowAudit {
+  tracked = track(row, rain, settings)
+  evidence = gaps.find(tracked.sawtooth, row.passes, rain)
+  RowAudit { name: row.name, performance: tracked, recoveries: recoveries.find(evidence) }
 }
 
 fn track(row: Row, rain: [Period], settings: Settings) -> Performance {

@@ -1,4 +1,5 @@
-import ./farm { Period }
+import ./farm { Pass, Period }
+import ./gaps { Gap, Percent }
 import ./teeth { Point }
 
 // Returns this hour of a day, where day 0 is 1970-01-01.
@@ -15,4 +16,19 @@ pub fn daily_points(percents: [F64], washed: [Int] = []) -> List<Point> {
     percent: percents[day],
     follows_wash: washed.has(day),
   })
+}
+
+// Returns a dry night in which these robots passed, and performance went from `before` to `after`.
+pub fn night(before: Percent, after: Percent, robots: [Str] = ["R1"]) -> Gap {
+  Gap {
+    during: Period { start: at(0, 16), end: at(1, 8) },
+    passes: robots.map(robot => Pass { at: at(0, 22), robot }),
+    has_rain: false,
+    is_step: before != after,
+    before,
+    after,
+    day_before: before,
+    day_after: after,
+    margin: 0.4,
+  }
 }

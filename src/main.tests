@@ -55,6 +55,15 @@ test "lists the declines" with scenarios {
   })
 }
 
+test "lists the recoveries, each with one cause" with scenarios {
+  with_farm(() => {
+    expect listed("recoveries farm") == ["A,2026-03-07,94.56,100.56,robot,Good"]
+    write_file("farm/rain.csv", "time,rain_mm\n2026-03-07 02:00,3\n")
+    expect listed("recoveries farm") == ["A,2026-03-07,94.56,100.56,rain,"]
+    expect listed("recoveries farm --min-rain 5") == ["A,2026-03-07,94.56,100.56,robot,Good"]
+  })
+}
+
 test "a bad record exits with 1, and a bad option or a missing file with 2" with scenarios {
   with_farm(() => {
     expect run_command("list days farm --heat-loss 7").exit_code == 2

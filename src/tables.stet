@@ -6,6 +6,7 @@ import ./audit { Audit, RowAudit }
 pub table Topic | header: Str {
   days          | "row,date,performance_percent,fitted_percent"
   declines      | "row,first_day,last_day,start_percent,end_percent,loss_per_day"
+  recoveries    | "row,first_seen,before_percent,after_percent,cause,robot"
 }
 
 type Cells = List<Text>
@@ -14,6 +15,7 @@ pub fn write(topic: Topic, found: Audit) -> Text {
   lines = match topic {
     :days => found.rows.flat_map(day_lines)
     :declines => found.rows.flat_map(decline_lines)
+    :recoveries => found.rows.flat_map(recovery_lines)
   }
 
   var writer = csv.Writer.for_people(',', line_ending: :lf)
@@ -53,6 +55,20 @@ fn decline_lines(row: RowAudit) -> List<Cells> {
       tooth.line.percent_at(last).to_fixed(2),
       tooth.line.daily_change.abs().to_fixed(2),
     ]
+  })
+}
+
+fn recovery_lines(row: RowAudit) -> List<Cells> {
+  row.recoveries.map(recovery => {
+    gap = recovery.gap
+    step: Cells = [row.name, date_of(gap.during.end), "{gap.before}", "{gap.after}"]
+    cause: Cells = match recovery.cause {
+      :robot(name) => ["robot", name]
+      :rain => ["rain", ""]
+      :unknown => ["unknown", ""]
+    }
+
+    step + cause
   })
 }
 

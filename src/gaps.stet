@@ -1,0 +1,77 @@
+// The evidence from between two measured days: what was logged there, and how performance changed.
+import ./farm { Pass, Period }
+import ./teeth { Line, Sawtooth }
+
+// A percentage of the clean reference. Every decision is made on these exact, printed values.
+pub type Percent = Decimal(2)
+
+pub data Gap {
+  during: Period,
+  passes: List<Pass>,
+  has_rain: Bool,
+  is_step: Bool,    // One tooth ends here and the next begins.
+  before: Percent,  // This and `after` come from the lines on each side.
+  after: Percent,
+  day_before: Percent,  // This and `day_after` are the single days on each side.
+  day_after: Percent,
+  margin: Percent,  // This is two standard errors of the gain.
+}
+
+// Across a longer gap, too much may have happened to tell what a pass did.
+const longest_short_gap = 72h
+const least_jump: Percent = 1.0
+
+fn is_short(during: Period) -> Bool { during.end - during.start <= longest_short_gap }
+
+pub fn Gap.is_short(self) -> Bool { is_short(@during) }
+
+pub fn Gap.gain(self) -> Percent { @after - @before }
+
+pub fn Gap.dust(self) -> Percent { 100.0 - @before }
+
+pub fn Gap.is_recovery(self) -> Bool { @is_step and @gain() >= max(least_jump, @margin) }
+
+// Returns the gaps that hold a step or a pass, in order.
+pub fn find(sawtooth: Sawtooth, passes: [Pass], rain: [Period]) -> List<Gap> {
+  points = sawtooth.points
+  var gaps = List<Gap>()
+  for position, tooth in sawtooth.teeth {
+    for next in max(tooth.first, 1)..tooth.end {
+      during = points[next - 1].measured.gap_to(points[next].measured)
+      inside = passes.filter(pass => pass.during().is_within(during))
+      is_step = next == tooth.first
+      if inside.is_empty() and not is_step { continue }
+
+      // Where a pass left no step, its tooth is cut there to measure how small the gain was.
+      first = if is_step { sawtooth.teeth[position - 1].first } else { tooth.first }
+      left = teeth.fit_line(points[first..next], sawtooth.scatter)
+      right = teeth.fit_line(points[next..tooth.end], sawtooth.scatter)
+      (left_at, right_at) = moments_to_compare(during, inside)
+      gaps.push(Gap {
+        during,
+        passes: inside,
+        has_rain: rain.any(fall => fall.is_within(during)),
+        is_step,
+        before: to_percent(left.percent_at(left_at)),
+        after: to_percent(right.percent_at(right_at)),
+        day_before: to_percent(points[next - 1].percent),
+        day_after: to_percent(points[next].percent),
+        margin: to_percent(2.0 * (left.variance_at(left_at) + right.variance_at(right_at)).sqrt()),
+      })
+    }
+  }
+
+  gaps
+}
+
+// Both lines are carried to the same moment, so that the dust that fell during the gap isn't held
+// against a robot. They aren't carried into a long gap.
+fn moments_to_compare(during: Period, passes: [Pass]) -> (Moment, Moment) {
+  if not is_short(during) { return (during.start, during.end) }
+  moment = passes.first()?.at else during.middle()
+  (moment, moment)
+}
+
+fn to_percent(value: F64) -> Percent {
+  Percent.from_float(value, :half_even) else panic("a line stays near its believable points")
+}

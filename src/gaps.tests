@@ -1,0 +1,29 @@
+import ./helpers { at, daily_points }
+
+// Twenty days that each lose half a point, with a pass at midnight before day 10, which gains this.
+fn gaps_with(gain: F64, rain: [Period] = []) -> List<Gap> {
+  percents = List.filled_by(20, day => 100.0 - 0.5 * F64(day) + (if day < 10 { 0.0 } else { gain }))
+  find(teeth.fit(daily_points(percents, washed: [10])), [Pass { at: at(10, 0), robot: "R" }], rain)
+}
+
+test "both sides are measured at the moment of the pass" {
+  [gap] = gaps_with(gain: 4.0) else panic("there's one step")
+  expect (gap.before, gap.after, gap.day_before, gap.day_after) == (95.25, 99.25, 95.5, 99.0)
+  expect gap.is_recovery() and gap.passes.size == 1
+}
+
+test "a pass that changed nothing still has its evidence" {
+  [gap] = gaps_with(gain: 0.0) else panic("there's one pass")
+  expect gap.gain() == 0.0 and gap.dust() == 4.75 and not gap.is_step
+}
+
+test "a recovery is a rise of at least one point" {
+  expect gaps_with(gain: 1.0)[0].is_recovery()
+  expect not gaps_with(gain: each(0.99, -5.0))[0].is_recovery()
+}
+
+test "only rain inside the gap counts" {
+  day = each(9, 10, 11)
+  rain = [Period { start: at(day, 3), end: at(day, 4) }]
+  expect gaps_with(gain: 4.0, rain: rain)[0].has_rain == (day == 10)
+}

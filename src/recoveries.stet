@@ -1,0 +1,37 @@
+// Credits each sudden recovery to its one cause.
+import ./gaps { Gap }
+
+pub type Cause = robot(Text) | rain | unknown
+
+pub data Recovery { gap: Gap, cause: Cause }
+
+pub fn find(gaps: [Gap]) -> List<Recovery> {
+  // Each recovery is listed once, with one cause, and nothing else is listed.
+  claim result.map(recovery => recovery.gap) == gaps.filter(gap => gap.is_recovery())
+  claim every recovery in result { recovery.cause == cause_of(recovery.gap) }
+
+  gaps.filter(gap => gap.is_recovery()).map(gap => Recovery { gap, cause: cause_of(gap) })
+}
+
+pub fn cause_of(gap: Gap) -> Cause {
+  // Rain gets the credit exactly when it rained, so a robot never gets rain's.
+  claim (result is :rain) == gap.has_rain
+
+  // A robot that's credited passed over the row, and no other did.
+  claim if result is :robot(name) {
+    gap.passes.size > 0 and every pass in gap.passes { pass.robot == name }
+  }
+
+  // A robot that passed alone, in dry weather and between close measurements, gets its credit.
+  claim if not gap.has_rain and gap.is_short() and gap.passes.size > 0 {
+    (result is :robot(_)) == gap.passes.all(pass => pass.robot == gap.passes[0].robot)
+  }
+
+  if gap.has_rain { return :rain }
+  first = gap.passes.first() else return :unknown
+  if gap.is_short() and gap.passes.all(pass => pass.robot == first.robot) {
+    :robot(first.robot)
+  } else {
+    :unknown
+  }
+}

@@ -4,13 +4,19 @@ import ./farm { Farm, Millimeters, Period, Rain, Row }
 import ./gaps
 import ./performance { Performance }
 import ./recoveries { Recovery }
+import ./verdicts { JudgedPass, Tolerance }
 
-pub data Settings { heat_loss: HeatLoss, min_rain_mm: Millimeters }
+pub data Settings { heat_loss: HeatLoss, min_rain_mm: Millimeters, clean_within: Tolerance }
 
 // `rain` is only the rain that was enough to wash panels.
 pub data Audit { rows: List<RowAudit>, rain: List<Period> }
 
-pub data RowAudit { name: Text, performance: Performance, recoveries: List<Recovery> }
+pub data RowAudit {
+  name: Text,
+  performance: Performance,
+  recoveries: List<Recovery>,
+  passes: List<JudgedPass>,
+}
 
 pub fn audit(farm: Farm, settings: Settings) -> Audit {
   rain = washing_rain(farm.rain, settings.min_rain_mm)
@@ -35,7 +41,12 @@ fn washing_rain(records: [Rain], min_mm: Millimeters) -> List<Period> {
 fn audit_row(row: Row, rain: [Period], settings: Settings) -> RowAudit {
   tracked = track(row, rain, settings)
   evidence = gaps.find(tracked.sawtooth, row.passes, rain)
-  RowAudit { name: row.name, performance: tracked, recoveries: recoveries.find(evidence) }
+  RowAudit {
+    name: row.name,
+    performance: tracked,
+    recoveries: recoveries.find(evidence),
+    passes: verdicts.judge_passes(row.passes, evidence, settings.clean_within),
+  }
 }
 
 fn track(row: Row, rain: [Period], settings: Settings) -> Performance {

@@ -4,6 +4,7 @@ import ./teeth { Line, Sawtooth }
 
 // A percentage of the clean reference. Every decision is made on these exact, printed values.
 pub type Percent = Decimal(2)
+pub type Margin = Percent where it >= 0
 
 pub data Gap {
   during: Period,
@@ -14,7 +15,7 @@ pub data Gap {
   after: Percent,
   day_before: Percent,  // This and `day_after` are the single days on each side.
   day_after: Percent,
-  margin: Percent,  // This is two standard errors of the gain.
+  margin: Margin,  // This is two standard errors of the gain.
 }
 
 // Across a longer gap, too much may have happened to tell what a pass did.
@@ -30,6 +31,8 @@ pub fn Gap.gain(self) -> Percent { @after - @before }
 pub fn Gap.dust(self) -> Percent { 100.0 - @before }
 
 pub fn Gap.is_recovery(self) -> Bool { @is_step and @gain() >= max(least_jump, @margin) }
+
+pub fn Gap.is_drop(self) -> Bool { @is_step and -@gain() >= max(least_jump, @margin) }
 
 // Returns the gaps that hold a step or a pass, in order.
 pub fn find(sawtooth: Sawtooth, passes: [Pass], rain: [Period]) -> List<Gap> {

@@ -8,6 +8,7 @@ import ./farm { Millimeters }
 import ./records { BadRecord, Records, Source }
 import ./sample
 import ./tables { Topic }
+import ./verdicts { Tolerance }
 
 // Shows what dust costs each row of solar panels, and which cleaning robots aren't working.
 data Options { command: Command }
@@ -17,14 +18,17 @@ type Command =
   | sample(folder: cli.File)                        // save a made-up farm's records in a new folder
 
 data Analysis {
-  heat_loss: HeatLoss = 0.35,   // percentage of output that panels lose for each degree C
-  min_rain: Millimeters = 1.0,  // least rain that can wash panels
+  clean_within: Tolerance = 2.0,  // panels that lose no more than this are clean
+  heat_loss: HeatLoss = 0.35,     // percentage of output that panels lose for each degree C
+  min_rain: Millimeters = 1.0,    // least rain that can wash panels
 }
 
 Options is cli.Cli { command as "COMMAND" }
 
 Analysis is cli.Cli {
-  heat_loss as "--heat-loss PERCENT", min_rain as "--min-rain MM"
+  clean_within as "--clean-within PERCENT",
+  heat_loss as "--heat-loss PERCENT",
+  min_rain as "--min-rain MM"
 }
 
 fn path_of(source: Source, folder: cli.File) -> Path { "{folder.path()}/{source.file_name}" }
@@ -36,7 +40,11 @@ fn audit_folder(folder: cli.File, analysis: Analysis) -> Audit {
     rain: io.read_text(path_of(:rain, folder)),
   }.parse()
 
-  audit.audit(farm, Settings { heat_loss: analysis.heat_loss, min_rain_mm: analysis.min_rain })
+  audit.audit(farm, Settings {
+    heat_loss: analysis.heat_loss,
+    min_rain_mm: analysis.min_rain,
+    clean_within: analysis.clean_within,
+  })
 }
 
 // Made-up records must never replace real ones, or be mixed with them.

@@ -64,6 +64,17 @@ test "lists the recoveries, each with one cause" with scenarios {
   })
 }
 
+test "exposes the pass that made no difference, unless its panels count as clean" with scenarios {
+  with_farm(() => {
+    expect listed("passes farm").sorted() == [
+      "A,2026-03-06 23:00,Good,cleaned,94.56,100.56,0.23",
+      "B,2026-03-06 23:00,Worn,no effect,94.56,94.56,0.23",
+    ]
+    expect listed("passes farm --clean-within 6")
+      .has("B,2026-03-06 23:00,Worn,already clean,94.56,94.56,0.23")
+  })
+}
+
 test "a bad record exits with 1, and a bad option or a missing file with 2" with scenarios {
   with_farm(() => {
     expect run_command("list days farm --heat-loss 7").exit_code == 2

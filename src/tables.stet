@@ -2,11 +2,13 @@
 import csv
 import time
 import ./audit { Audit, RowAudit }
+import ./records { format_time }
 
 pub table Topic | header: Str {
   days          | "row,date,performance_percent,fitted_percent"
   declines      | "row,first_day,last_day,start_percent,end_percent,loss_per_day"
   recoveries    | "row,first_seen,before_percent,after_percent,cause,robot"
+  passes        | "row,time,robot,verdict,before_percent,after_percent,margin"
 }
 
 type Cells = List<Text>
@@ -16,6 +18,7 @@ pub fn write(topic: Topic, found: Audit) -> Text {
     :days => found.rows.flat_map(day_lines)
     :declines => found.rows.flat_map(decline_lines)
     :recoveries => found.rows.flat_map(recovery_lines)
+    :passes => found.rows.flat_map(pass_lines)
   }
 
   var writer = csv.Writer.for_people(',', line_ending: :lf)
@@ -69,6 +72,19 @@ fn recovery_lines(row: RowAudit) -> List<Cells> {
     }
 
     step + cause
+  })
+}
+
+fn pass_lines(row: RowAudit) -> List<Cells> {
+  row.passes.map(judged => {
+    pass: Cells = [row.name, format_time(judged.pass.at), judged.pass.robot, judged.verdict.label]
+    evidence: Cells = if judged.gap is some(gap) {
+      ["{gap.before}", "{gap.after}", "{gap.margin}"]
+    } else {
+      ["", "", ""]
+    }
+
+    pass + evidence
   })
 }
 

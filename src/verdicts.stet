@@ -1,0 +1,90 @@
+// Judges each robot pass. Any doubt counts in the robot's favor.
+import ./farm { Pass }
+import ./gaps { Gap, Percent }
+import ./recoveries
+
+pub table Verdict | label: Str      | is_failure: Bool | is_ranked: Bool {
+  cleaned         | "cleaned"       | false            | true
+  weak            | "weak"          | true             | true
+  no_effect       | "no effect"     | true             | true
+  already_clean   | "already clean" | false            | false
+  rained          | "rained"        | false            | false
+  unclear         | "unclear"       | false            | false
+  unmeasured      | "unmeasured"    | false            | false
+}
+
+// `gap` is none if the pass came before the first measured day, or after the last.
+pub data JudgedPass { pass: Pass, gap: Gap?, verdict: Verdict }
+
+// Panels are clean if dust takes no more than this percentage of their output.
+pub type Tolerance = Percent where 0 <= it <= 100, "must be from 0 to 100"
+
+pub fn judge_passes(passes: [Pass], gaps: [Gap], tolerance: Tolerance) -> List<JudgedPass> {
+  // Every pass gets one verdict.
+  claim result.map(judged => judged.pass) == passes
+
+  // A failure always rests on the gap that the pass was made in.
+  claim every judged in result {
+    if judged.verdict.is_failure {
+      judged.gap is some(gap)
+        and gap.during.start <= judged.pass.at <= gap.during.end
+        and judged.verdict == judge(gap, tolerance)
+    }
+  }
+
+  passes.map(pass => {
+    gap = gaps.first_where(other => pass.during().is_within(other.during))
+      else return JudgedPass { pass, gap: none, verdict: :unmeasured }
+    JudgedPass { pass, gap, verdict: judge(gap, tolerance) }
+  })
+}
+
+// The passes in one gap can't be told apart, so they share this verdict.
+fn judge(gap: Gap, tolerance: Tolerance) -> Verdict {
+  // A pass over panels that were already clean is never a failure, whether it's the fitted line or
+  // just the day before that shows them clean.
+  claim if gap.before + tolerance >= 100 or gap.day_before + tolerance >= 100 {
+    not result.is_failure
+  }
+
+  // Nor is one that left them clean, or that won back half of what dust had taken.
+  claim if gap.after + tolerance >= 100 or gap.day_after + tolerance >= 100 {
+    not result.is_failure
+  }
+
+  claim if gap.after - gap.before >= 100 - gap.after { not result.is_failure }
+
+  // A robot is only praised or blamed in dry weather, between measurements at most 72 hours apart.
+  claim if result.is_ranked or result.is_failure {
+    not gap.has_rain and gap.during.end - gap.during.start <= 72h
+  }
+
+  // It's only praised for a recovery that's credited to it.
+  claim if result is :cleaned { gap.is_recovery() and recoveries.cause_of(gap) is :robot(_) }
+
+  // A pass that made no difference to plainly dirty panels is always exposed.
+  claim if not gap.has_rain
+      and gap.is_short()
+      and gap.after == gap.before
+      and gap.before + tolerance + gap.margin * 2 < 100
+      and max(gap.day_before, gap.day_after) + tolerance < 100 {
+    result is :no_effect
+  }
+
+  if not gap.is_short() { return :unmeasured }
+  if gap.has_rain { return :rained }
+  if stayed_dirty(gap, tolerance) and removed_under_half(gap) and not gap.is_drop() {
+    return if gap.is_recovery() { :weak } else { :no_effect }
+  }
+
+  if gap.is_recovery() and recoveries.cause_of(gap) is :robot(_) { return :cleaned }
+  if gap.dust() <= tolerance { :already_clean } else { :unclear }
+}
+
+fn stayed_dirty(gap: Gap, tolerance: Tolerance) -> Bool {
+  best_line = max(gap.before, gap.after) + gap.margin
+  best_day = max(gap.day_before, gap.day_after)
+  100.0 - max(best_line, best_day) > tolerance
+}
+
+fn removed_under_half(gap: Gap) -> Bool { (gap.gain() + gap.margin) * 2 < gap.dust() }

@@ -2,13 +2,15 @@
 import ./daily { HeatLoss }
 import ./farm { Farm, Millimeters, Period, Rain, Row }
 import ./gaps
+import ./losses { DayLoss, Loss }
 import ./performance { Performance }
 import ./recoveries { Recovery }
 import ./verdicts { JudgedPass, Tolerance }
 
 pub data Settings { heat_loss: HeatLoss, min_rain_mm: Millimeters, clean_within: Tolerance }
 
-// `rain` is only the rain that was enough to wash panels.
+// The row that lost the most energy comes first. `rain` is only the rain that was enough to wash
+// panels.
 pub data Audit { rows: List<RowAudit>, rain: List<Period> }
 
 pub data RowAudit {
@@ -16,11 +18,19 @@ pub data RowAudit {
   performance: Performance,
   recoveries: List<Recovery>,
   passes: List<JudgedPass>,
+  days: List<DayLoss>,
+  loss: Loss,
 }
+
+pub fn RowAudit.limited_hours(self) -> Int { @days.sum(day => day.limited_hours) }
+
+pub fn RowAudit.failures(self) -> Int { @passes.count(judged => judged.verdict.is_failure) }
 
 pub fn audit(farm: Farm, settings: Settings) -> Audit {
   rain = washing_rain(farm.rain, settings.min_rain_mm)
-  Audit { rows: farm.rows.map(row => audit_row(row, rain, settings)), rain }
+  var rows = farm.rows.map(row => audit_row(row, rain, settings))
+  rows.sort_by(row => (-row.loss.lost_wh, row.name[..]))
+  Audit { rows, rain }
 }
 
 // A record counts if enough fell within this time of it, so a shower isn't split by the hour or at
@@ -41,11 +51,14 @@ fn washing_rain(records: [Rain], min_mm: Millimeters) -> List<Period> {
 fn audit_row(row: Row, rain: [Period], settings: Settings) -> RowAudit {
   tracked = track(row, rain, settings)
   evidence = gaps.find(tracked.sawtooth, row.passes, rain)
+  days = losses.by_day(row.hours, tracked, settings.heat_loss)
   RowAudit {
     name: row.name,
     performance: tracked,
     recoveries: recoveries.find(evidence),
     passes: verdicts.judge_passes(row.passes, evidence, settings.clean_within),
+    loss: losses.total(days.map(day => day.loss)),
+    days,
   }
 }
 

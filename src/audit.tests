@@ -1,4 +1,4 @@
-import ./helpers { at }
+import ./helpers { at, is_near }
 import ./sample
 
 const defaults = Settings { heat_loss: 0.35, min_rain_mm: 1.0, clean_within: 2.0 }
@@ -32,4 +32,32 @@ test "verdicts agree with what really happened, however noisy the readings are" 
       expect judged.verdict.is_failure == not looks_like_storm
     }
   }
+}
+
+test "the energy lost is within 5% of what dust really took" {
+  made_up = sample.simulate(each(0..12))
+  found = audit(made_up.records.parse(), defaults)
+  expect is_near(found.rows.sum(row => row.loss.lost_kwh()) / made_up.lost_kwh, 1.0, 0.05)
+}
+
+test "what a row made in its limited hours changes no finding" {
+  energy = each("0", "500", "")
+  original = sample.simulate().records
+  var changed = copy original
+  changed.readings = original.readings.lines()
+    .map(line => {
+      var cells = line.split(',').list()
+      if cells[5] == "true" { cells[2] = energy }
+      cells.join(",")
+    })
+    .join("\n")
+  expect audit(changed.parse(), defaults) == audit(original.parse(), defaults)
+}
+
+test "the order of the readings changes no finding" {
+  original = sample.simulate().records
+  lines = original.readings.lines()
+  var changed = copy original
+  changed.readings = "{lines[0]}\n{lines[1..].reversed().join("\n")}"
+  expect audit(changed.parse(), defaults) == audit(original.parse(), defaults)
 }

@@ -75,6 +75,19 @@ test "exposes the pass that made no difference, unless its panels count as clean
   })
 }
 
+test "adds up each row's loss, without the limited hours" with scenarios {
+  with_farm(() => {
+    expect listed("rows farm") == ["B,100.00,330.1,5.50,1,0,0", "A,100.00,150.3,2.50,0,0,0"]
+    write_file(
+      "farm/readings.csv",
+      readings()
+        .replace("12 14:00,B,89,1000,25,no", "12 14:00,B,20,1000,25,yes")
+        .replace("12 10:00,B,89,1000,25,no", "12 10:00,B,20,1000,25,yes"),
+    )
+    expect listed("rows farm")[0] == "B,100.00,308.1,5.31,1,2,0"
+  })
+}
+
 test "a bad record exits with 1, and a bad option or a missing file with 2" with scenarios {
   with_farm(() => {
     expect run_command("list days farm --heat-loss 7").exit_code == 2

@@ -5,6 +5,7 @@ import ./audit { Audit, RowAudit }
 import ./records { format_time }
 
 pub table Topic | header: Str {
+  rows          | "row,clean_kw,lost_kwh,lost_percent,failed_passes,limited_hours,odd_days"
   days          | "row,date,performance_percent,fitted_percent"
   declines      | "row,first_day,last_day,start_percent,end_percent,loss_per_day"
   recoveries    | "row,first_seen,before_percent,after_percent,cause,robot"
@@ -15,6 +16,7 @@ type Cells = List<Text>
 
 pub fn write(topic: Topic, found: Audit) -> Text {
   lines = match topic {
+    :rows => found.rows.map(row_line)
     :days => found.rows.flat_map(day_lines)
     :declines => found.rows.flat_map(decline_lines)
     :recoveries => found.rows.flat_map(recovery_lines)
@@ -25,6 +27,18 @@ pub fn write(topic: Topic, found: Audit) -> Text {
   for column in topic.header.split(',') { writer.write_cell(column) }
   for line in lines { writer.write_row(line) }
   writer.take_text()
+}
+
+fn row_line(row: RowAudit) -> Cells {
+  [
+    row.name,
+    blank_or(row.performance.clean_kw),
+    row.loss.lost_kwh().to_fixed(1),
+    blank_or(row.loss.percent()),
+    "{row.failures()}",
+    "{row.limited_hours()}",
+    "{row.performance.odd_days}",
+  ]
 }
 
 fn day_lines(row: RowAudit) -> List<Cells> {
@@ -89,3 +103,5 @@ fn pass_lines(row: RowAudit) -> List<Cells> {
 }
 
 fn date_of(moment: Moment) -> Text { "{time.date(moment)}" }
+
+fn blank_or(value: F64?) -> Text { value.map(number => number.to_fixed(2)) else "" }

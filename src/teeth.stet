@@ -1,5 +1,6 @@
 // Fits a sawtooth to a row's daily performance: slow, straight declines, with sudden steps between.
 import sorted
+import time
 import ./farm { Period }
 
 // One day's performance, as a percentage of the clean reference. `follows_wash` says that a pass
@@ -22,6 +23,21 @@ pub type Line {
   pub readonly daily_change: F64,
   center_variance: F64,
   slope_variance: F64,
+}
+
+// Returns the whole days that a tooth covers, from midnight to midnight.
+pub fn Sawtooth.days_of(self, tooth: Tooth) -> Period {
+  Period {
+    start: time.date(@points[tooth.first].measured.start).start_of_day(),
+    end: time.date(@points[tooth.end - 1].measured.start).start_of_day() + 24h,
+  }
+}
+
+// Returns the line of the tooth that covers this date, if one does.
+pub fn Sawtooth.line_on(self, date: time.Date) -> Line? {
+  noon = date.start_of_day() + 12h
+  tooth = try @teeth.get(@teeth.partition_point(other => @days_of(other).end < noon))
+  if @days_of(tooth).start < noon { tooth.line } else { none }
 }
 
 pub fn Line.percent_at(self, moment: Moment) -> F64 {

@@ -4,6 +4,7 @@ import ./farm { Farm, Millimeters, Period, Rain, Row }
 import ./gaps
 import ./losses { DayLoss, Loss }
 import ./performance { Performance }
+import ./ranking { Standing }
 import ./recoveries { Recovery }
 import ./verdicts { JudgedPass, Tolerance }
 
@@ -11,7 +12,7 @@ pub data Settings { heat_loss: HeatLoss, min_rain_mm: Millimeters, clean_within:
 
 // The row that lost the most energy comes first. `rain` is only the rain that was enough to wash
 // panels.
-pub data Audit { rows: List<RowAudit>, rain: List<Period> }
+pub data Audit { rows: List<RowAudit>, robots: List<Standing>, rain: List<Period> }
 
 pub data RowAudit {
   name: Text,
@@ -30,7 +31,7 @@ pub fn audit(farm: Farm, settings: Settings) -> Audit {
   rain = washing_rain(farm.rain, settings.min_rain_mm)
   var rows = farm.rows.map(row => audit_row(row, rain, settings))
   rows.sort_by(row => (-row.loss.lost_wh, row.name[..]))
-  Audit { rows, rain }
+  Audit { robots: ranking.rank(rows.flat_map(row => row.passes)), rows, rain }
 }
 
 // A record counts if enough fell within this time of it, so a shower isn't split by the hour or at

@@ -14,8 +14,9 @@ import ./verdicts { Tolerance }
 data Options { command: Command }
 
 type Command =
-  | list(topic: Topic, folder: cli.File, Analysis)  // print one table of findings as CSV
-  | sample(folder: cli.File)                        // save a made-up farm's records in a new folder
+  // print robots, rows, days, declines, recoveries or passes as CSV
+  | list(topic: Topic, folder: cli.File, Analysis)
+  | sample(folder: cli.File)  // save a made-up farm's records in a new folder
 
 data Analysis {
   clean_within: Tolerance = 2.0,  // panels that lose no more than this are clean

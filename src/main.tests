@@ -88,6 +88,12 @@ test "adds up each row's loss, without the limited hours" with scenarios {
   })
 }
 
+test "ranks the robots" with scenarios {
+  with_farm(() => {
+    expect listed("robots farm") == ["Worn,0.00,1,0,0,1,0", "Good,100.00,1,1,0,0,0"]
+  })
+}
+
 test "a bad record exits with 1, and a bad option or a missing file with 2" with scenarios {
   with_farm(() => {
     expect run_command("list days farm --heat-loss 7").exit_code == 2

@@ -2,9 +2,11 @@
 import csv
 import time
 import ./audit { Audit, RowAudit }
+import ./ranking { Standing }
 import ./records { format_time }
 
 pub table Topic | header: Str {
+  robots        | "robot,dust_removed_percent,passes,cleaned,weak,no_effect,already_clean"
   rows          | "row,clean_kw,lost_kwh,lost_percent,failed_passes,limited_hours,odd_days"
   days          | "row,date,performance_percent,fitted_percent"
   declines      | "row,first_day,last_day,start_percent,end_percent,loss_per_day"
@@ -16,6 +18,7 @@ type Cells = List<Text>
 
 pub fn write(topic: Topic, found: Audit) -> Text {
   lines = match topic {
+    :robots => found.robots.map(robot_line)
     :rows => found.rows.map(row_line)
     :days => found.rows.flat_map(day_lines)
     :declines => found.rows.flat_map(decline_lines)
@@ -27,6 +30,18 @@ pub fn write(topic: Topic, found: Audit) -> Text {
   for column in topic.header.split(',') { writer.write_cell(column) }
   for line in lines { writer.write_row(line) }
   writer.take_text()
+}
+
+fn robot_line(standing: Standing) -> Cells {
+  [
+    standing.robot,
+    standing.removed?.text() else "",
+    "{standing.passes.size}",
+    "{standing.count(:cleaned)}",
+    "{standing.count(:weak)}",
+    "{standing.count(:no_effect)}",
+    "{standing.count(:already_clean)}",
+  ]
 }
 
 fn row_line(row: RowAudit) -> Cells {

@@ -37,3 +37,11 @@ pub fn Period.interrupts(self, other: Period) -> Bool { @start < other.end and o
 pub fn Period.is_within(self, outer: Period) -> Bool { outer.start <= @start and @end <= outer.end }
 
 pub fn Period.gap_to(self, later: Period) -> Period { Period { start: @end, end: later.start } }
+
+pub fn Period.overlap(self, other: Period) -> Period? {
+  if @interrupts(other) {
+    Period { start: max(@start, other.start), end: min(@end, other.end) }
+  } else {
+    none
+  }
+}

@@ -8,7 +8,7 @@ import ./performance { Performance }
 // part of it that dust took.
 pub data Loss { clean_wh: Int = 0, lost_wh: Int = 0 }
 
-pub data DayLoss { date: time.Date, loss: Loss, limited_hours: Int }
+pub data DayLoss { date: time.Date, loss: Loss, limited_hours: Int, producing_hours: Int }
 
 pub fn total(losses: [Loss]) -> Loss {
   Loss { clean_wh: losses.sum(loss => loss.clean_wh), lost_wh: losses.sum(loss => loss.lost_wh) }
@@ -35,7 +35,12 @@ pub fn by_day(hours: [Hour], tracked: Performance, heat_loss: HeatLoss) -> List<
       loss = total(hourly)
     }
 
-    DayLoss { date, loss, limited_hours: same_day.count(hour => hour.reading is :limited) }
+    DayLoss {
+      date,
+      loss,
+      limited_hours: same_day.count(hour => hour.reading is :limited),
+      producing_hours: same_day.count(hour => hour.reading is :producing(_)),
+    }
   })
 }
 

@@ -3,6 +3,7 @@ import cli
 import io
 import system
 import ./audit { Audit, Settings }
+import ./chart
 import ./daily { HeatLoss }
 import ./farm { Millimeters }
 import ./records { BadRecord, Records, Source }
@@ -14,9 +15,14 @@ import ./verdicts { Tolerance }
 data Options { command: Command }
 
 type Command =
+  | chart(folder: cli.File, Destination, Analysis)  // draw the records in FOLDER as SVG
   // print robots, rows, days, declines, recoveries or passes as CSV
   | list(topic: Topic, folder: cli.File, Analysis)
   | sample(folder: cli.File)  // save a made-up farm's records in a new folder
+
+data Destination {
+  out: cli.File?,  // save the chart here, and don't print it
+}
 
 data Analysis {
   clean_within: Tolerance = 2.0,  // panels that lose no more than this are clean
@@ -25,6 +31,8 @@ data Analysis {
 }
 
 Options is cli.Cli { command as "COMMAND" }
+
+Destination is cli.Cli { out as "-o --out FILE" }
 
 Analysis is cli.Cli {
   clean_within as "--clean-within PERCENT",
@@ -61,6 +69,16 @@ fn save_sample(folder: cli.File) {
 
 fn run(command: Command) {
   match command {
+    :chart(folder, destination, analysis) => {
+      out = destination.out?.path()
+      if out is some(path)
+          and Source.all.any(source => io.is_same_file(path, path_of(source, folder))) {
+        fail cli.invalid("sawtooth", "--out is one of the records")
+      }
+
+      picture = chart.draw(audit_folder(folder, analysis))
+      io.save_or_print(out, add => add(picture))
+    }
     :list(topic, folder, analysis) => {
       text = tables.write(topic, audit_folder(folder, analysis))
       io.with_stdout(add => add(text))
@@ -78,6 +96,7 @@ fn main() -> u8 {
   run(options.command) catch e {
     return match e {
       BadRecord(bad) => report(1, "{bad.source.file_name}: {bad.problem}")
+      cli.Error(error) => cli.report(error)
       io.Error(error) => report(2, "{error}")
     }
   }

@@ -1,5 +1,5 @@
 // These tests run the real main on a simulated machine.
-import server/scenarios { CommandResult, read_file, run_command, write_file }
+import server/scenarios { CommandResult, check_all_or_nothing, read_file, run_command, write_file }
 
 // Two rows of 100 kW lose 1% a day for twelve days. Robots pass over both on the sixth night, but
 // only row A recovers.
@@ -118,4 +118,21 @@ test "the sample can be read back, and never replaces real records" with scenari
     expect run_command("sample farm").exit_code == 2
     expect read_file("farm/robots.csv") == robot_log
   })
+}
+
+test "the chart is printed or saved, but never over a record" with scenarios {
+  with_farm(() => {
+    printed = run_command("chart farm").stdout
+    expect printed.starts_with("<svg ") and printed.ends_with("</svg>\n")
+    expect printed.contains("2 rows, 1 Mar 2026 to 12 Mar 2026. Dust took 480 kWh, or 4.0% of")
+    expect run_command("chart farm -o chart.svg") == CommandResult {}
+    expect read_file("chart.svg") == printed
+
+    expect run_command("chart farm -o farm/robots.csv").exit_code == 2
+    expect read_file("farm/robots.csv") == robot_log
+  })
+}
+
+test "whatever fails, the chart is saved whole or not at all" with scenarios {
+  with_farm(() => check_all_or_nothing("chart farm -o chart.svg"))
 }

@@ -1,0 +1,49 @@
+// Lays out the whole picture.
+import ./audit { Audit, RowAudit }
+import ./axes { Axes, long_date }
+import ./losses
+import ./panel
+import ./svg { Block, Spot, left_edge }
+
+const title = "Dust and cleaning sawtooth"
+
+pub fn draw(found: Audit) -> Text {
+  scales = shared_axes(found.rows)
+  var blocks: List<Block> = [header(found, scales)]
+  for row in found.rows { blocks.push(panel.draw(row, scales)) }
+  svg.page(title, blocks)
+}
+
+const tallest_plot = 190.0
+
+fn shared_axes(rows: [RowAudit]) -> Axes {
+  dates = rows.flat_map(row => row.days.map(day => day.date))
+  depths = rows.map(row => {
+    (low, high) = panel.extent(row.performance.sawtooth)
+    high - low
+  })
+
+  (some(first), some(last), some(depth)) =
+    (dates.min(), dates.max(), depths.max()) else panic("a farm has at least one reading")
+
+  // A very dusty row gets a taller plot, to leave room for its labels.
+  Axes { first, last, pixels_per_percent: max(tallest_plot / depth, 4.0) }
+}
+
+fn header(found: Audit, scales: Axes) -> Block {
+  loss = losses.total(found.rows.map(row => row.loss))
+  cost: Text = if loss.percent() is some(percent) {
+    "Dust took {panel.energy(loss.lost_wh)}, or {percent.to_fixed(1)}% of what clean panels would have made."
+  } else {
+    "No day could be measured."
+  }
+
+  scope = "{found.rows.size.with_noun("row", "rows")}, {long_date(scales.first)} to {long_date(scales.last)}."
+  Block {
+    height: 90.0,
+    shapes: [
+      svg.text(Spot(left_edge, 54.0), title, :title),
+      svg.text(Spot(left_edge, 80.0), "{scope} {cost}", :body),
+    ],
+  }
+}

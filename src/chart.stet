@@ -2,6 +2,7 @@
 import ./audit { Audit, RowAudit }
 import ./axes { Axes, long_date }
 import ./losses
+import ./marks
 import ./panel
 import ./svg { Block, Spot, left_edge }
 
@@ -9,8 +10,8 @@ const title = "Dust and cleaning sawtooth"
 
 pub fn draw(found: Audit) -> Text {
   scales = shared_axes(found.rows)
-  var blocks: List<Block> = [header(found, scales)]
-  for row in found.rows { blocks.push(panel.draw(row, scales)) }
+  var blocks: List<Block> = [header(found, scales), marks.key()]
+  for row in found.rows { blocks.push(panel.draw(row, found.rain, scales)) }
   svg.page(title, blocks)
 }
 

@@ -136,3 +136,14 @@ test "the chart is printed or saved, but never over a record" with scenarios {
 test "whatever fails, the chart is saved whole or not at all" with scenarios {
   with_farm(() => check_all_or_nothing("chart farm -o chart.svg"))
 }
+
+test "the chart marks each pass and each recovery" with scenarios {
+  with_farm(() => {
+    picture = run_command("chart farm").stdout
+    expect picture.contains("<title>Worn at 2026-03-06 23:00: no effect, 94.56% to 94.56%</title>")
+    expect picture.contains("<title>Good at 2026-03-06 23:00: cleaned, 94.56% to 100.56%</title>")
+    expect picture.contains("<title>Recovery by robot Good: 94.56% to 100.56%</title>")
+    expect picture.count("<title>Recovery") == 1
+    expect picture.contains("330 kWh lost to dust (5.5%) · 1 of 1 pass failed")
+  })
+}

@@ -1,11 +1,15 @@
-// Draws one row's sawtooth.
+// Draws one row's sawtooth, with its recoveries and its robot passes.
 import markup
 import ./audit { RowAudit }
 import ./axes { Axes, plot_left }
 import ./farm { Period }
 import ./losses { DayLoss }
+import ./marks
+import ./records { format_time }
+import ./recoveries { Recovery }
 import ./svg { Block, Color, Spot, left_edge, right_edge }
 import ./teeth { Line, Sawtooth }
+import ./verdicts { JudgedPass }
 
 const plot_top = 44.0
 
@@ -33,28 +37,36 @@ pub fn extent(sawtooth: Sawtooth) -> (F64, F64) {
   (low - 1.0, high + 1.0)
 }
 
-pub fn draw(row: RowAudit, axes: Axes) -> Block {
+pub fn draw(row: RowAudit, rain: [Period], axes: Axes) -> Block {
   sawtooth = row.performance.sawtooth
   (low, high) = extent(sawtooth)
   frame = Frame { axes, low, high }
   shapes = heading(row)
     + frame.bands(joined(row.days.map(limited_part)), :limited)
     + frame.grid()
+    + frame.bands(
+      joined(rain).filter_map(fall => fall.overlap(axes.period())),
+      :wet,
+      least_width: 3.0,
+    )
     + frame.dust(row)
+    + frame.passes(row)
     + frame.declines(sawtooth)
+    + frame.steps(sawtooth, row.recoveries)
   Block { height: frame.bottom() + 44.0, shapes }
 }
 
 fn heading(row: RowAudit) -> List<Html> {
   summary: Text = if row.loss.percent() is some(percent) {
-    "{energy(row.loss.lost_wh)} lost to dust ({percent.to_fixed(1)}%)"
+    failed = "{row.failures()} of {row.passes.size.with_noun("pass", "passes")} failed"
+    "{energy(row.loss.lost_wh)} lost to dust ({percent.to_fixed(1)}%) · {failed}"
   } else {
     "no day could be measured"
   }
 
   [
-    svg.text(Spot(left_edge, 30.0), "Row {row.name}", :strong),
-    svg.text(Spot(right_edge, 30.0), summary, :body, anchor: :end),
+    svg.text(Spot(left_edge, 28.0), "Row {row.name}", :strong),
+    svg.text(Spot(right_edge, 28.0), summary, :body, anchor: :end),
   ]
 }
 
@@ -79,10 +91,10 @@ fn Frame.grid(self) -> List<Html> {
   shapes
 }
 
-fn Frame.bands(self, periods: [Period], color: Color) -> List<Html> {
+fn Frame.bands(self, periods: [Period], color: Color, least_width: F64 = 0.0) -> List<Html> {
   periods.map(period => {
     corner = Spot(@axes.x(period.start), plot_top)
-    svg.rect(corner, @axes.x(period.end) - corner.x, @bottom() - plot_top, color)
+    svg.rect(corner, max(@axes.x(period.end) - corner.x, least_width), @bottom() - plot_top, color)
   })
 }
 
@@ -140,18 +152,67 @@ fn Frame.shade(self, line: Line, run: Period) -> Html? {
 
 fn Frame.declines(self, sawtooth: Sawtooth) -> List<Html> {
   days = sawtooth.points.map(point => @spot(point.measured.middle(), point.percent))
-  var shapes: List<Html> = [svg.dots(days, 3.0, :muted)], previous: Spot? = none
+  var shapes: List<Html> = [svg.dots(days, 3.0, :muted)]
   for tooth in sawtooth.teeth {
     span = sawtooth.days_of(tooth)
-    start = @on_line(tooth.line, span.start)
-    end = @on_line(tooth.line, span.end)
-    if previous is some(edge) {
-      shapes.push(svg.line(edge, start, :muted, is_dashed: edge.x < start.x))
-    }
-
-    shapes.push(svg.line(start, end, :ink, 1.6))
-    previous = end
+    shapes.push(
+      svg.line(@on_line(tooth.line, span.start), @on_line(tooth.line, span.end), :ink, 1.6)
+    )
   }
 
   shapes
+}
+
+fn Frame.steps(self, sawtooth: Sawtooth, recoveries: [Recovery]) -> List<Html> {
+  var shapes = List<Html>()
+  for i in 1..sawtooth.teeth.size {
+    (left, right) = (sawtooth.teeth[i - 1], sawtooth.teeth[i])
+    from = @on_line(left.line, sawtooth.days_of(left).end)
+    to = @on_line(right.line, sawtooth.days_of(right).start)
+    first_seen = sawtooth.points[right.first].measured.start
+    if recoveries.first_where(other => other.gap.during.end == first_seen) is some(recovery) {
+      rise = marks.for_recovery(recovery.cause, from, to)
+      shapes.push(svg.with_tooltip(describe_recovery(recovery), rise))
+    } else {
+      shapes.push(svg.line(from, to, :muted, is_dashed: from.x < to.x))
+    }
+  }
+
+  shapes
+}
+
+fn describe_recovery(recovery: Recovery) -> Text {
+  cause: Text = match recovery.cause {
+    :robot(name) => "robot {name}"
+    :rain => "rain"
+    :unknown => "an unknown cause"
+  }
+
+  "Recovery by {cause}: {recovery.gap.before}% to {recovery.gap.after}%"
+}
+
+const most_shaped_passes = 100
+
+// Marks each pass below the plot. A failure is also drawn through the dust that it left.
+fn Frame.passes(self, row: RowAudit) -> List<Html> {
+  shown = row.passes.filter(judged => judged.pass.during().is_within(@axes.period()))
+  shown.map(judged => {
+    at = Spot(@axes.x(judged.pass.at), @bottom() + 11.0)
+    if shown.size > most_shaped_passes {
+      return svg.with_tooltip(describe_pass(judged), marks.narrow(judged.verdict, at))
+    }
+
+    var shapes = marks.for_verdict(judged.verdict, at)
+    if judged.verdict.is_failure {
+      color = marks.verdict_color(judged.verdict)
+      shapes.push(svg.line(Spot(at.x, @y(100.0)), at.plus(0.0, -8.0), color, 1.2, is_dashed: true))
+    }
+
+    svg.with_tooltip(describe_pass(judged), shapes)
+  })
+}
+
+fn describe_pass(judged: JudgedPass) -> Text {
+  change = judged.gap.map(gap => ", {gap.before}% to {gap.after}%") else ""
+  "{judged.pass.robot} at {format_time(judged.pass.at)}: {judged.verdict.label}{change}"
 }

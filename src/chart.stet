@@ -1,6 +1,7 @@
 // Lays out the whole picture.
 import ./audit { Audit, RowAudit }
 import ./axes { Axes, long_date }
+import ./league
 import ./losses
 import ./marks
 import ./panel
@@ -10,8 +11,9 @@ const title = "Dust and cleaning sawtooth"
 
 pub fn draw(found: Audit) -> Text {
   scales = shared_axes(found.rows)
-  var blocks: List<Block> = [header(found, scales), marks.key()]
+  var blocks: List<Block> = [header(found, scales), league.draw(found.robots), marks.key()]
   for row in found.rows { blocks.push(panel.draw(row, found.rain, scales)) }
+  blocks.push(Block { height: 20.0, shapes: [] })
   svg.page(title, blocks)
 }
 
@@ -41,10 +43,19 @@ fn header(found: Audit, scales: Axes) -> Block {
 
   scope = "{found.rows.size.with_noun("row", "rows")}, {long_date(scales.first)} to {long_date(scales.last)}."
   Block {
-    height: 90.0,
+    height: 108.0,
     shapes: [
       svg.text(Spot(left_edge, 54.0), title, :title),
       svg.text(Spot(left_edge, 80.0), "{scope} {cost}", :body),
+      svg.text(Spot(left_edge, 100.0), robot_summary(found), :strong),
     ],
   }
+}
+
+fn robot_summary(found: Audit) -> Text {
+  passes = found.robots.sum(standing => standing.passes.size)
+  if passes == 0 { return "No robot passes were logged." }
+  failures = found.robots.sum(standing => standing.failures())
+  noun = if passes == 1 { "pass" } else { "passes" }
+  "{failures.with_commas()} of {passes.with_commas()} robot {noun} clearly failed to clean dirty panels."
 }

@@ -147,3 +147,14 @@ test "the chart marks each pass and each recovery" with scenarios {
     expect picture.contains("330 kWh lost to dust (5.5%) · 1 of 1 pass failed")
   })
 }
+
+test "the chart ranks the robots, and escapes their names" with scenarios {
+  with_farm(() => {
+    write_file("farm/robots.csv", robot_log.replace("Worn", "<W&rn>"))
+    picture = run_command("chart farm").stdout
+    expect picture.contains("1 of 2 robot passes clearly failed")
+    (above_good, some(_)) = picture.cut_text(">Good</text>") else panic("Good is ranked")
+    expect above_good.contains(">&lt;W&amp;rn&gt;</text>") and above_good.contains(">0%</text>")
+    expect not picture.contains("<W")
+  })
+}

@@ -1,11 +1,12 @@
 // Works out everything that the tables and the chart show.
 import ./daily { HeatLoss }
 import ./farm { Farm, Millimeters, Period, Rain, Row }
-import ./gaps
+import ./gaps { Gap }
 import ./losses { DayLoss, Loss }
 import ./performance { Performance }
 import ./ranking { Standing }
 import ./recoveries { Recovery }
+import ./storms
 import ./verdicts { JudgedPass, Tolerance }
 
 pub data Settings { heat_loss: HeatLoss, min_rain_mm: Millimeters, clean_within: Tolerance }
@@ -29,7 +30,14 @@ pub fn RowAudit.failures(self) -> Int { @passes.count(judged => judged.verdict.i
 
 pub fn audit(farm: Farm, settings: Settings) -> Audit {
   rain = washing_rain(farm.rain, settings.min_rain_mm)
-  var rows = farm.rows.map(row => audit_row(row, rain, settings))
+  count = farm.rows.size
+  tracked = farm.rows.map(row => track(row, rain, settings))
+  evidence = List.filled_by(count, i => gaps.find(tracked[i].sawtooth, farm.rows[i].passes, rain))
+  storm_dates = storms.find(evidence)
+  var rows = List.filled_by(count, i => {
+    audit_row(farm.rows[i], tracked[i], storms.mark(evidence[i], storm_dates), settings)
+  })
+
   rows.sort_by(row => (-row.loss.lost_wh, row.name[..]))
   Audit { robots: ranking.rank(rows.flat_map(row => row.passes)), rows, rain }
 }
@@ -49,9 +57,7 @@ fn washing_rain(records: [Rain], min_mm: Millimeters) -> List<Period> {
   })
 }
 
-fn audit_row(row: Row, rain: [Period], settings: Settings) -> RowAudit {
-  tracked = track(row, rain, settings)
-  evidence = gaps.find(tracked.sawtooth, row.passes, rain)
+fn audit_row(row: Row, tracked: Performance, evidence: [Gap], settings: Settings) -> RowAudit {
   days = losses.by_day(row.hours, tracked, settings.heat_loss)
   RowAudit {
     name: row.name,

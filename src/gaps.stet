@@ -10,8 +10,9 @@ pub data Gap {
   during: Period,
   passes: List<Pass>,
   has_rain: Bool,
-  is_step: Bool,    // One tooth ends here and the next begins.
-  before: Percent,  // This and `after` come from the lines on each side.
+  has_storm: Bool = false,  // This is set later, from what happened to all the rows.
+  is_step: Bool,            // One tooth ends here and the next begins.
+  before: Percent,          // This and `after` come from the lines on each side.
   after: Percent,
   day_before: Percent,  // This and `day_after` are the single days on each side.
   day_after: Percent,

@@ -4,11 +4,16 @@ import server/scenarios { CommandResult, check_all_or_nothing, read_file, run_co
 // Two rows of 100 kW lose 1% a day for twelve days. Robots pass over both on the sixth night, but
 // only row A recovers.
 fn readings() -> Text {
-  var text = "time,row,energy_kwh,sunlight_w_m2,panel_temp_c,limited\n"
+  header + row_lines("A", day => 100 - day % 6) + row_lines("B", day => 100 - day)
+}
+
+const header = "time,row,energy_kwh,sunlight_w_m2,panel_temp_c,limited\n"
+
+fn row_lines(name: Str, energy_on: fn(Int) -> Int) -> Text {
+  var text = ""
   for day in 0..12 {
     for hour in 10..15 {
-      text.add("2026-03-{(day + 1).zero_pad(2)} {hour}:00,A,{100 - day % 6},1000,25,no\n")
-      text.add("2026-03-{(day + 1).zero_pad(2)} {hour}:00,B,{100 - day},1000,25,no\n")
+      text.add("2026-03-{(day + 1).zero_pad(2)} {hour}:00,{name},{energy_on(day)},1000,25,no\n")
     }
   }
 
@@ -85,6 +90,13 @@ test "adds up each row's loss, without the limited hours" with scenarios {
         .replace("12 10:00,B,89,1000,25,no", "12 10:00,B,20,1000,25,yes"),
     )
     expect listed("rows farm")[0] == "B,100.00,308.1,5.31,1,2,0"
+  })
+}
+
+test "a pass isn't blamed on a night when a storm hit another row" with scenarios {
+  with_farm(() => {
+    write_file("farm/readings.csv", readings() + row_lines("C", day => 100 - day - day / 6 * 5))
+    expect listed("passes farm").has("B,2026-03-06 23:00,Worn,unclear,94.56,94.56,0.23")
   })
 }
 

@@ -59,11 +59,15 @@ fn judge(gap: Gap, tolerance: Tolerance) -> Verdict {
     not gap.has_rain and gap.during.end - gap.during.start <= 72h
   }
 
+  // It isn't blamed for a storm's dust.
+  claim if gap.has_storm { not result.is_failure }
+
   // It's only praised for a recovery that's credited to it.
   claim if result is :cleaned { gap.is_recovery() and recoveries.cause_of(gap) is :robot(_) }
 
   // A pass that made no difference to plainly dirty panels is always exposed.
   claim if not gap.has_rain
+      and not gap.has_storm
       and gap.is_short()
       and gap.after == gap.before
       and gap.before + tolerance + gap.margin * 2 < 100
@@ -73,7 +77,9 @@ fn judge(gap: Gap, tolerance: Tolerance) -> Verdict {
 
   if not gap.is_short() { return :unmeasured }
   if gap.has_rain { return :rained }
-  if stayed_dirty(gap, tolerance) and removed_under_half(gap) and not gap.is_drop() {
+
+  is_new_dust = gap.has_storm or gap.is_drop()
+  if stayed_dirty(gap, tolerance) and removed_under_half(gap) and not is_new_dust {
     return if gap.is_recovery() { :weak } else { :no_effect }
   }
 

@@ -71,5 +71,5 @@ fn audit_row(row: Row, tracked: Performance, evidence: [Gap], settings: Settings
 
 fn track(row: Row, rain: [Period], settings: Settings) -> Performance {
   washes = row.passes.map(pass => pass.during()) + rain
-  performance.track(daily.measure(row.hours, washes, settings.heat_loss), washes)
+  performance.track(daily.measure(row.hours, washes, settings.heat_loss), washes, row.clean_kw)
 }

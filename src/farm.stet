@@ -3,8 +3,14 @@
 
 pub data Farm { rows: List<Row>, rain: List<Rain> }
 
-// A row of panels. Its hours and its passes are in order of time.
-pub data Row { name: Text, hours: List<Hour> = [], passes: List<Pass> = [] }
+// A row of panels. Its hours and its passes are in order of time. `clean_kw` is its rating,
+// if the operators gave one.
+pub data Row {
+  name: Text,
+  hours: List<Hour> = [],
+  passes: List<Pass> = [],
+  clean_kw: Kilowatts? = none,
+}
 
 pub data Hour { start: Moment, reading: Reading }
 
@@ -23,6 +29,7 @@ pub data Period { start: Moment, end: Moment }
 // These ranges only keep out what no instrument could have measured, such as a logger's -9999.
 // Meters and light sensors do read a little below zero at night.
 pub type Energy = F64 where -100.0 <= it <= 1_000_000.0, "must be from -100 to 1,000,000"
+pub type Kilowatts = F64 where 0.001 <= it <= 1_000_000.0, "must be from 0.001 to 1,000,000"
 pub type Sunlight = F64 where -50.0 <= it <= 2000.0, "must be from -50 to 2,000"
 pub type Celsius = F64 where -50.0 <= it <= 120.0, "must be from -50 to 120"
 pub type Millimeters = F64 where 0.0 <= it <= 2000.0, "must be from 0 to 2,000"

@@ -42,11 +42,16 @@ Analysis is cli.Cli {
 
 fn path_of(source: Source, folder: cli.File) -> Path { "{folder.path()}/{source.file_name}" }
 
+fn read_if_present(path: Path) -> Text? {
+  io.read_text(path) catch io.Error { reason: :missing, .. } { return none }
+}
+
 fn audit_folder(folder: cli.File, analysis: Analysis) -> Audit {
   farm = Records {
     readings: io.read_text(path_of(:readings, folder)),
     robots: io.read_text(path_of(:robots, folder)),
     rain: io.read_text(path_of(:rain, folder)),
+    ratings: read_if_present(path_of(:ratings, folder)),
   }.parse()
 
   audit.audit(farm, Settings {

@@ -100,6 +100,21 @@ test "a pass isn't blamed on a night when a storm hit another row" with scenario
   })
 }
 
+test "a rating shows up a row that was never clean" with scenarios {
+  with_farm(() => {
+    write_file("farm/ratings.csv", "row,clean_kw\nA,125\n")
+    expect listed("rows farm")[0] == "A,125.00,1650.0,22.00,1,0,0"
+  })
+}
+
+test "a rating in the wrong unit makes every day odd, and blames no robot" with scenarios {
+  with_farm(() => {
+    write_file("farm/ratings.csv", "row,clean_kw\nA,100000\n")
+    expect listed("rows farm")[1] == "A,100000.00,0.0,,0,0,12"
+    expect run_command("chart farm").stdout.contains("no day could be measured")
+  })
+}
+
 test "ranks the robots" with scenarios {
   with_farm(() => {
     expect listed("robots farm") == ["Worn,0.00,1,0,0,1,0", "Good,100.00,1,1,0,0,0"]

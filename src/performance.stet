@@ -3,16 +3,16 @@ import ./daily { Day }
 import ./farm { Period }
 import ./teeth { Point, Sawtooth }
 
-// `clean_kw` is the reference, which is none if no day was measured. `odd_days` counts the days
+// `clean_kw` is the reference, which takes a rating or a measured day. `odd_days` counts the days
 // that were left out because dust can't explain them.
 pub data Performance { clean_kw: F64?, sawtooth: Sawtooth, odd_days: Int }
 
-pub fn track(days: [Day], washes: [Period]) -> Performance {
+pub fn track(days: [Day], washes: [Period], rated_kw: F64? = none) -> Performance {
   if days.is_empty() {
-    return Performance { clean_kw: none, sawtooth: teeth.fit([]), odd_days: 0 }
+    return Performance { clean_kw: rated_kw, sawtooth: teeth.fit([]), odd_days: 0 }
   }
 
-  clean_kw = estimate_clean_kw(days, washes)
+  clean_kw = rated_kw else estimate_clean_kw(days, washes)
   sawtooth = fit_against(clean_kw, days, washes)
   Performance { clean_kw, odd_days: days.size - sawtooth.points.size, sawtooth }
 }

@@ -2,17 +2,19 @@
 import csv
 import time
 import ./farm {
-  Celsius, Energy, Farm, Hour, Millimeters, Output, Pass, Period, Rain, Reading, Row, Sunlight,
+  Celsius, Energy, Farm, Hour, Kilowatts, Millimeters, Output, Pass, Period, Rain, Reading, Row,
+  Sunlight,
 }
 
 pub table Source | file_name: Str {
   readings       | "readings.csv"
   robots         | "robots.csv"
   rain           | "rain.csv"
+  ratings        | "ratings.csv"
 }
 
 // The text of each file.
-pub data Records { readings: Text, robots: Text, rain: Text }
+pub data Records { readings: Text, robots: Text, rain: Text, ratings: Text? = none }
 
 pub data BadRecord { source: Source, problem: Text }
 
@@ -29,14 +31,18 @@ data ReadingLine {
 
 data RobotLine { time: Text, robot: Name, row: Name }
 data RainLine { time: Text, rain_mm: Millimeters }
+data RatingLine { row: Name, clean_kw: Kilowatts }
 
 ReadingLine is csv.Csv
 RobotLine is csv.Csv
 RainLine is csv.Csv
+RatingLine is csv.Csv
 
 table BadLine     | message: Str {
   not_a_time      | "the time must be local, and look like 2026-03-01 09:00"
   not_on_the_hour | "a reading covers one hour, so its time must be on the hour"
+  unknown_row     | "no other file names this row"
+  rated_twice     | "this row already has a rating"
 }
 
 pub fn Records.parse(self) -> Farm {
@@ -53,6 +59,14 @@ pub fn Records.parse(self) -> Farm {
     pass = Pass { at: parse_time(line.time), robot: line.robot }
     rows.get_or_insert_by(line.row, () => Row { name: line.row }).passes.push(pass)
   })
+
+  if @ratings is some(ratings) {
+    each_line<RatingLine>(:ratings, ratings, line => {
+      edit row = rows.get(line.row) else fail BadLine.unknown_row
+      if row.clean_kw is not none { fail BadLine.rated_twice }
+      row.clean_kw = line.clean_kw
+    })
+  }
 
   Farm { rows: rows.map((_, row) => in_order(row)), rain: parse_rain(@rain) }
 }

@@ -71,3 +71,10 @@ test "a file without its header isn't taken for an empty one" {
   expect problem(Records { ..records(), rain: each("", "2026-03-01,5") })
     == "rain.csv: the first line must name the column time"
 }
+
+test "a rating has to be for a known row, and its only one" {
+  expect problem(Records { ..records(), ratings: "row,clean_kw\nZ,50" })
+    == "ratings.csv: line 2: no other file names this row"
+  expect problem(Records { ..records(), ratings: "row,clean_kw\nA,50\nA,51" })
+    == "ratings.csv: line 3: this row already has a rating"
+}

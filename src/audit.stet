@@ -1,5 +1,6 @@
 // Works out everything that the tables and the chart show.
 import ./daily { HeatLoss }
+import ./drift { Drift }
 import ./farm { Farm, Millimeters, Period, Rain, Row }
 import ./gaps { Gap }
 import ./losses { DayLoss, Loss }
@@ -9,7 +10,14 @@ import ./recoveries { Recovery }
 import ./storms
 import ./verdicts { JudgedPass, Tolerance }
 
-pub data Settings { heat_loss: HeatLoss, min_rain_mm: Millimeters, clean_within: Tolerance }
+pub data Settings {
+  heat_loss: HeatLoss,
+  min_rain_mm: Millimeters,
+  clean_within: Tolerance,
+  clean_row: Text? = none,
+}
+
+pub data UnusableCleanRow { name: Text }
 
 // The row that lost the most energy comes first. `rain` is only the rain that was enough to wash
 // panels.
@@ -31,7 +39,8 @@ pub fn RowAudit.failures(self) -> Int { @passes.count(judged => judged.verdict.i
 pub fn audit(farm: Farm, settings: Settings) -> Audit {
   rain = washing_rain(farm.rain, settings.min_rain_mm)
   count = farm.rows.size
-  tracked = farm.rows.map(row => track(row, rain, settings))
+  shared_drift = find_drift(farm.rows, rain, settings)
+  tracked = farm.rows.map(row => track(row, rain, shared_drift, settings))
   evidence = List.filled_by(count, i => gaps.find(tracked[i].sawtooth, farm.rows[i].passes, rain))
   storm_dates = storms.find(evidence)
   var rows = List.filled_by(count, i => {
@@ -69,7 +78,20 @@ fn audit_row(row: Row, tracked: Performance, evidence: [Gap], settings: Settings
   }
 }
 
-fn track(row: Row, rain: [Period], settings: Settings) -> Performance {
-  washes = row.passes.map(pass => pass.during()) + rain
-  performance.track(daily.measure(row.hours, washes, settings.heat_loss), washes, row.clean_kw)
+fn washes_of(row: Row, rain: [Period]) -> List<Period> {
+  row.passes.map(pass => pass.during()) + rain
+}
+
+fn find_drift(rows: [Row], rain: [Period], settings: Settings) -> Drift? {
+  name = try settings.clean_row
+  row = rows.first_where(other => other.name == name) else fail UnusableCleanRow { name }
+  days = daily.measure(row.hours, washes_of(row, rain), settings.heat_loss)
+  Drift.of(days) else fail UnusableCleanRow { name }
+}
+
+fn track(row: Row, rain: [Period], shared_drift: Drift?, settings: Settings) -> Performance {
+  washes = washes_of(row, rain)
+  var days = daily.measure(row.hours, washes, settings.heat_loss)
+  if shared_drift is some(known) { days = known.cancel(days) }
+  performance.track(days, washes, row.clean_kw)
 }

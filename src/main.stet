@@ -2,7 +2,7 @@
 import cli
 import io
 import system
-import ./audit { Audit, Settings }
+import ./audit { Audit, Settings, UnusableCleanRow }
 import ./chart
 import ./daily { HeatLoss }
 import ./farm { Millimeters }
@@ -25,6 +25,7 @@ data Destination {
 }
 
 data Analysis {
+  clean_row: Text?,               // a row that's washed every day, to compare the others with
   clean_within: Tolerance = 2.0,  // panels that lose no more than this are clean
   heat_loss: HeatLoss = 0.35,     // percentage of output that panels lose for each degree C
   min_rain: Millimeters = 1.0,    // least rain that can wash panels
@@ -35,6 +36,7 @@ Options is cli.Cli { command as "COMMAND" }
 Destination is cli.Cli { out as "-o --out FILE" }
 
 Analysis is cli.Cli {
+  clean_row as "--clean-row NAME",
   clean_within as "--clean-within PERCENT",
   heat_loss as "--heat-loss PERCENT",
   min_rain as "--min-rain MM"
@@ -58,6 +60,7 @@ fn audit_folder(folder: cli.File, analysis: Analysis) -> Audit {
     heat_loss: analysis.heat_loss,
     min_rain_mm: analysis.min_rain,
     clean_within: analysis.clean_within,
+    clean_row: analysis.clean_row,
   })
 }
 
@@ -101,6 +104,7 @@ fn main() -> u8 {
   run(options.command) catch e {
     return match e {
       BadRecord(bad) => report(1, "{bad.source.file_name}: {bad.problem}")
+      UnusableCleanRow(row) => report(2, "--clean-row: row {row.name} has no measured day")
       cli.Error(error) => cli.report(error)
       io.Error(error) => report(2, "{error}")
     }

@@ -115,6 +115,17 @@ test "a rating in the wrong unit makes every day odd, and blames no robot" with 
   })
 }
 
+test "a decline that the clean row shares isn't dust" with scenarios {
+  with_farm(() => {
+    write_file("farm/readings.csv", readings() + row_lines("Washed", day => 200 - 2 * day))
+    expect listed("rows farm --clean-row Washed").has("B,94.50,0.0,0.00,0,0,0")
+    expect run_command("list rows farm --clean-row Z") == CommandResult {
+      exit_code: 2,
+      stderr: "sawtooth: --clean-row: row Z has no measured day\n",
+    }
+  })
+}
+
 test "ranks the robots" with scenarios {
   with_farm(() => {
     expect listed("robots farm") == ["Worn,0.00,1,0,0,1,0", "Good,100.00,1,1,0,0,0"]

@@ -41,11 +41,10 @@ fn near_top(values: [F64]) -> F64 {
 }
 
 // Outside this range, something is wrong with the row or with a sensor.
-const least_believable = 20.0
-const most_believable = 125.0
+pub fn is_believable(performance: F64) -> Bool { 20.0 <= performance <= 125.0 }
 
 fn fit_against(clean_kw: F64, days: [Day], washes: [Period]) -> Sawtooth {
-  believable = days.filter(day => least_believable <= percent(day, clean_kw) <= most_believable)
+  believable = days.filter(day => is_believable(percent(day, clean_kw)))
   points = to_points(believable, clean_kw, washes)
   noise = teeth.estimate_scatter(points).noise
   var kept = List<Day>()

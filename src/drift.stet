@@ -1,0 +1,27 @@
+// Uses a row that's kept clean to cancel what moves every row alike but isn't dust, such as the
+// seasons or a dirty light sensor.
+import time
+import ./daily { Day }
+import ./performance
+import ./teeth
+
+// For each date, the clean row's capacity as a share of its usual one.
+pub type Drift { shares: Map<time.Date, F64> }
+
+// Returns none if the clean row has no measured day.
+pub fn Drift.of(clean_days: [Day]) -> Drift? {
+  if clean_days.is_empty() { return none }
+  usual_kw = teeth.median(clean_days.map(day => day.capacity_kw))
+  var shares =
+    Map.of(clean_days, day => (time.date(day.measured.start), day.capacity_kw / usual_kw))
+  shares.retain((_, share) => performance.is_believable(100.0 * share))
+  Drift { shares }
+}
+
+// Leaves out the days on which the clean row can't be compared with.
+pub fn Drift.cancel(self, days: [Day]) -> List<Day> {
+  days.filter_map(day => {
+    share = try @shares.get(time.date(day.measured.start))
+    some(Day { ..day, capacity_kw: day.capacity_kw / share })
+  })
+}

@@ -1,0 +1,57 @@
+import ./audit { Settings }
+import ./farm { Energy, Farm, Hour, Output, Pass, Period, Rain, Row }
+import ./helpers { at }
+import ./tables { Topic }
+
+table Level    | energy_kwh: Energy {
+  tiny         | 1e-320
+  low          | 25.0
+  dusty        | 90.0
+  nearly_clean | 98.0
+  clean        | 100.0
+  high         | 120.0
+  huge         | 1_000_000.0
+}
+
+type RowNumber = Int where 0 <= it <= 1
+type Event = day(Level, Level) | pass(RowNumber) | rain | wait(u16)
+
+fn farm_after(events: [Event]) -> Farm {
+  var built = Farm { rows: [Row { name: "A" }, Row { name: "B" }], rain: [] }, today = 1
+  built.rows[0].hours.push(Hour { start: at(0, 12), reading: :limited })
+  for event in events {
+    match event {
+      :day(a, b) => {
+        for i, level in [a, b] {
+          output = Output { energy_kwh: level.energy_kwh, sunlight: 900.0, panel_celsius: 50.0 }
+          for hour in 11..13 {
+            built.rows[i].hours.push(Hour { start: at(today, hour), reading: :producing(output) })
+          }
+        }
+
+        today += 1
+      }
+      :pass(i) => built.rows[i].passes.push(Pass { at: at(today, 2), robot: "R{i}" })
+      :rain =>
+        built.rain.push(Rain { during: Period { start: at(today, 3), end: at(today, 4) }, mm: 5.0 })
+      :wait(days) => today += days
+    }
+  }
+
+  built
+}
+
+test "any history can be drawn and listed" (events: List<Event>, has_clean_row: Bool) {
+  chosen = Settings {
+    heat_loss: 0.35,
+    min_rain_mm: 1.0,
+    clean_within: 2.0,
+    clean_row: if has_clean_row and events.any(event => event is :day(_, _)) { "B" } else { none },
+  }
+
+  found = audit.audit(farm_after(events), chosen)
+  expect found.robots.sum(standing => standing.passes.size)
+    == events.count(event => event is :pass(_))
+  output = draw(found) + Topic.all.map(topic => tables.write(topic, found)).join("")
+  expect not output.contains("NaN") and not output.lower_ascii().contains("infinity")
+}

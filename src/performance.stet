@@ -23,8 +23,12 @@ pub fn track(days: [Day], washes: [Period], rated_kw: F64? = none) -> Performanc
 fn estimate_clean_kw(days: [Day], washes: [Period]) -> F64 {
   rough_kw = near_top(days.map(day => day.capacity_kw))
   rough = fit_against(rough_kw, days, washes)
+
+  // A tooth of a single day has nothing to confirm it.
+  confirmed = rough.teeth.filter(tooth => tooth.end - tooth.first > 1)
+  trusted = if confirmed.is_empty() { rough.teeth } else { confirmed }
   var peaks = List<F64>()
-  for tooth in rough.teeth {
+  for tooth in trusted {
     for i, point in rough.points[tooth.first..tooth.end] {
       if i == 0 or point.follows_wash { peaks.push(tooth.line.percent_at(point.measured.middle())) }
     }

@@ -39,3 +39,9 @@ test "no days give no reference, and one day is its own" {
   expect tracked([]).clean_kw is none
   expect tracked([42.0]).is_rated(42.0)
 }
+
+test "a spike on the first or the last day doesn't become the reference" {
+  spike = each(0, 9)
+  expect tracked(List.filled_by(10, day => if day == spike { 55.0 } else { 50.0 }), [5])
+    .is_rated(50.0)
+}

@@ -105,8 +105,8 @@ fn ReadingLine.reading(self) -> Reading {
   sunlight = @sunlight_w_m2 else return :missing
   panel_celsius = @panel_temp_c else return :missing
 
-  // Dust never stops a row altogether, so this is night or an outage.
-  if energy_kwh <= 0.0 or sunlight <= 0.0 { return :idle }
+  // Dust never stops a row altogether, so less than 1 Wh is night or an outage.
+  if energy_kwh < 0.001 or sunlight <= 0.0 { return :idle }
   :producing(Output { energy_kwh, sunlight, panel_celsius })
 }
 

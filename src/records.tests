@@ -22,7 +22,7 @@ test "an hour is producing, limited, idle or missing" {
     == :producing(Output { energy_kwh: 30.5, sunlight: 700.0, panel_celsius: 45.0 })
   expect reading_of("{each("30,700,45", "0,700,45", ",,")},{each("true", "TRUE", "1", "yes")}")
     == :limited
-  expect reading_of(each("0,700,45,0", "-0.02,-3,18,no")) == :idle
+  expect reading_of(each("0,700,45,0", "-0.02,-3,18,no", "5e-324,2000,0,no")) == :idle
   expect reading_of(each(",700,45,0", "30,,45,0", "30,700,,0")) == :missing
 }
 

@@ -9,11 +9,15 @@ import ./svg { Block, Spot, left_edge }
 
 const title = "Dust and cleaning sawtooth"
 
-pub fn draw(found: Audit) -> Text {
+pub type RowCount = Size where it >= 1, "must be at least 1"
+
+// With `worst`, only that many rows are drawn, but the totals and the ranking still cover them all.
+pub fn draw(found: Audit, worst: RowCount? = none) -> Text {
   scales = shared_axes(found.rows)
   var blocks: List<Block> = [header(found, scales), league.draw(found.robots), marks.key()]
-  for row in found.rows { blocks.push(panel.draw(row, found.rain, scales)) }
-  blocks.push(Block { height: 20.0, shapes: [] })
+  shown = found.rows.first_items(worst else found.rows.size)
+  for row in shown { blocks.push(panel.draw(row, found.rain, scales)) }
+  blocks.push(footer(found.rows.size - shown.size))
   svg.page(title, blocks)
 }
 
@@ -58,4 +62,10 @@ fn robot_summary(found: Audit) -> Text {
   failures = found.robots.sum(standing => standing.failures())
   noun = if passes == 1 { "pass" } else { "passes" }
   "{failures.with_commas()} of {passes.with_commas()} robot {noun} clearly failed to clean dirty panels."
+}
+
+fn footer(rows_left_out: Int) -> Block {
+  if rows_left_out == 0 { return Block { height: 20.0, shapes: [] } }
+  note = "Not drawn: {rows_left_out.with_noun("more row", "more rows")}."
+  Block { height: 50.0, shapes: [svg.text(Spot(left_edge, 24.0), note, :body, :muted)] }
 }

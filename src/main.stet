@@ -15,13 +15,14 @@ import ./verdicts { Tolerance }
 data Options { command: Command }
 
 type Command =
-  | chart(folder: cli.File, Destination, Analysis)  // draw the records in FOLDER as SVG
+  | chart(folder: cli.File, Drawing, Analysis)  // draw the records in FOLDER as SVG
   // print robots, rows, days, declines, recoveries or passes as CSV
   | list(topic: Topic, folder: cli.File, Analysis)
   | sample(folder: cli.File)  // save a made-up farm's records in a new folder
 
-data Destination {
-  out: cli.File?,  // save the chart here, and don't print it
+data Drawing {
+  out: cli.File?,          // save the chart here, and don't print it
+  worst: chart.RowCount?,  // draw only the N rows that lost the most
 }
 
 data Analysis {
@@ -33,7 +34,7 @@ data Analysis {
 
 Options is cli.Cli { command as "COMMAND" }
 
-Destination is cli.Cli { out as "-o --out FILE" }
+Drawing is cli.Cli { out as "-o --out FILE", worst as "--worst N" }
 
 Analysis is cli.Cli {
   clean_row as "--clean-row NAME",
@@ -77,14 +78,14 @@ fn save_sample(folder: cli.File) {
 
 fn run(command: Command) {
   match command {
-    :chart(folder, destination, analysis) => {
-      out = destination.out?.path()
+    :chart(folder, drawing, analysis) => {
+      out = drawing.out?.path()
       if out is some(path)
           and Source.all.any(source => io.is_same_file(path, path_of(source, folder))) {
         fail cli.invalid("sawtooth", "--out is one of the records")
       }
 
-      picture = chart.draw(audit_folder(folder, analysis))
+      picture = chart.draw(audit_folder(folder, analysis), drawing.worst)
       io.save_or_print(out, add => add(picture))
     }
     :list(topic, folder, analysis) => {

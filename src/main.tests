@@ -196,3 +196,12 @@ test "the chart ranks the robots, and escapes their names" with scenarios {
     expect not picture.contains("<W")
   })
 }
+
+test "a chart of the worst rows still ranks every robot" with scenarios {
+  with_farm(() => {
+    picture = run_command("chart farm --worst 1").stdout
+    expect picture.contains(">Row B<") and not picture.contains(">Row A<")
+    expect picture.contains(">Good</text>") and picture.contains("Not drawn: 1 more row.")
+    expect run_command("chart farm --worst 9") == run_command("chart farm")
+  })
+}

@@ -9,7 +9,7 @@ import ./svg { Block, Spot, left_edge }
 
 const title = "Dust and cleaning sawtooth"
 
-pub type RowCount = Size where it >= 1, "must be at least 1"
+pub type RowCount = Int where it >= 1
 
 // With `worst`, only that many rows are drawn, but the totals and the ranking still cover them all.
 pub fn draw(found: Audit, worst: RowCount? = none) -> Text {
@@ -40,12 +40,14 @@ fn shared_axes(rows: [RowAudit]) -> Axes {
 fn header(found: Audit, scales: Axes) -> Block {
   loss = losses.total(found.rows.map(row => row.loss))
   cost: Text = if loss.percent() is some(percent) {
-    "Dust took {panel.energy(loss.lost_wh)}, or {percent.to_fixed(1)}% of what clean panels would have made."
+    share = "{percent.to_fixed(1)}% of what clean panels would have made"
+    "Dust took {panel.energy(loss.lost_wh)}, or {share}."
   } else {
     "No day could be measured."
   }
 
-  scope = "{found.rows.size.with_noun("row", "rows")}, {long_date(scales.first)} to {long_date(scales.last)}."
+  dates = "{long_date(scales.first)} to {long_date(scales.last)}"
+  scope = "{found.rows.size.with_noun("row", "rows")}, {dates}."
   Block {
     height: 108.0,
     shapes: [
@@ -61,7 +63,8 @@ fn robot_summary(found: Audit) -> Text {
   if passes == 0 { return "No robot passes were logged." }
   failures = found.robots.sum(standing => standing.failures())
   noun = if passes == 1 { "pass" } else { "passes" }
-  "{failures.with_commas()} of {passes.with_commas()} robot {noun} clearly failed to clean dirty panels."
+  counts = "{failures.with_commas()} of {passes.with_commas()}"
+  "{counts} robot {noun} clearly failed to clean dirty panels."
 }
 
 fn footer(rows_left_out: Int) -> Block {

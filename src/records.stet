@@ -68,7 +68,10 @@ pub fn Records.parse(self) -> Farm {
     })
   }
 
-  Farm { rows: rows.map((_, row) => in_order(row)), rain: parse_rain(@rain) }
+  var ordered = List<Row>()
+  for _, row in take rows { ordered.push(in_order(row)) }
+
+  Farm { rows: ordered, rain: parse_rain(@rain) }
 }
 
 fn each_line<T: csv.Csv + Owned>(source: Source, text: Str, handle: fn(T) fails BadLine) {

@@ -23,7 +23,7 @@ pub fn cause_of(gap: Gap) -> Cause {
   }
 
   // A robot that passed alone, in dry weather and between close measurements, gets its credit.
-  claim if not gap.has_rain and gap.is_short() and gap.passes.size > 0 {
+  claim if not gap.has_rain and gap.during.end - gap.during.start <= 72h and gap.passes.size > 0 {
     (result is :robot(_)) == gap.passes.all(pass => pass.robot == gap.passes[0].robot)
   }
 

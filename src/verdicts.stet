@@ -68,7 +68,7 @@ fn judge(gap: Gap, tolerance: Tolerance) -> Verdict {
   // A pass that made no difference to plainly dirty panels is always exposed.
   claim if not gap.has_rain
       and not gap.has_storm
-      and gap.is_short()
+      and gap.during.end - gap.during.start <= 72h
       and gap.after == gap.before
       and gap.before + tolerance + gap.margin * 2 < 100
       and max(gap.day_before, gap.day_after) + tolerance < 100 {

@@ -1,4 +1,5 @@
 // These tests run the real main on a simulated machine.
+import time
 import server/scenarios { CommandResult, check_all_or_nothing, read_file, run_command, write_file }
 
 // Two rows of 100 kW lose 1% a day for twelve days. Robots pass over both on the sixth night, but
@@ -203,5 +204,81 @@ test "a chart of the worst rows still ranks every robot" with scenarios {
     expect picture.contains(">Row B<") and not picture.contains(">Row A<")
     expect picture.contains(">Good</text>") and picture.contains("Not drawn: 1 more row.")
     expect run_command("chart farm --worst 9") == run_command("chart farm")
+  })
+}
+
+// Gives the farm a single row, A1, which makes these kW for two hours a day from 1 March.
+fn write_row(capacities: [F64]) {
+  var text = "{header}"
+  for day, kw in capacities {
+    for hour in 11..13 {
+      text.add("{time_on(day, hour)},A1,{kw.to_fixed(1)},1000,25,false\n")
+    }
+  }
+
+  write_file("farm/readings.csv", text)
+}
+
+fn time_on(day: Int, hour: Int) -> Text {
+  first_date = time.Date { year: 2026, month: 3, day: 1 }
+  records.format_time(first_date.start_of_day() + 24h * day + 1h * hour)
+}
+
+fn falling(from_kw: F64, daily_kw: F64, days: Size) -> List<F64> {
+  List.filled_by(days, day => from_kw - daily_kw * F64(day))
+}
+
+fn log_of(robot: Str, passes: Int, every_nights: Int = 1) -> Text {
+  var text = "time,robot,row\n"
+  for pass in 1..=passes {
+    text.add("{time_on(pass * every_nights - 1, 22)},{robot},A1\n")
+  }
+
+  text
+}
+
+test "a dead robot's nightly passes don't hide the dust that rain shows up" with scenarios {
+  with_farm(() => {
+    write_row(falling(90.0, 0.3, days: 27) + falling(100.0, 0.3, days: 3))
+    write_file("farm/robots.csv", log_of("Oryx", passes: 29))
+    write_file("farm/rain.csv", "time,rain_mm\n2026-03-27 20:00,20\n")
+    expect listed("rows farm") == ["A1,100.00,752.4,12.54,26,0,0"]
+    expect listed("robots farm") == ["Oryx,0.00,29,0,0,26,2"]
+    expect run_command("chart farm").stdout
+      .contains("752 kWh lost to dust (12.5%) · 26 of 29 passes failed")
+  })
+}
+
+test "a dead robot's nightly passes don't hide the dust that another removes" with scenarios {
+  with_farm(() => {
+    write_row(falling(90.0, 0.2, days: 60) + falling(100.0, 0.2, days: 5))
+    write_file("farm/robots.csv", log_of("Oryx", passes: 59) + "2026-04-29 22:00,Falcon,A1\n")
+    expect listed("rows farm") == ["A1,100.00,1912.0,14.71,59,0,0"]
+  })
+}
+
+test "a dead robot's weekly passes don't lower the reference" with scenarios {
+  with_farm(() => {
+    write_row(falling(100.0, 0.5, days: 57))
+    write_file("farm/robots.csv", log_of("Oryx", passes: 8, every_nights: 7))
+    expect listed("rows farm") == ["A1,100.00,1596.0,14.00,8,0,0"]
+  })
+}
+
+test "a row that only declines was clean at first, even if its last day is high" with scenarios {
+  with_farm(() => {
+    write_file("farm/robots.csv", log_of("Oryx", passes: 19))
+    write_row(falling(100.0, 1.0, days: 20))
+    expect listed("rows farm") == ["A1,100.00,380.0,9.50,16,0,0"]
+    write_row(falling(100.0, 1.0, days: 20) + [110.0])
+    expect listed("rows farm") == ["A1,100.00,380.0,9.05,16,0,0"]
+  })
+}
+
+test "a row that nightly passes hold level keeps that level through a high week" with scenarios {
+  with_farm(() => {
+    write_row(List.filled_by(100, day => if 40 <= day < 47 { 106.0 } else { 100.0 }))
+    write_file("farm/robots.csv", log_of("Falcon", passes: 99))
+    expect listed("rows farm") == ["A1,100.00,0.0,0.00,0,0,0"]
   })
 }

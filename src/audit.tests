@@ -1,3 +1,5 @@
+import random
+import ./farm { Hour, Output, Pass }
 import ./helpers { at, is_near }
 import ./sample
 
@@ -60,4 +62,90 @@ test "the order of the readings changes no finding" {
   var changed = copy original
   changed.readings = "{lines[0]}\n{lines[1..].reversed().join("\n")}"
   expect audit(changed.parse(), defaults) == audit(original.parse(), defaults)
+}
+
+// Audits an unrated row that makes these kW for two hours a day. A pass comes in the night before
+// each of the `passed` days, and rain before each of the `rained` ones.
+fn audit_of(capacities: [F64], passed: [Int], rained: [Int] = []) -> RowAudit {
+  var row = Row { name: "A1", passes: passed.map(day => Pass { at: at(day, 2), robot: "R1" }) }
+  for day, kw in capacities {
+    output = Output { energy_kwh: kw, sunlight: 1000.0, panel_celsius: 25.0 }
+    for hour in 11..13 {
+      row.hours.push(Hour { start: at(day, hour), reading: :producing(output) })
+    }
+  }
+
+  rain = rained.map(day => Rain { during: Period { start: at(day, 3), end: at(day, 4) }, mm: 5.0 })
+  audit(Farm { rows: [row], rain }, defaults).rows[0]
+}
+
+fn schedule(days: Int, every_days: Int = 1) -> List<Int> {
+  List.filled_by((days - 1) / every_days, i => (i + 1) * every_days)
+}
+
+fn with_noise(capacities: [F64], noise_kw: F64, seed: Int) -> List<F64> {
+  var rng = random.new(seed)
+  capacities.map(kw => kw + noise_kw * rng.normal())
+}
+
+type UpToTen = Int where 0 <= it <= 10
+type Hundredths = Int where 10 <= it <= 30
+type DustyDays = Int where 20 <= it <= 60
+type Interval = Int where 1 <= it <= 7
+
+// A row of 100 kW starts out with some dust, and gathers more. It may then stay as it is in calm
+// weather, or be washed for once and start to decline again.
+data Neglect { first_dust: UpToTen, daily_dust: Hundredths, days: DustyDays, ending: Ending }
+type Ending = dusty | calm(DustyDays) | washed(UpToTen)
+
+fn Neglect.decline(self, from_kw: F64, days: Size) -> List<F64> {
+  List.filled_by(days, day => from_kw - F64(@daily_dust * day) / 100.0)
+}
+
+fn Neglect.capacities(self) -> List<F64> {
+  dusty = @decline(F64(100 - @first_dust), @days)
+  match @ending {
+    :dusty => dusty
+    :calm(days) => dusty + List.filled(days, dusty[@days - 1])
+    :washed(days) => dusty + @decline(100.0, 2 + days)  // A single high day isn't believed.
+  }
+}
+
+test "washes that do nothing hide no dust" (neglect: Neglect, interval: Interval, is_rain: Bool) {
+  capacities = neglect.capacities()
+  washed = schedule(capacities.size, interval)
+  found = if is_rain { audit_of(capacities, [], washed) } else { audit_of(capacities, washed) }
+
+  best_kw = capacities.max() else panic("there are days")
+  expect found.performance.clean_kw is some(clean_kw) and is_near(clean_kw, best_kw, 0.01)
+  expect is_near(found.loss.lost_kwh() / capacities.sum(kw => 2.0 * (best_kw - kw)), 1.0, 0.005)
+  for i, judged in found.passes {
+    dust = 100.0 * (1.0 - max(capacities[washed[i] - 1], capacities[washed[i]]) / best_kw)
+    if dust <= 2.0 { expect not judged.verdict.is_failure }
+    if dust >= 4.0 { expect judged.verdict.is_failure }
+  }
+}
+
+test "a year of dead passes doesn't lower the reference, even where noise looks like a recovery" {
+  decline = List.filled_by(365, day => 100.0 - 0.15 * F64(day))
+  capacities = with_noise(decline, each(0.25, 1.0), seed: each(0..12))
+  logged_kw = audit_of(capacities, schedule(365)).performance.clean_kw else panic("it has days")
+  unlogged_kw = audit_of(capacities, []).performance.clean_kw else panic("it has days")
+  expect logged_kw >= unlogged_kw and is_near(logged_kw, 100.0, 2.0)
+}
+
+test "a high week makes no failures of the passes that hold a row level, even if they then die" {
+  high_from = each(0, 5, 26, 53)
+  daily_dust = each(0.0, 0.3)
+  readings = List.filled_by(100, day => {
+    if high_from <= day < high_from + 7 {
+      106.0
+    } else {
+      100.0 - daily_dust * F64(max(day - 69, 0))
+    }
+  })
+
+  found = audit_of(with_noise(readings, each(0.0, 0.25, 1.0), seed: each(0..6)), schedule(100))
+  expect found.performance.clean_kw is some(clean_kw) and is_near(clean_kw, 100.0, 1.5)
+  expect not found.passes[..69].any(judged => judged.verdict.is_failure)
 }

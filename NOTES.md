@@ -1,9 +1,7 @@
 # Notes
 
 ## Open questions
-- **How do we learn that output was limited?** SPEC.md lists no such record. Each reading has to say so, in a `limited` column. A limit that isn't marked, and that lasts for most of a day, can look like dust.
-- **Who gets a recovery when rain and a robot came together?** Rain does, since the operators want proof of the robots, and that night gives none. If two different robots passed, the cause is unknown.
-- **What is the clean reference?** SPEC.md lists no such record either. It's the row's own best after a wash, unless ratings.csv or `--clean-row` says better. Without a clean row, a seasonal dip of more than `--clean-within` looks like dust, and passes over panels that are really clean can then be marked as failures. A lasting electrical fault does the same, even with one.
+- **Is a short high spell clean panels, or a bad sensor?** Without a rating the records can't say, and rules 3 and 7 pull opposite ways. It's taken as a bad sensor on a level row, and as clean panels on a declining one. README.md gives the rule, and the case on each side that it gets wrong.
 
 ## Rules that must always hold
 1. Hours when output was deliberately limited never count as dust loss.
@@ -12,15 +10,19 @@
 4. No robot is credited for a row that it didn't pass over, or for what rain may have done.
 5. No robot is blamed without measurements from just before and just after its pass.
 6. Every logged pass gets one verdict, and the robot that removed the least dust is ranked first.
+7. Passes that do nothing while dust builds up never hide that dust, or the energy that it took.
 
 ## Other rules
 - A day is measured from its hours with at least 200 W/m², and needs two. An hour that's more than 5% from the day's median is left out.
 - A day with a pass or rain in it is measured on the sunnier side of that. Rain with only a date leaves its whole day unmeasured.
+- Only the readings say which hours were limited. A limit that isn't marked, and that lasts for most of a day, can look like dust.
 - An hour with less than 1 Wh is night or an outage, and isn't dust loss.
 - A day is odd, and left out, if it's outside 20% to 125% of the reference, or is a lone spike or dip that no wash explains.
-- An estimated reference passes over the top tenth of a row's peaks.
+- An estimated reference passes over the top tenth of a row's peaks. A peak is the start of a decline, or the day after a wash while the row is level. A single high day never sets the reference.
+- A level stretch is at the row's usual best unless it starts clearly a point or more below it.
 - With `--clean-row`, a day on which that row wasn't measured is left out of every row.
-- A recovery is a step up of at least one point and two standard errors. "Clearly", in a verdict, also means by two standard errors.
+- A recovery is a step up of at least one point and two standard errors. "Clearly", in a verdict or in the rule for a level row, also means by two standard errors.
+- Rain gets a recovery that it shares with a robot. If two different robots passed, the cause is unknown.
 - A recovery between measurements that are more than 72 hours apart is never a robot's.
 - Rain washes if the records within 12 hours of it add up to `--min-rain`. Lighter rain is ignored.
 - A dust storm is a sudden drop in at least a fifth of the rows. No pass fails on that night, or on one when its own row dropped.

@@ -55,8 +55,28 @@ Leave a missing number blank.
     row,clean_kw
     A1,52.0
 
+## The clean reference
+
 A row with no rating is taken to be clean at its best after a wash, so if it never got clean, its
-loss is understated. Whatever else lowers output for weeks looks like dust. `--clean-row` cancels
+loss is understated. A pass or rain only counts for this if it brought a recovery, or if the row was
+level. So a dead robot's passes over a declining row don't lower the reference, and a row that
+nightly passes hold level keeps that level, even if one week in a hundred days reads too high.
+
+**A row is level where it stays at its usual best for 14 measured days or more, from one step to the
+next, and doesn't clearly fall by one percentage point in all that time.** Its usual best is its
+best apart from the top tenth of its days. Anywhere else, it counts as declining.
+
+That rule has a limit on each side:
+- A dirty row that falls by less than that looks just like a clean one. Its dust stays hidden,
+  unless it's seen cleaner on over a tenth of its days. Noise raises the limit: with 1% of daily
+  noise, it takes a fall of about 2 points in a month.
+- On a clean row that drifts down by more than that, a week that reads too high can become the
+  reference, just as it can with an empty robot log. Passes over clean panels then look like failures.
+
+A rating avoids both.
+
+**A seasonal dip with no clean row, or a lasting electrical fault, can make passes over clean panels
+look like failures,** because whatever lowers output for weeks looks like dust. `--clean-row` cancels
 what all rows share, such as the seasons or a drifting sensor, but not one row's broken string.
 
 ## Verdicts
@@ -85,5 +105,6 @@ Proved, for calls that return:
 
 Only tested: reading the files, measuring the days, the clean reference, the fit, finding what
 happened between two measurements, the totals and scores, and the tables and the picture. The tests
-hold the verdicts and the lost energy against simulated farms whose real dust is known. No real
-farm's records have been tried. The ranges of the numbers are checked as they're read.
+hold the verdicts and the lost energy against simulated farms whose real dust is known, and against
+generated rows whose passes or rain do nothing. No real farm's records have been tried. The ranges of
+the numbers are checked as they're read.

@@ -1,6 +1,7 @@
 // Compares a row's days with its clean reference, and fits their sawtooth.
 import ./daily { Day }
 import ./farm { Period }
+import ./gaps
 import ./teeth { Point, Sawtooth }
 
 // `clean_kw` is the reference, which takes a rating or a measured day. `odd_days` counts the days
@@ -17,13 +18,55 @@ pub fn track(days: [Day], washes: [Period], rated_kw: F64? = none) -> Performanc
   Performance { clean_kw, odd_days: days.size - sawtooth.points.size, sawtooth }
 }
 
+// A wash only shows what clean is if it brought a recovery, or held the row level. The others are
+// left out, or a dead robot's many passes would outnumber the few days when the row was clean.
+fn estimate_clean_kw(days: [Day], washes: [Period]) -> F64 {
+  rough_kw = near_top(days.map(day => day.capacity_kw))
+  logged = fit_against(rough_kw, days, washes)
+  recovered = gaps.find(logged, [], []).filter(gap => gap.is_recovery()).map(gap => gap.during)
+
+  // This fit has no washes, so that logging more of them can't make a row look level.
+  level = level_stretches(fit_against(rough_kw, days, []))
+  counted = washes_within(washes, recovered + level)
+  all_days = Period { start: days[0].measured.start, end: days[days.size - 1].measured.end }
+  if counted == washes_within(washes, [all_days]) { return best_kw(rough_kw, logged) }
+
+  // Among many washes that did nothing, noise gives a few a false recovery. So here, logging a
+  // recovery's wash may raise the reference, but never lowers it.
+  max(
+    best_kw(rough_kw, fit_against(rough_kw, days, counted)),
+    best_kw(rough_kw, fit_against(rough_kw, days, washes_within(washes, level))),
+  )
+}
+
+// A tooth is level if it has this many measured days, and doesn't clearly fall by this many points.
+const least_level_days = 14
+const least_fall = 1.0
+
+// Returns when the row stayed level at its usual best. A level tooth further down is only a calm
+// spell on dirty panels.
+fn level_stretches(sawtooth: Sawtooth) -> List<Period> {
+  usual_best = near_top(sawtooth.teeth.flat_map(tooth => sawtooth.fitted(tooth)))
+  sawtooth.teeth.filter_map(tooth => {
+    line = tooth.line
+    start = sawtooth.points[tooth.first].measured.start
+    end = sawtooth.points[tooth.end - 1].measured.end
+    clear_fall = least_fall + 2.0 * (line.variance_at(start) + line.variance_at(end)).sqrt()
+    is_level = tooth.end - tooth.first >= least_level_days
+      and line.percent_at(start) - line.percent_at(end) < clear_fall
+    is_at_best = usual_best - line.percent_at(start) < clear_fall
+    if is_level and is_at_best { some(Period { start, end }) } else { none }
+  })
+}
+
+fn washes_within(washes: [Period], periods: [Period]) -> List<Period> {
+  washes.filter(wash => periods.any(period => wash.is_within(period)))
+}
+
 // A row is taken to be clean when it does its best after a wash or a step. The very best of those
 // are passed over, since one spell with a dirty light sensor would make the whole year look dusty,
 // and every pass a failure.
-fn estimate_clean_kw(days: [Day], washes: [Period]) -> F64 {
-  rough_kw = near_top(days.map(day => day.capacity_kw))
-  rough = fit_against(rough_kw, days, washes)
-
+fn best_kw(rough_kw: F64, rough: Sawtooth) -> F64 {
   // A tooth of a single day has nothing to confirm it.
   confirmed = rough.teeth.filter(tooth => tooth.end - tooth.first > 1)
   trusted = if confirmed.is_empty() { rough.teeth } else { confirmed }

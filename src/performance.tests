@@ -45,3 +45,20 @@ test "a spike on the first or the last day doesn't become the reference" {
   expect tracked(List.filled_by(10, day => if day == spike { 55.0 } else { 50.0 }), [5])
     .is_rated(50.0)
 }
+
+// Tracks a row that's washed every night, and falls from 100 kW by `fall_kw` before two high days.
+// Then it's at 90 kW, so that the high days are well under a tenth of all.
+fn falls_then_reads_high(days: Size, fall_kw: F64) -> Performance {
+  decline = List.filled_by(days, day => 100.0 - fall_kw * F64(day) / F64(days - 1))
+  capacities = decline + List.filled(2, 106.0) + List.filled(20, 90.0)
+  tracked(capacities, washed: List.filled_by(capacities.size, day => day))
+}
+
+test "a row is held level by 14 days without a clear fall of one point" {
+  expect falls_then_reads_high(days: 14, fall_kw: 0.0).is_rated(100.0)
+  expect falls_then_reads_high(days: 13, fall_kw: 0.0).is_rated(106.0)
+
+  days = each(30, 300)
+  expect falls_then_reads_high(days, fall_kw: 0.9).clean_kw?.round() == 100.0
+  expect falls_then_reads_high(days, fall_kw: 1.2).clean_kw?.round() == 106.0
+}

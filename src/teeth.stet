@@ -33,6 +33,11 @@ pub fn Sawtooth.days_of(self, tooth: Tooth) -> Period {
   }
 }
 
+// Returns the height of a tooth's line at each of its points.
+pub fn Sawtooth.fitted(self, tooth: Tooth) -> List<F64> {
+  @points[tooth.first..tooth.end].map(point => tooth.line.percent_at(point.measured.middle()))
+}
+
 // Returns the line of the tooth that covers this date, if one does.
 pub fn Sawtooth.line_on(self, date: time.Date) -> Line? {
   noon = date.start_of_day() + 12h

@@ -282,3 +282,11 @@ test "a row that nightly passes hold level keeps that level through a high week"
     expect listed("rows farm") == ["A1,100.00,0.0,0.00,0,0,0"]
   })
 }
+
+test "a high first day doesn't lift the reference of a short record" with scenarios {
+  with_farm(() => {
+    write_row([103.0, 100.0, 100.0, 100.0, 100.0, 100.0, 100.0])
+    write_file("farm/robots.csv", log_of("Falcon", passes: 6))
+    expect listed("rows farm") == ["A1,100.00,0.0,0.00,0,0,0"]
+  })
+}

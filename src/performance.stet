@@ -18,9 +18,46 @@ pub fn track(days: [Day], washes: [Period], rated_kw: F64? = none) -> Performanc
   Performance { clean_kw, odd_days: days.size - sawtooth.points.size, sawtooth }
 }
 
+// In a short record, a single high day isn't cut off as a tooth of its own, and tilts the line that
+// it's in. It may still show that a decline began there, but not how high it began.
+fn estimate_clean_kw(days: [Day], washes: [Period]) -> F64 {
+  from_all_kw = estimate_from(days, washes)
+  high = find_high_day(days) else return from_all_kw
+  min(max(from_all_kw, estimate_from(high.other_days, washes)), high.ceiling_kw)
+}
+
+// `ceiling_kw` is the most that the other days say that the row can have made.
+data HighDay { other_days: List<Day>, ceiling_kw: F64 }
+
+// How fast dust was settling after a day is told from this many of the days that follow it.
+const following_days = 4
+
+// Returns none unless the highest day stands out from all the others. This doesn't look at the
+// washes, so that no log can make a day seem high.
+fn find_high_day(days: [Day]) -> HighDay? {
+  top = try days.find_max_by(day => day.capacity_kw)
+  other_days = days[..top] + days[top + 1..]
+  second_kw = try other_days.map(day => day.capacity_kw).max()
+  var others = to_points(days, second_kw, [])
+  highest = others.remove(top)
+  usual = teeth.estimate_scatter(others, assumed_noise: teeth.least_noise)
+
+  // The first day of a decline is rightly above all the others, by the dust that fell after it.
+  // Either of the next two days can show that, in case one has a dip.
+  following = others[top..].first_items(following_days)
+  daily_change = min(usual.daily_change, teeth.estimate_scatter(following).daily_change)
+  var ceiling = 100.0
+  for next in following.first_items(2) {
+    ceiling = max(ceiling, next.percent - daily_change * (next.day() - highest.day()))
+  }
+
+  if highest.percent - ceiling <= 3.0 * usual.noise { return none }
+  HighDay { other_days, ceiling_kw: second_kw * ceiling / 100.0 }
+}
+
 // A wash only shows what clean is if it brought a recovery, or held the row level. The others are
 // left out, or a dead robot's many passes would outnumber the few days when the row was clean.
-fn estimate_clean_kw(days: [Day], washes: [Period]) -> F64 {
+fn estimate_from(days: [Day], washes: [Period]) -> F64 {
   rough_kw = near_top(days.map(day => day.capacity_kw))
   logged = fit_against(rough_kw, days, washes)
   recovered = gaps.find(logged, [], []).filter(gap => gap.is_recovery()).map(gap => gap.during)

@@ -1,13 +1,15 @@
 import ./helpers { at, is_near }
 
-// Tracks a row that was washed in the night before each of the `washed` days.
-fn tracked(capacities: [F64], washed: [Int] = []) -> Performance {
-  days = List.filled_by(capacities.size, day => Day {
+fn days_of(capacities: [F64]) -> List<Day> {
+  List.filled_by(capacities.size, day => Day {
     measured: Period { start: at(day, 8), end: at(day, 16) },
     capacity_kw: capacities[day],
   })
+}
 
-  track(days, washed.map(day => Period { start: at(day, 2), end: at(day, 2) }))
+// Tracks a row that was washed in the night before each of the `washed` days.
+fn tracked(capacities: [F64], washed: [Int] = []) -> Performance {
+  track(days_of(capacities), washed.map(day => Period { start: at(day, 2), end: at(day, 2) }))
 }
 
 fn Performance.is_rated(self, kw: F64) -> Bool { @clean_kw is some(found) and is_near(found, kw) }
@@ -61,4 +63,44 @@ test "a row is held level by 14 days without a clear fall of one point" {
   days = each(30, 300)
   expect falls_then_reads_high(days, fall_kw: 0.9).clean_kw?.round() == 100.0
   expect falls_then_reads_high(days, fall_kw: 1.2).clean_kw?.round() == 106.0
+}
+
+// Returns the days that follow a wash, if there's one every so many nights. With 0, there's none.
+fn washed_every(nights: Int, days: Size) -> List<Int> {
+  List.filled_by(days, day => day).filter(day => nights > 0 and day % nights == 0)
+}
+
+test "a single high day never sets a level row's reference, however short the record" {
+  days = each(2..20)
+  washed = washed_every(each(0, 1, 3), days)
+  for high_day in 0..days {
+    for high_kw in [100.5, 101.0, 102.0, 103.0, 106.0, 124.0, 200.0, 1000.0] {
+      capacities = List.filled_by(days, day => if day == high_day { high_kw } else { 100.0 })
+      expect tracked(capacities, washed).is_rated(100.0)
+    }
+  }
+}
+
+test "a decline keeps its first day as the reference, and a single high day doesn't move that" {
+  days = each(3..20)
+  daily_kw = each(0.1, 0.3, 1.0)
+  washed = washed_every(each(0, 1, 3), days)
+  decline = List.filled_by(days, day => 100.0 - daily_kw * F64(day))
+  expect tracked(decline, washed).is_rated(100.0)
+  for high_day in 0..days {
+    for high_kw in [100.5, 101.0, 102.0, 103.0, 106.0, 124.0, 200.0, 1000.0] {
+      capacities = List.filled_by(days, day => if day == high_day { high_kw } else { decline[day] })
+
+      // If it's the first day that reads high, the second may be the best that's left.
+      least_kw = if high_day == 0 { decline[1] } else { 100.0 }
+      clean_kw = tracked(capacities, washed).clean_kw else panic("it has days")
+      expect least_kw - 0.000001 <= clean_kw <= 100.000001
+    }
+  }
+}
+
+test "a decline's first day isn't a high day, even before a dip or a long calm" {
+  decline = List.filled_by(10, day => 100.0 - F64(day))
+  expect find_high_day(days_of(decline + List.filled(30, 91.0))) is none
+  expect find_high_day(days_of([100.0, each(1.0, 80.0)] + decline[2..])) is none
 }

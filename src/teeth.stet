@@ -56,7 +56,7 @@ pub fn Line.variance_at(self, moment: Moment) -> F64 {
 
 fn day_of(moment: Moment) -> F64 { F64(moment.ms()) / F64(24h.ms()) }
 
-fn Point.day(self) -> F64 { day_of(@measured.middle()) }
+pub fn Point.day(self) -> F64 { day_of(@measured.middle()) }
 
 // What a step has to save in squared error, in units of the noise. Where a wash was logged a step
 // is expected, so it needs less evidence.
@@ -153,16 +153,16 @@ const slope_spread = 0.3
 // days, and keeps a dust storm from being fitted as a steep decline.
 fn Scatter.pull(self) -> F64 { (@noise / slope_spread).powi(2) }
 
-// With fewer changes than this, the noise can't be told, and is taken to be at least
+// With fewer changes than this, the noise can't be told, and is usually taken to be at least
 // `unknown_noise`.
 const enough_changes = 8
 const unknown_noise = 0.5
-const least_noise = 0.1
+pub const least_noise = 0.1
 
 data Change { days: F64, percent: F64, was_washed: Bool }
 
 // Uses medians of the changes from one point to the next, which a few steps don't move.
-pub fn estimate_scatter(points: [Point]) -> Scatter {
+pub fn estimate_scatter(points: [Point], assumed_noise: F64 = unknown_noise) -> Scatter {
   var changes = List<Change>()
   for i in 1..points.size {
     changes.push(Change {
@@ -176,13 +176,13 @@ pub fn estimate_scatter(points: [Point]) -> Scatter {
     changes.retain(change => not change.was_washed)
   }
 
-  if changes.is_empty() { return Scatter { daily_change: 0.0, noise: unknown_noise } }
+  if changes.is_empty() { return Scatter { daily_change: 0.0, noise: assumed_noise } }
   daily_change = min(median(changes.map(change => change.percent / change.days)), 0.0)
   deviation = median(changes.map(change => (change.percent - daily_change * change.days).abs()))
 
   // Normal noise has a median size of 0.6745 deviations, and a change holds two points' noise.
   noise = deviation / 0.6745 / (2.0).sqrt()
-  floor = if changes.size >= enough_changes { least_noise } else { unknown_noise }
+  floor = if changes.size >= enough_changes { least_noise } else { assumed_noise }
   Scatter { daily_change, noise: max(noise, floor) }
 }
 

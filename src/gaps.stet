@@ -1,6 +1,6 @@
 // The evidence from between two measured days: what was logged there, and how performance changed.
 import ./farm { Pass, Period }
-import ./teeth { Line, Sawtooth }
+import ./teeth { Point, Sawtooth, Tooth }
 
 // A percentage of the clean reference. Every decision is made on these exact, printed values.
 pub type Percent = Decimal(2)
@@ -31,16 +31,73 @@ pub fn Gap.gain(self) -> Percent { @after - @before }
 
 pub fn Gap.dust(self) -> Percent { 100.0 - @before }
 
-pub fn Gap.is_recovery(self) -> Bool { @is_step and @gain() >= max(least_jump, @margin) }
+pub fn Gap.is_recovery(self) -> Bool {
+  // A recovery is a step up of at least one point, and at least two standard errors.
+  claim result == (@is_step and @after >= @before + 1 and @after >= @before + @margin)
+
+  @is_step and @gain() >= max(least_jump, @margin)
+}
 
 pub fn Gap.is_drop(self) -> Bool { @is_step and -@gain() >= max(least_jump, @margin) }
 
+// The gap runs from one measured day to the next, and has what was measured on them.
+pub spec fn Gap.is_measured_by(self, points: [Point]) -> Bool {
+  any next in 1..points.size {
+    @leads_to(points, next)
+      and Percent.from_float(points[next - 1].percent, :half_even) == @day_before
+      and Percent.from_float(points[next].percent, :half_even) == @day_after
+  }
+}
+
+// The gap has just the passes that were logged in it, and has rain if any fell in any part of it.
+pub spec fn Gap.matches_logs(self, passes: [Pass], rain: [Period]) -> Bool {
+  @passes == passes.filter(pass => @during.start <= pass.at <= @during.end)
+    and @has_rain == rain.any(fall => fall.start < @during.end and @during.start < fall.end)
+}
+
+// Whether the gap ends with the measured day at `next`, and starts with the one before.
+spec fn Gap.leads_to(self, points: [Point], next: Int) -> Bool {
+  1 <= next < points.size
+    and @during.start == points[next - 1].measured.end
+    and @during.end == points[next].measured.start
+}
+
+// Whether each pass between two of the first `end` measured days is in one of the gaps.
+pub spec fn hold_passes(gaps: [Gap], passes: [Pass], points: [Point], end: Int) -> Bool {
+  every next in 1..min(end, points.size) {
+    if passes.any(pass => points[next - 1].measured.end <= pass.at <= points[next].measured.start) {
+      any gap in gaps { gap.leads_to(points, next) }
+    }
+  }
+}
+
+// Whether each of the teeth, apart from a row's first, follows a gap that's marked as a step.
+pub spec fn hold_steps(gaps: [Gap], begun: [Tooth], points: [Point]) -> Bool {
+  every tooth in begun {
+    tooth.first == 0 or any gap in gaps { gap.is_step and gap.leads_to(points, tooth.first) }
+  }
+}
+
 // Returns the gaps that hold a step or a pass, in order.
 pub fn find(sawtooth: Sawtooth, passes: [Pass], rain: [Period]) -> List<Gap> {
+  claim every gap in result { gap.is_measured_by(sawtooth.points) }
+  claim every gap in result { gap.matches_logs(passes, rain) }
+
+  // No pass between two measured days is missed, and nor is any step.
+  claim hold_passes(result, passes, sawtooth.points, sawtooth.points.size)
+  claim hold_steps(result, sawtooth.teeth, sawtooth.points)
+
   points = sawtooth.points
   var gaps = List<Gap>()
   for position, tooth in sawtooth.teeth {
+    invariant hold_passes(gaps, passes, points, sawtooth.teeth[..position].last()?.end else 0)
+    invariant hold_steps(gaps, sawtooth.teeth[..position], points)
+
     for next in max(tooth.first, 1)..tooth.end {
+      invariant hold_passes(gaps, passes, points, next)
+      invariant hold_steps(gaps, sawtooth.teeth[..position], points)
+      invariant if next > max(tooth.first, 1) { hold_steps(gaps, [tooth], points) }
+
       during = points[next - 1].measured.gap_to(points[next].measured)
       inside = passes.filter(pass => pass.during().is_within(during))
       is_step = next == tooth.first
@@ -54,7 +111,7 @@ pub fn find(sawtooth: Sawtooth, passes: [Pass], rain: [Period]) -> List<Gap> {
       gaps.push(Gap {
         during,
         passes: inside,
-        has_rain: rain.any(fall => fall.is_within(during)),
+        has_rain: rain.any(fall => fall.interrupts(during)),
         is_step,
         before: to_percent(left.percent_at(left_at)),
         after: to_percent(right.percent_at(right_at)),

@@ -27,3 +27,21 @@ test "only rain inside the gap counts" {
   rain = [Period { start: at(day, 3), end: at(day, 4) }]
   expect gaps_with(gain: 4.0, rain: rain)[0].has_rain == (day == 10)
 }
+
+test "rain counts if any of it fell in the gap" {
+  end = each(16, 17)
+  rain = [Period { start: at(9, 15), end: at(9, end) }]
+  expect gaps_with(gain: 4.0, rain: rain)[0].has_rain == (end == 17)
+}
+
+test "each night is listed once and in order, however many passes and steps it has" {
+  percents = List.filled_by(20, day => 100.0 - F64(day % 5))
+  passes = [at(3, 1), at(3, 2), at(5, 1), at(5, 2), at(6, 1)].map(moment => Pass {
+    at: moment,
+    robot: "R",
+  })
+
+  found = find(teeth.fit(daily_points(percents)), passes, [])
+  expect found.map(gap => gap.during.end) == [3, 5, 6, 10, 15].map(day => at(day, 8))
+  expect found.map(gap => gap.is_step) == [false, true, false, true, true]
+}

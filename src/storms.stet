@@ -20,6 +20,10 @@ pub fn find(rows: [List<Gap>]) -> List<time.Date> {
 }
 
 pub fn mark(take row: List<Gap>, storms: [time.Date]) -> List<Gap> {
+  // Nothing else about a gap changes.
+  claim result.size == (old row).size
+  claim every i, gap in result { gap == Gap { ..(old row)[i], has_storm: gap.has_storm } }
+
   for edit gap in row {
     (last_before, first_after) = (time.date(gap.during.start), time.date(gap.during.end))
     gap.has_storm = storms.any(date => last_before < date <= first_after)

@@ -7,8 +7,17 @@ import ./farm { Period }
 // or rain was logged since the point before.
 pub data Point { measured: Period, percent: F64, follows_wash: Bool }
 
-// The teeth are in order, and each point is in exactly one.
-pub data Sawtooth { points: List<Point>, teeth: List<Tooth>, scatter: Scatter }
+pub type Sawtooth {
+  pub readonly points: List<Point>,
+  pub readonly teeth: List<Tooth>,
+  pub readonly scatter: Scatter,
+}
+  // The teeth are in order, and each point is in exactly one.
+  claim every tooth in @teeth { tooth.first < tooth.end <= @points.size }
+  claim every i in 0..@teeth.size {
+    @teeth[i].first == if i == 0 { 0 } else { @teeth[i - 1].end }
+  }
+  claim @points.size == (@teeth.last()?.end else 0)
 
 // The decline through `points[first..end]`.
 pub data Tooth { first: Size, end: Size, line: Line }
@@ -71,8 +80,12 @@ pub fn fit(take points: List<Point>) -> Sawtooth {
   // For each n, the least cost of `points[..n]`, and where its last tooth starts.
   var costs: List<F64> = [0.0], starts: List<Size> = [0]
   for end in 1..=points.size {
+    invariant starts.size == end and every n in 1..starts.size { starts[n] < n }
+
     var sums = Sums {}, least = F64.infinity(), start: Size = 0
     for first in reverse 0..end {
+      invariant start < end
+
       sums.add(days[first], points[first].percent)
       cost = costs[first] + points[first].step_cost() + sums.misfit(scatter)
       if cost <= least {
@@ -87,6 +100,12 @@ pub fn fit(take points: List<Point>) -> Sawtooth {
 
   var teeth = List<Tooth>(), end = points.size
   while end > 0 {
+    invariant 0 <= end <= points.size and end == (teeth.last()?.first else points.size)
+    invariant every tooth in teeth { tooth.first < tooth.end <= points.size }
+    invariant every i in 0..teeth.size {
+      teeth[i].end == if i == 0 { points.size } else { teeth[i - 1].first }
+    }
+
     first = starts[end]
     teeth.push(Tooth { first, end, line: fit_line(points[first..end], scatter) })
     end = first

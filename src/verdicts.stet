@@ -19,16 +19,51 @@ pub data JudgedPass { pass: Pass, gap: Gap?, verdict: Verdict }
 // Panels are clean if dust takes no more than this percentage of their output.
 pub type Tolerance = Percent where 0 <= it <= 100, "must be from 0 to 100"
 
+// What each verdict takes, as README.md gives it. Exactly one fits any gap.
+pub spec fn Verdict.follows_from(self, gap: Gap, tolerance: Tolerance) -> Bool {
+  is_close = gap.during.end - gap.during.start <= 72h
+  is_dry = is_close and not gap.has_rain
+  recovered = gap.is_step and gap.after >= gap.before + max(1, gap.margin)
+  dropped = gap.is_step and gap.before >= gap.after + max(1, gap.margin)
+  is_credited =
+    recovered and gap.passes.size > 0 and gap.passes.all(pass => pass.robot == gap.passes[0].robot)
+  was_clean = gap.before + tolerance >= 100
+  failed = not gap.has_storm
+    and not dropped
+    and max(gap.before, gap.after) + gap.margin + tolerance < 100
+    and max(gap.day_before, gap.day_after) + tolerance < 100
+    and gap.after - gap.before + gap.margin * 2 < 100 - gap.after
+
+  match self {
+    :unmeasured => not is_close
+    :rained => is_close and gap.has_rain
+    :no_effect => is_dry and failed and not recovered
+    :weak => is_dry and failed and recovered
+    :cleaned => is_dry and not failed and is_credited
+    :already_clean => is_dry and was_clean and not is_credited
+    :unclear => is_dry and not (failed or is_credited or was_clean)
+  }
+}
+
 pub fn judge_passes(passes: [Pass], gaps: [Gap], tolerance: Tolerance) -> List<JudgedPass> {
   // Every pass gets one verdict.
   claim result.map(judged => judged.pass) == passes
 
-  // A failure always rests on the gap that the pass was made in.
+  // A verdict always rests on the gap that the pass was made in.
   claim every judged in result {
-    if judged.verdict.is_failure {
-      judged.gap is some(gap)
+    if judged.gap is some(gap) {
+      gaps.has(gap)
         and gap.during.start <= judged.pass.at <= gap.during.end
         and judged.verdict == judge(gap, tolerance)
+        and judged.verdict.follows_from(gap, tolerance)
+    }
+  }
+
+  // A pass only goes without evidence if there's none, and then it's neither praised nor blamed.
+  claim every judged in result {
+    if judged.gap is none {
+      judged.verdict is :unmeasured
+        and not gaps.any(gap => gap.during.start <= judged.pass.at <= gap.during.end)
     }
   }
 
@@ -41,6 +76,8 @@ pub fn judge_passes(passes: [Pass], gaps: [Gap], tolerance: Tolerance) -> List<J
 
 // The passes in one gap can't be told apart, so they share this verdict.
 fn judge(gap: Gap, tolerance: Tolerance) -> Verdict {
+  claim every verdict: Verdict { verdict.follows_from(gap, tolerance) == (verdict == result) }
+
   // A pass over panels that were already clean is never a failure, whether it's the fitted line or
   // just the day before that shows them clean.
   claim if gap.before + tolerance >= 100 or gap.day_before + tolerance >= 100 {

@@ -15,21 +15,58 @@ pub fn Standing.last_failure(self) -> Moment? {
   @passes.filter(judged => judged.verdict.is_failure).map(judged => judged.pass.at).max()
 }
 
-pub fn rank(passes: [JudgedPass]) -> List<Standing> {
-  // A robot comes before any that removed more, and before any that couldn't be judged.
-  claim every later in 0..result.size {
+// The evidence from each pass that counts toward a score.
+spec fn scored_gaps(passes: [JudgedPass]) -> [Gap] {
+  passes
+    .filter(judged => judged.verdict is :cleaned | :weak | :no_effect)
+    .filter_map(judged => judged.gap)
+}
+
+// A score is the dust that was removed as a percentage of the dust that was met, to the nearest
+// hundredth. A pass met at least as much as it removed.
+spec fn is_score_of(score: Percent?, passes: [JudgedPass]) -> Bool {
+  scored = scored_gaps(passes)
+  percent = score else return scored.size == 0
+  removed = max(scored.sum(gap => gap.after.units - gap.before.units), 0)
+  met = scored.sum(gap => max(10_000, gap.after.units) - gap.before.units)
+  scored.size > 0 and 2 * (percent.units * met - 10_000 * removed).abs() <= met.abs()
+}
+
+// Each robot that made a pass is listed once, with just its own passes and their score.
+pub spec fn accounts_for(standings: [Standing], passes: [JudgedPass]) -> Bool {
+  (every judged in passes {
+    any standing in standings { standing.robot == judged.pass.robot }
+  })
+    and (every later in 0..standings.size {
+      every earlier in 0..later { standings[earlier].robot != standings[later].robot }
+    })
+    and (every standing in standings {
+      standing.passes.size > 0
+        and standing.passes == passes.filter(judged => judged.pass.robot == standing.robot)
+        and is_score_of(standing.removed, standing.passes)
+    })
+}
+
+// A robot comes before any that removed more, and before any that couldn't be judged.
+pub spec fn is_worst_first(standings: [Standing]) -> Bool {
+  every later in 0..standings.size {
     every earlier in 0..later {
-      if result[later].removed is some(more) {
-        result[earlier].removed is some(less) and less <= more
+      if standings[later].removed is some(more) {
+        standings[earlier].removed is some(less) and less <= more
       }
     }
   }
+}
 
-  var by_robot = Map<Text, List<JudgedPass>>()
-  for judged in passes { by_robot.get_or_insert(judged.pass.robot, []).push(judged) }
+pub fn rank(passes: [JudgedPass]) -> List<Standing> {
+  claim accounts_for(result, passes)
+  claim is_worst_first(result)
 
-  var standings =
-    by_robot.map((robot, own) => Standing { robot, removed: dust_removed(own), passes: own })
+  by_robot = passes.group_by(judged => judged.pass.robot)
+  var standings = List<Standing>()
+  for robot, own in by_robot {
+    standings.push(Standing { robot, removed: dust_removed(own), passes: own })
+  }
 
   // The first sort only settles ties in the second.
   standings.sort_by(standing => (-standing.failures(), standing.robot[..]))
@@ -38,6 +75,14 @@ pub fn rank(passes: [JudgedPass]) -> List<Standing> {
 }
 
 fn dust_removed(passes: [JudgedPass]) -> Percent? {
+  claim is_score_of(result, passes)
+
+  // However noisy the readings are, no robot removes more than all the dust, or less than none.
+  claim if result is some(percent)
+      and every gap in scored_gaps(passes) { gap.before < max(100, gap.after) } {
+    0 <= percent <= 100
+  }
+
   evidence: List<Gap> =
     passes.filter(judged => judged.verdict.is_ranked).filter_map(judged => judged.gap)
   if evidence.is_empty() { return none }

@@ -67,14 +67,14 @@ fn washing_rain(records: [Rain], min_mm: Millimeters) -> List<Period> {
 }
 
 fn audit_row(row: Row, tracked: Performance, evidence: [Gap], settings: Settings) -> RowAudit {
-  days = losses.by_day(row.hours, tracked, settings.heat_loss)
+  lost = losses.of_row(row.hours, tracked, settings.heat_loss)
   RowAudit {
     name: row.name,
     performance: tracked,
     recoveries: recoveries.find(evidence),
     passes: verdicts.judge_passes(row.passes, evidence, settings.clean_within),
-    loss: losses.total(days.map(day => day.loss)),
-    days,
+    days: lost.days,
+    loss: lost.total,
   }
 }
 

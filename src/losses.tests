@@ -1,4 +1,3 @@
-import ./farm { Output }
 import ./helpers { at, daily_points }
 import ./teeth
 
@@ -14,7 +13,7 @@ fn loss_on(day: Int, readings: [Reading], percent: F64 = 90.0) -> DayLoss {
   }
 
   hours = List.filled_by(readings.size, i => Hour { start: at(day, 8 + i), reading: readings[i] })
-  by_day(hours, tracked, 0.35)[0]
+  of_row(hours, tracked, 0.35).days[0]
 }
 
 test "dust takes its share of each producing hour, and of no other" {

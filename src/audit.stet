@@ -1,7 +1,7 @@
 // Works out everything that the tables and the chart show.
 import ./daily { HeatLoss }
 import ./drift { Drift }
-import ./farm { Farm, Millimeters, Period, Rain, Row }
+import ./farm { Farm, Millimeters, Pass, Period, Rain, Row }
 import ./gaps { Gap }
 import ./losses { DayLoss, Loss }
 import ./performance { Performance }
@@ -36,16 +36,102 @@ pub fn RowAudit.limited_hours(self) -> Int { @days.sum(day => day.limited_hours)
 
 pub fn RowAudit.failures(self) -> Int { @passes.count(judged => judged.verdict.is_failure) }
 
+// Each logged pass has one verdict, which rests on this row's own measurements and logs.
+spec fn RowAudit.judges_by(self, passes: [Pass], rain: [Period], tolerance: Tolerance) -> Bool {
+  points = @performance.sawtooth.points
+  @passes.map(judged => judged.pass) == passes and every judged in @passes {
+    if judged.gap is some(gap) {
+      gap.is_measured_by(points)
+        and gap.matches_logs(passes, rain)
+        and gap.during.start <= judged.pass.at <= gap.during.end
+        and judged.verdict.follows_from(gap, tolerance)
+    } else {
+      judged.verdict is :unmeasured and not any next in 1..points.size {
+        points[next - 1].measured.end <= judged.pass.at <= points[next].measured.start
+      }
+    }
+  }
+}
+
+// So does each recovery, and its cause.
+spec fn RowAudit.credits_by(self, passes: [Pass], rain: [Period]) -> Bool {
+  every recovery in @recoveries {
+    recovery.gap.is_measured_by(@performance.sawtooth.points)
+      and recovery.gap.matches_logs(passes, rain)
+      and recovery.cause.follows_from(recovery.gap)
+  }
+}
+
+// No robot is credited for a row that it didn't pass over at that time, or for what rain may have
+// done. None is praised for another's work.
+spec fn RowAudit.is_fair(self, passes: [Pass], rain: [Period]) -> Bool {
+  (every recovery in @recoveries {
+    if recovery.cause is :robot(name) {
+      passes.any(
+        pass => pass.robot == name
+          and recovery.gap.during.start <= pass.at <= recovery.gap.during.end
+      )
+        and rain.all(
+          fall => fall.end <= recovery.gap.during.start or recovery.gap.during.end <= fall.start
+        )
+    }
+  })
+    and every judged in @passes {
+      if judged.verdict is :cleaned {
+        any recovery in @recoveries {
+          judged.gap == recovery.gap
+            and recovery.cause is :robot(name)
+            and name == judged.pass.robot
+        }
+      }
+    }
+}
+
+spec fn RowAudit.is_true_to(self, row: Row, rain: [Period], settings: Settings) -> Bool {
+  @name == row.name
+    and @judges_by(row.passes, rain, settings.clean_within)
+    and @credits_by(row.passes, rain)
+    and @is_fair(row.passes, rain)
+    and @loss.adds_up(row.hours, @performance, settings.heat_loss)
+    and losses.days_add_up(@days, row.hours, @performance, settings.heat_loss)
+}
+
 pub fn audit(farm: Farm, settings: Settings) -> Audit {
+  claim if settings.clean_row is none { succeeds }
+
+  // Each row is audited from its own records, and none is left out or added.
+  claim if succeeds {
+    result.rows.size == farm.rows.size
+      and (every row in farm.rows {
+        any audited in result.rows { audited.is_true_to(row, result.rain, settings) }
+      })
+      and (every audited in result.rows {
+        any row in farm.rows { audited.is_true_to(row, result.rain, settings) }
+      })
+  }
+
+  // The ranking covers every row's passes.
+  claim if succeeds {
+    ranking.accounts_for(result.robots, result.rows.flat_map(row => row.passes))
+      and ranking.is_worst_first(result.robots)
+  }
+
   rain = washing_rain(farm.rain, settings.min_rain_mm)
   count = farm.rows.size
   shared_drift = find_drift(farm.rows, rain, settings)
   tracked = farm.rows.map(row => track(row, rain, shared_drift, settings))
   evidence = List.filled_by(count, i => gaps.find(tracked[i].sawtooth, farm.rows[i].passes, rain))
   storm_dates = storms.find(evidence)
-  var rows = List.filled_by(count, i => {
-    audit_row(farm.rows[i], tracked[i], storms.mark(evidence[i], storm_dates), settings)
-  })
+  var rows = List<RowAudit>()
+  for i, row in farm.rows {
+    invariant rows.size == i
+    invariant every done in 0..i { rows[done].is_true_to(farm.rows[done], rain, settings) }
+
+    marked = storms.mark(evidence[i], storm_dates)
+    prove gaps.are_evidence(evidence[i], tracked[i].sawtooth, row.passes, rain)
+    prove gaps.are_evidence(marked, tracked[i].sawtooth, row.passes, rain)
+    rows.push(audit_row(row, tracked[i], marked, settings, proof_only(rain)))
+  }
 
   rows.sort_by(row => (-row.loss.lost_wh, row.name[..]))
   Audit { robots: ranking.rank(rows.flat_map(row => row.passes)), rows, rain }
@@ -66,7 +152,16 @@ fn washing_rain(records: [Rain], min_mm: Millimeters) -> List<Period> {
   })
 }
 
-fn audit_row(row: Row, tracked: Performance, evidence: [Gap], settings: Settings) -> RowAudit {
+fn audit_row(
+  row: Row,
+  tracked: Performance,
+  evidence: [Gap],
+  settings: Settings,
+  rain: ProofOnly<List<Period>>,
+) -> RowAudit {
+  proved require gaps.are_evidence(evidence, tracked.sawtooth, row.passes, rain)
+  claim result.is_true_to(row, rain, settings)
+
   lost = losses.of_row(row.hours, tracked, settings.heat_loss)
   RowAudit {
     name: row.name,

@@ -1,5 +1,5 @@
 import random
-import ./farm { Hour, Output, Pass }
+import ./farm { Hour, Output }
 import ./helpers { at, is_near }
 import ./sample
 

@@ -78,14 +78,19 @@ pub spec fn hold_steps(gaps: [Gap], begun: [Tooth], points: [Point]) -> Bool {
   }
 }
 
+// The gaps are true to a row's measurements and logs. No pass between two measured days is missed,
+// and nor is any step.
+pub spec fn are_evidence(gaps: [Gap], sawtooth: Sawtooth, passes: [Pass], rain: [Period]) -> Bool {
+  (every gap in gaps {
+    gap.is_measured_by(sawtooth.points) and gap.matches_logs(passes, rain)
+  })
+    and hold_passes(gaps, passes, sawtooth.points, sawtooth.points.size)
+    and hold_steps(gaps, sawtooth.teeth, sawtooth.points)
+}
+
 // Returns the gaps that hold a step or a pass, in order.
 pub fn find(sawtooth: Sawtooth, passes: [Pass], rain: [Period]) -> List<Gap> {
-  claim every gap in result { gap.is_measured_by(sawtooth.points) }
-  claim every gap in result { gap.matches_logs(passes, rain) }
-
-  // No pass between two measured days is missed, and nor is any step.
-  claim hold_passes(result, passes, sawtooth.points, sawtooth.points.size)
-  claim hold_steps(result, sawtooth.teeth, sawtooth.points)
+  claim are_evidence(result, sawtooth, passes, rain)
 
   points = sawtooth.points
   var gaps = List<Gap>()

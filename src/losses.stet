@@ -50,15 +50,15 @@ pub spec fn Loss.adds_up(self, hours: [Hour], tracked: Performance, heat_loss: H
 // A row's loss on each date that has a reading, and over all of them.
 pub data RowLoss { days: List<DayLoss>, total: Loss }
 
-// That holds of the total, and of each day with its own hours.
-pub spec fn RowLoss.adds_up(
-  self,
+// There's a loss for each run of hours that share a date, and it adds up just those.
+pub spec fn days_add_up(
+  days: [DayLoss],
   hours: [Hour],
   tracked: Performance,
   heat_loss: HeatLoss,
 ) -> Bool {
   dated = hours.chunks_by(hour => time.date(hour.start))
-  @total.adds_up(hours, tracked, heat_loss) and @days.size == dated.size and every i, day in @days {
+  days.size == dated.size and every i, day in days {
     day.date == time.date(dated[i][0].start) and day.loss.adds_up(dated[i], tracked, heat_loss)
   }
 }
@@ -66,7 +66,8 @@ pub spec fn RowLoss.adds_up(
 // The dust is read from the fitted sawtooth, and not from each hour's shortfall, so that shadows
 // and brief faults aren't counted.
 pub fn of_row(hours: [Hour], tracked: Performance, heat_loss: HeatLoss) -> RowLoss {
-  claim result.adds_up(hours, tracked, heat_loss)
+  claim result.total.adds_up(hours, tracked, heat_loss)
+  claim days_add_up(result.days, hours, tracked, heat_loss)
 
   dated = hours.chunks_by(hour => time.date(hour.start))
   days = dated.map(same_day => day_loss(same_day, tracked, heat_loss))

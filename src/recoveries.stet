@@ -5,6 +5,19 @@ pub type Cause = robot(Text) | rain | unknown
 
 pub data Recovery { gap: Gap, cause: Cause }
 
+// Rain gets any recovery that it may have made. A robot gets one if it passed alone, between close
+// measurements. Any other is unknown.
+pub spec fn Cause.follows_from(self, gap: Gap) -> Bool {
+  is_alone = gap.during.end - gap.during.start <= 72h
+    and gap.passes.size > 0
+    and gap.passes.all(pass => pass.robot == gap.passes[0].robot)
+  match self {
+    :rain => gap.has_rain
+    :robot(name) => not gap.has_rain and is_alone and name == gap.passes[0].robot
+    :unknown => not gap.has_rain and not is_alone
+  }
+}
+
 pub fn find(gaps: [Gap]) -> List<Recovery> {
   // Each recovery is listed once, with one cause, and nothing else is listed.
   claim result.map(recovery => recovery.gap) == gaps.filter(gap => gap.is_recovery())
@@ -14,6 +27,8 @@ pub fn find(gaps: [Gap]) -> List<Recovery> {
 }
 
 pub fn cause_of(gap: Gap) -> Cause {
+  claim result.follows_from(gap)
+
   // Rain gets the credit exactly when it rained, so a robot never gets rain's.
   claim (result is :rain) == gap.has_rain
 

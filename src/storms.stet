@@ -20,9 +20,13 @@ pub fn find(rows: [List<Gap>]) -> List<time.Date> {
 }
 
 pub fn mark(take row: List<Gap>, storms: [time.Date]) -> List<Gap> {
-  // Nothing else about a gap changes.
+  // A gap is marked if a storm's night is in it, and nothing else about it changes.
   claim result.size == (old row).size
   claim every i, gap in result { gap == Gap { ..(old row)[i], has_storm: gap.has_storm } }
+  claim every gap in result {
+    gap.has_storm
+      == storms.any(date => time.date(gap.during.start) < date <= time.date(gap.during.end))
+  }
 
   for edit gap in row {
     (last_before, first_after) = (time.date(gap.during.start), time.date(gap.during.end))

@@ -1,7 +1,7 @@
 // Works out everything that the tables and the chart show.
 import ./daily { HeatLoss }
 import ./drift { Drift }
-import ./farm { Farm, Millimeters, Pass, Period, Rain, Row }
+import ./farm { Farm, Millimeters, Pass, Period, Rain, Row, is_in_order }
 import ./gaps { Gap }
 import ./losses { DayLoss, Loss }
 import ./performance { Performance }
@@ -99,6 +99,10 @@ spec fn RowAudit.is_true_to(self, row: Row, rain: [Period], settings: Settings) 
 pub fn audit(farm: Farm, settings: Settings) -> Audit {
   claim if settings.clean_row is none { succeeds }
 
+  claim if succeeds and is_in_order(farm.rain) {
+    is_washing_rain(result.rain, farm.rain, settings.min_rain_mm)
+  }
+
   // Each row is audited from its own records, and none is left out or added.
   claim if succeeds {
     result.rows.size == farm.rows.size
@@ -141,15 +145,35 @@ pub fn audit(farm: Farm, settings: Settings) -> Audit {
 // midnight.
 const shower_reach = 12h
 
-fn washing_rain(records: [Rain], min_mm: Millimeters) -> List<Period> {
-  records.filter_map(rain => {
-    first = records.partition_point(other => other.during.start < rain.during.start - shower_reach)
-    end = records.partition_point(other => other.during.start <= rain.during.start + shower_reach)
+// Whether these are the times of just the logged records that are part of a big enough shower.
+spec fn is_washing_rain(periods: [Period], records: [Rain], min_mm: Millimeters) -> Bool {
+  periods
+    == records.filter(rain => is_enough(shower_of(rain, records), min_mm)).map(rain => rain.during)
+}
 
-    // Rounding keeps ten records of 0.1 mm from adding up to less than 1 mm.
-    total = (records[first..end].sum(other => other.mm) * 1000.0).round() / 1000.0
-    if total >= min_mm { some(rain.during) } else { none }
-  })
+spec fn shower_of(rain: Rain, records: [Rain]) -> [Rain] {
+  records.filter(other => rain.during.start - 12h <= other.during.start <= rain.during.start + 12h)
+}
+
+fn washing_rain(records: [Rain], min_mm: Millimeters) -> List<Period> {
+  claim if is_in_order(records) { is_washing_rain(result, records, min_mm) }
+
+  records.filter(rain => is_enough(shower(rain, records), min_mm)).map(rain => rain.during)
+}
+
+fn shower(rain: Rain, records: [Rain]) -> [Rain] {
+  from records
+
+  claim if is_in_order(records) { identical(result, shower_of(rain, records)) }
+
+  first = records.partition_point(other => other.during.start < rain.during.start - shower_reach)
+  end = records.partition_point(other => other.during.start <= rain.during.start + shower_reach)
+  records[first..end]
+}
+
+// Rounding keeps ten records of 0.1 mm from adding up to less than 1 mm.
+fn is_enough(records: [Rain], min_mm: Millimeters) -> Bool {
+  (records.sum(rain => rain.mm) * 1000.0).round() / 1000.0 >= min_mm
 }
 
 fn audit_row(

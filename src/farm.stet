@@ -23,6 +23,12 @@ pub data Pass { at: Moment, robot: Text }
 
 pub data Rain { during: Period, mm: Millimeters }
 
+pub spec fn is_in_order(rain: [Rain]) -> Bool {
+  every later in 0..rain.size {
+    every earlier in 0..later { rain[earlier].during.start <= rain[later].during.start }
+  }
+}
+
 // The time from `start` up to `end`, which it doesn't include.
 pub data Period { start: Moment, end: Moment }
 

@@ -46,6 +46,8 @@ table BadLine     | message: Str {
 }
 
 pub fn Records.parse(self) -> Farm {
+  claim if succeeds { farm.is_in_order(result.rain) }
+
   var rows = Map<Text, Row>()
   each_line<ReadingLine>(:readings, @readings, line => {
     rows.get_or_insert_by(line.row, () => Row { name: line.row }).hours.push(line.hour())
@@ -142,6 +144,8 @@ fn in_order(take row: Row) -> Row {
 }
 
 fn parse_rain(text: Str) -> List<Rain> {
+  claim if succeeds { farm.is_in_order(result) }
+
   var records = List<Rain>()
   each_line<RainLine>(:rain, text, line => {
     records.push(Rain { during: rain_period(line.time), mm: line.rain_mm })

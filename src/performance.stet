@@ -22,7 +22,11 @@ pub fn track(days: [Day], washes: [Period], rated_kw: F64? = none) -> Performanc
 // it's in. It may still show that a decline began there, but not how high it began.
 fn estimate_clean_kw(days: [Day], washes: [Period]) -> F64 {
   from_all_kw = estimate_from(days, washes)
-  high = find_high_day(days) else return from_all_kw
+  high = find_high_day(days) else {
+    // A line through a step that's too small to find starts above every day that it was fitted to.
+    return min(from_all_kw, days.map(day => day.capacity_kw).max() else panic("there are days"))
+  }
+
   min(max(from_all_kw, estimate_from(high.other_days, washes)), high.ceiling_kw)
 }
 

@@ -50,3 +50,9 @@ test "no measurement spans a wash" (given: List<(HalfHour, Bool)>) {
     expect washes.all(wash => wash.end <= day.measured.start or wash.start >= day.measured.end)
   }
 }
+
+test "an hour counts from 200 W/m², and within 5% of the day's median" {
+  expect measured(List.filled(2, made(20.0, sunlight: 200.0))).size == 1
+  expect is_near(measured([made(100.0), made(100.0), made(95.2)])[0].capacity_kw, 98.4)
+  expect is_near(measured([made(100.0), made(100.0), made(94.8)])[0].capacity_kw, 100.0)
+}

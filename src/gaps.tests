@@ -45,3 +45,10 @@ test "each night is listed once and in order, however many passes and steps it h
   expect found.map(gap => gap.during.end) == [3, 5, 6, 10, 15].map(day => at(day, 8))
   expect found.map(gap => gap.is_step) == [false, true, false, true, true]
 }
+
+test "the lines aren't carried into a long gap" {
+  points = daily_points(List.filled_by(40, day => 100.0 - 0.5 * F64(day)))
+  found = find(teeth.fit(points[..10] + points[30..]), [Pass { at: at(20, 0), robot: "R" }], [])
+  [gap] = found else panic("there's one pass")
+  expect (gap.before, gap.after, gap.is_recovery()) == (95.42, 85.08, false)
+}

@@ -290,3 +290,40 @@ test "a high first day doesn't lift the reference of a short record" with scenar
     expect listed("rows farm") == ["A1,100.00,0.0,0.00,0,0,0"]
   })
 }
+
+test "rain by day is never a robot's work, and a date alone leaves that day unmeasured"
+    with scenarios {
+  with_farm(() => {
+    write_file("farm/rain.csv", "time,rain_mm\n2026-03-06,3\n")
+    expect not listed("days farm").any(line => line.contains("2026-03-06"))
+    expect listed("recoveries farm") == ["A,2026-03-07,94.56,100.56,rain,"]
+    expect listed("passes farm").all(line => line.contains(",rained,"))
+  })
+}
+
+test "a robot isn't credited for a row that it didn't pass over" with scenarios {
+  with_farm(() => {
+    write_file("farm/robots.csv", "time,robot,row\n2026-03-06 23:00,Good,B\n")
+    expect listed("recoveries farm") == ["A,2026-03-07,94.50,100.50,unknown,"]
+    expect listed("robots farm") == ["Good,0.00,1,0,0,1,0"]
+  })
+}
+
+test "a day on which the clean row wasn't measured is left out of every row" with scenarios {
+  with_farm(() => {
+    washed = row_lines("Washed", day => if day == 3 { 0 } else { 200 })
+    write_file("farm/readings.csv", readings() + washed + row_lines("Off", _ => 0))
+    days = listed("days farm --clean-row Washed")
+    expect days.size == 3 * 11 and not days.any(line => line.contains("2026-03-04"))
+    expect run_command("list rows farm --clean-row Off").exit_code == 2
+  })
+}
+
+test "--heat-loss says how much of a hot panel's shortfall isn't dust" with scenarios {
+  with_farm(() => {
+    write_file("farm/readings.csv", header + row_lines("A", _ => 90).replace(",25,", ",45,"))
+    write_file("farm/ratings.csv", "row,clean_kw\nA,100\n")
+    expect listed("rows farm --heat-loss 0.5").has("A,100.00,0.0,0.00,0,0,0")
+    expect listed("rows farm --heat-loss 0").has("A,100.00,600.0,10.00,1,0,0")
+  })
+}

@@ -104,3 +104,12 @@ test "a decline's first day isn't a high day, even before a dip or a long calm" 
   expect find_high_day(days_of(decline + List.filled(30, 91.0))) is none
   expect find_high_day(days_of([100.0, each(1.0, 80.0)] + decline[2..])) is none
 }
+
+test "a day is odd outside 20% to 125% of the reference, or if it's a lone 1.5 points off" {
+  (kw, odd_days) = each((19.9, 3), (20.0, 0), (125.0, 0), (125.1, 3))
+  expect track(days_of([kw; 3]), [], rated_kw: 100.0).odd_days == odd_days
+
+  (offset, is_odd) = each((-1.6, true), (-1.4, false), (1.4, false), (1.6, true))
+  capacities = List.filled_by(20, day => if day == 10 { 100.0 + offset } else { 100.0 })
+  expect (tracked(capacities).odd_days == 1) == is_odd
+}

@@ -1,6 +1,7 @@
 // These tests run the real main on a simulated machine.
 import time
 import server/scenarios { CommandResult, check_all_or_nothing, read_file, run_command, write_file }
+import ./svg { Color }
 
 // Two rows of 100 kW lose 1% a day for twelve days. Robots pass over both on the sixth night, but
 // only row A recovers.
@@ -325,5 +326,54 @@ test "--heat-loss says how much of a hot panel's shortfall isn't dust" with scen
     write_file("farm/ratings.csv", "row,clean_kw\nA,100\n")
     expect listed("rows farm --heat-loss 0.5").has("A,100.00,0.0,0.00,0,0,0")
     expect listed("rows farm --heat-loss 0").has("A,100.00,600.0,10.00,1,0,0")
+  })
+}
+
+// Returns the shapes of each mark in the chart whose tooltip has these words.
+fn marks_with(words: Str) -> List<Text> {
+  run_command("chart farm").stdout.split_text("<g><title>").filter_map(group => {
+    (tooltip, some(rest)) = group.cut_text("</title>") else return none
+    if tooltip.contains(words) { some("{rest.cut_text("</g>").0}") } else { none }
+  })
+}
+
+fn is_in(shapes: Str, color: Color) -> Bool { shapes.contains(color.code) }
+
+test "only a failed pass is drawn as one, however close together the passes are" with scenarios {
+  with_farm(() => {
+    clean_days = each(20, 120)
+    write_row(List.filled(clean_days, 100.0) + falling(99.0, 1.0, days: 12))
+    write_file("farm/robots.csv", log_of("Oryx", passes: clean_days + 11))
+    clean = marks_with(": already clean")
+    expect clean.size >= clean_days
+    expect clean.all(mark => is_in(mark, :robot) and not is_in(mark, :failed))
+    expect clean.all(mark => not mark.contains(`stroke-dasharray="3 3"`))
+
+    failed = marks_with(": no effect")
+    expect failed.size == 9 and failed.all(mark => is_in(mark, :failed))
+    expect marks_with("Oryx at").count(mark => is_in(mark, :failed) or is_in(mark, :weak)) == 9
+  })
+}
+
+test "a recovery is drawn once, in the color of its one cause" with scenarios {
+  with_farm(() => {
+    (cause, color) =
+      each(("robot Good", Color.robot), ("rain", :rain), ("an unknown cause", :unknown))
+    if color is :rain {
+      write_file("farm/rain.csv", "time,rain_mm\n2026-03-07 02:00,3\n")
+    }
+
+    if color is :unknown { write_file("farm/robots.csv", "time,robot,row\n") }
+    [mark] = marks_with("Recovery by") else panic("there's one recovery")
+    expect marks_with("Recovery by {cause}:") == [mark]
+    expect [Color.robot, :rain, :unknown].filter(other => is_in(mark, other)) == [color]
+  })
+}
+
+test "a pass outside the readings' dates is counted, but not drawn" with scenarios {
+  with_farm(() => {
+    write_file("farm/robots.csv", robot_log + "2026-05-01 23:00,Worn,B\n")
+    expect listed("robots farm")[0] == "Worn,0.00,2,0,0,1,0"
+    expect marks_with("Worn at").size == 1
   })
 }

@@ -53,13 +53,17 @@ spec fn RowAudit.judges_by(self, passes: [Pass], rain: [Period], tolerance: Tole
   }
 }
 
-// So does each recovery, and its cause.
+// So does each recovery, which is listed once, and its cause.
 spec fn RowAudit.credits_by(self, passes: [Pass], rain: [Period]) -> Bool {
-  every recovery in @recoveries {
-    recovery.gap.is_measured_by(@performance.sawtooth.points)
-      and recovery.gap.matches_logs(passes, rain)
-      and recovery.cause.follows_from(recovery.gap)
-  }
+  points = @performance.sawtooth.points
+  gaps.are_in_order(@recoveries.map(recovery => recovery.gap), points)
+    and every recovery in @recoveries {
+      recovery.gap.is_step
+        and recovery.gap.after >= recovery.gap.before + max(1, recovery.gap.margin)
+        and recovery.gap.is_measured_by(points)
+        and recovery.gap.matches_logs(passes, rain)
+        and recovery.cause.follows_from(recovery.gap)
+    }
 }
 
 // No robot is credited for a row that it didn't pass over at that time, or for what rain may have

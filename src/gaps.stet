@@ -78,6 +78,15 @@ pub spec fn hold_steps(gaps: [Gap], begun: [Tooth], points: [Point]) -> Bool {
   }
 }
 
+// Whether the gaps are in order with none repeated, given that the measured days are.
+pub spec fn are_in_order(gaps: [Gap], points: [Point]) -> Bool {
+  if every i in 1..points.size { points[i - 1].measured.start < points[i].measured.start } {
+    every later in 0..gaps.size {
+      every earlier in 0..later { gaps[earlier].during.end < gaps[later].during.end }
+    }
+  }
+}
+
 // The gaps are true to a row's measurements and logs. No pass between two measured days is missed,
 // and nor is any step.
 pub spec fn are_evidence(gaps: [Gap], sawtooth: Sawtooth, passes: [Pass], rain: [Period]) -> Bool {
@@ -86,6 +95,7 @@ pub spec fn are_evidence(gaps: [Gap], sawtooth: Sawtooth, passes: [Pass], rain: 
   })
     and hold_passes(gaps, passes, sawtooth.points, sawtooth.points.size)
     and hold_steps(gaps, sawtooth.teeth, sawtooth.points)
+    and are_in_order(gaps, sawtooth.points)
 }
 
 // Returns the gaps that hold a step or a pass, in order.
@@ -93,15 +103,30 @@ pub fn find(sawtooth: Sawtooth, passes: [Pass], rain: [Period]) -> List<Gap> {
   claim are_evidence(result, sawtooth, passes, rain)
 
   points = sawtooth.points
+  spec is_sorted = every i in 1..points.size {
+    points[i - 1].measured.start < points[i].measured.start
+  }
+
   var gaps = List<Gap>()
   for position, tooth in sawtooth.teeth {
     invariant hold_passes(gaps, passes, points, sawtooth.teeth[..position].last()?.end else 0)
     invariant hold_steps(gaps, sawtooth.teeth[..position], points)
+    invariant are_in_order(gaps, points)
+    invariant if is_sorted {
+      every gap in gaps {
+        position > 0
+          and gap.during.end <= points[sawtooth.teeth[position - 1].end - 1].measured.start
+      }
+    }
 
     for next in max(tooth.first, 1)..tooth.end {
       invariant hold_passes(gaps, passes, points, next)
       invariant hold_steps(gaps, sawtooth.teeth[..position], points)
       invariant if next > max(tooth.first, 1) { hold_steps(gaps, [tooth], points) }
+      invariant are_in_order(gaps, points)
+      invariant if is_sorted {
+        every gap in gaps { gap.during.end <= points[next - 1].measured.start }
+      }
 
       during = points[next - 1].measured.gap_to(points[next].measured)
       inside = passes.filter(pass => pass.during().is_within(during))

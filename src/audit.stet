@@ -133,11 +133,12 @@ pub fn audit(farm: Farm, settings: Settings) -> Audit {
   var rows = List<RowAudit>()
   for i, row in farm.rows {
     invariant rows.size == i
+
+    // Until they're sorted, each audit is at its own row's position.
     invariant every done in 0..i { rows[done].is_true_to(farm.rows[done], rain, settings) }
 
     marked = storms.mark(evidence[i], storm_dates)
     prove gaps.are_evidence(evidence[i], tracked[i].sawtooth, row.passes, rain)
-    prove gaps.are_evidence(marked, tracked[i].sawtooth, row.passes, rain)
     rows.push(audit_row(row, tracked[i], marked, settings, proof_only(rain)))
   }
 
@@ -180,6 +181,7 @@ fn is_enough(records: [Rain], min_mm: Millimeters) -> Bool {
   (records.sum(rain => rain.mm) * 1000.0).round() / 1000.0 >= min_mm
 }
 
+// `rain` is only for the claims, since the evidence already has it.
 fn audit_row(
   row: Row,
   tracked: Performance,

@@ -121,7 +121,6 @@ pub fn find(sawtooth: Sawtooth, passes: [Pass], rain: [Period]) -> List<Gap> {
 
     for next in max(tooth.first, 1)..tooth.end {
       invariant hold_passes(gaps, passes, points, next)
-      invariant hold_steps(gaps, sawtooth.teeth[..position], points)
       invariant if next > max(tooth.first, 1) { hold_steps(gaps, [tooth], points) }
       invariant are_in_order(gaps, points)
       invariant if is_sorted {

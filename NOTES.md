@@ -2,6 +2,8 @@
 
 ## Open questions
 - **Is a short high spell clean panels, or a bad sensor?** Without a rating the records can't say, and rules 3 and 7 pull opposite ways. It's taken as a bad sensor on a level row, and as clean panels on a declining one. README.md gives the rule, and the case on each side that it gets wrong.
+- **Should a row's only clean peak count, if weak passes follow it?** With five peaks or more, the best is passed over, so the reference comes from a weak pass. An unrated row that gathers 0.6 points a day, and whose brush removes a quarter every 14 days, has its loss understated by 6 points. Counting that peak would let one bad week blame robots, so it's left.
+- **Should a pass by day split that day's loss?** The whole day is counted at the dust on its sunnier side. So if passes always come near noon, a row's loss is off by up to half a day's dust, or 0.3 points at 0.6 a day. It's left, since the chart shades whole days.
 
 ## Rules that must always hold
 1. Hours when output was deliberately limited never count as dust loss.
@@ -28,7 +30,7 @@
 - Rain washes if the records within 12 hours of it add up to `--min-rain`. Lighter rain is ignored.
 - A dust storm is a sudden drop in at least a fifth of the rows. No pass fails on that night, or on one when its own row dropped.
 - Passes between the same two measurements share a verdict.
-- Lost energy is the fitted dust times what clean panels would have made in each producing hour. A day that no decline covers isn't counted.
+- Lost energy is the fitted dust times what clean panels would have made in each producing hour, by one decline for the whole day. A day that no decline covers isn't counted.
 - A robot's score is the dust that it removed over the dust that it met, in its cleaned, weak and no-effect passes. A robot with none of those comes last. Ties go by more failures, and then by name.
 - A row that's only in the robot log is shown as unmeasured. A pass outside the readings' dates is counted, but not drawn.
 - Two readings for one row and hour are refused, and so are two rain records for one time.

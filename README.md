@@ -73,7 +73,10 @@ That rule has a limit on each side:
 - On a clean row that drifts down by more than that, a week that reads too high can become the
   reference, just as it can with an empty robot log. Passes over clean panels then look like failures.
 
-A rating avoids both.
+A rating avoids both. It also helps a row that was clean only once, and that a worn brush then kept
+dirty, since that one peak can be passed over as a bad sensor, which understates the loss.
+
+A single day that stands out above all the others never sets the reference, however short the record.
 
 **A seasonal dip with no clean row, or a lasting electrical fault, can make passes over clean panels
 look like failures,** because whatever lowers output for weeks looks like dust. `--clean-row` cancels
@@ -93,18 +96,34 @@ what all rows share, such as the seasons or a drifting sensor, but not one row's
 
 ## What's proved, and what's tested
 
-Proved, for calls that return:
-- An hour that's marked as limited is read as limited, gives no sample for its day's performance,
-  and has a loss of zero.
-- Each recovery that's found is listed once, with one cause. That's rain exactly when washing rain
-  was found between its two measurements, and a robot only if it alone was found to have passed.
-- A pass is never a failure if the panels measured clean before or after it, or it won back half
-  of the dust, or rain or a storm was found that night, or its measurements are over 72 hours apart.
-  Apart from those nights, no change on plainly dirty panels is always judged "no effect".
-- Each of a row's passes gets one verdict, and the robots are in order of their scores, lowest first.
+Proved, for calls that return, from the records as they were read to the findings:
+- **Limited hours.** An hour that's marked as limited is read as limited, and gives no sample for
+  its day's performance. A day's loss, and a row's, is the sum over its hours that weren't limited.
+  It's never negative, or more than clean panels would have made. The formula for one hour, and the
+  fitted dust that goes into it, are only tested.
+- **Evidence.** Every verdict and recovery rests on two neighboring measured days of its own row, on
+  exactly the passes logged for that row between them, and on whether washing rain fell then. Washing
+  rain is exactly the logged rain whose shower was big enough. Adding up its millimeters is only tested.
+- **Recoveries.** Each one that's listed is a step up of at least a point and its margin, and has one
+  cause. That's rain exactly when washing rain fell, and otherwise a robot exactly when it alone
+  passed over that row, between measurements at most 72 hours apart. None is listed twice, if the
+  measured days are in order. That order, and finding the steps, are only tested.
+- **Verdicts.** Each of a row's passes gets one verdict, the only one that its evidence allows. It's
+  "unmeasured" only if it lacks a measured day on one side, or they're over 72 hours apart, and
+  "cleaned" only if a listed recovery is credited to its own robot. It's never a failure if the panels
+  measured clean before or after it, or it won back half of the dust, or rain or a storm was found
+  that night. Apart from those nights, no change on plainly dirty panels is always "no effect".
+  "Clean" here is against the reference, which is only tested.
+- **Ranking.** Each robot that made a pass is listed once, with just its own passes from all the rows.
+  Its score is the dust that its cleaned, weak and no-effect passes removed, over the dust that they
+  met, to the nearest 0.01%. The lowest comes first, and those with no score last. Ties are only tested.
 
-Only tested: reading the files, measuring the days, the clean reference, the fit, finding what
-happened between two measurements, the totals and scores, and the tables and the picture. The tests
-hold the verdicts and the lost energy against simulated farms whose real dust is known, and against
-generated rows whose passes or rain do nothing. No real farm's records have been tried. The ranges of
-the numbers are checked as they're read.
+Only tested: reading the files and giving each line to its row, measuring the days, the clean
+reference, the fitted lines and their margins, finding storms, `--clean-row`, and the tables and the
+picture. So it's only tested that passes which do nothing hide no dust, and that a single high day
+never sets the reference.
+
+The tests hold each row's loss, verdicts and recoveries against generated farms whose real dust is
+known, with robots that work, are worn or are dead, and that pass by night or by day. They also try
+the sample with up to 1% of noise, and generated rows whose passes or rain do nothing. No real farm's
+records have been tried. The ranges of the numbers are checked as they're read.

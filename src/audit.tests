@@ -150,7 +150,7 @@ test "a high week makes no failures of the passes that hold a row level, even if
   expect not found.passes[..69].any(judged => judged.verdict.is_failure)
 }
 
-test "a wash that's too small to find doesn't lift the reference, or fail a pass over clean panels" {
+test "a wash too small to find doesn't lift the reference, or fail a pass over clean panels" {
   capacities = List.filled_by(60, day => 100.0 - 0.1 * F64(if day < 2 { day } else { day - 2 }))
   found = audit_of(capacities, schedule(60), rained: [2])
   expect found.performance.clean_kw is some(clean_kw) and is_near(clean_kw, 100.0)

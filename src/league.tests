@@ -40,6 +40,8 @@ test "each of a robot's counts is under its own heading" {
     == ["1", "R1", "62%", "3", "2", "11", "4", "18", "3 Jan 1970"]
 
   found = audit.Audit { rows: [], robots: [mixed_standing()], rain: [] }
-  expect tables.write(:robots, found)
-    == "robot,dust_removed_percent,passes,cleaned,weak,no_effect,already_clean\nR1,61.50,38,11,2,3,4\n"
+  expect tables.write(:robots, found).lines() == [
+    "robot,dust_removed_percent,passes,cleaned,weak,no_effect,already_clean",
+    "R1,61.50,38,11,2,3,4",
+  ]
 }

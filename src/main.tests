@@ -266,6 +266,14 @@ test "a dead robot's weekly passes don't lower the reference" with scenarios {
   })
 }
 
+test "dust storms don't lower the reference of a row that its robot never cleans" with scenarios {
+  with_farm(() => {
+    write_row(List.filled_by(60, day => 100.0 - 0.2 * F64(day) - 4.0 * F64(day / 10)))
+    write_file("farm/robots.csv", log_of("Oryx", passes: 8, every_nights: 7))
+    expect listed("rows farm") == ["A1,100.00,1908.0,15.90,7,0,0"]
+  })
+}
+
 test "a row that only declines was clean at first, even if its last day is high" with scenarios {
   with_farm(() => {
     write_file("farm/robots.csv", log_of("Oryx", passes: 19))

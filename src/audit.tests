@@ -126,6 +126,33 @@ test "washes that do nothing hide no dust" (neglect: Neglect, interval: Interval
   }
 }
 
+type SpellDays = Int where 5 <= it <= 15
+type StormDust = Int where 0 <= it <= 4
+
+// Dust settles at one rate for some days, and then a storm may add more, in points.
+data Spell { days: SpellDays, daily_dust: Hundredths, storm: StormDust }
+type Spells = List<Spell> where 1 <= it.size <= 8
+
+test "however dust arrives, a row that started clean keeps that as its reference" (
+  spells: Spells,
+  interval: Interval?,
+) {
+  var capacities = List<F64>(), kw = 100.0
+  for spell in spells {
+    for _ in 0..spell.days {
+      capacities.push(kw)
+      kw -= F64(spell.daily_dust) / 100.0
+    }
+
+    kw -= F64(spell.storm)
+  }
+
+  found = audit_of(capacities, interval.map(nights => schedule(capacities.size, nights)) else [])
+
+  // Two spells with much the same rate may be fitted as one line, which starts a little off.
+  expect found.performance.clean_kw is some(clean_kw) and is_near(clean_kw, 100.0, 0.5)
+}
+
 test "a year of dead passes doesn't lower the reference, even where noise looks like a recovery" {
   decline = List.filled_by(365, day => 100.0 - 0.15 * F64(day))
   capacities = with_noise(decline, each(0.25, 1.0), seed: each(0..12))

@@ -20,7 +20,7 @@
 - Only the readings say which hours were limited. A limit that isn't marked, and that lasts for most of a day, can look like dust.
 - An hour with less than 1 Wh is night or an outage, and isn't dust loss.
 - A day is odd, and left out, if it's outside 20% to 125% of the reference, or is a lone spike or dip that no wash explains.
-- An estimated reference passes over the top tenth of a row's peaks. A peak is the start of a decline, or the day after a wash while the row is level. It's never above the row's best day.
+- An estimated reference passes over the top tenth of a row's peaks. A peak is the start of a decline, or the day after a wash while the row is level. Of the declines in a row that each start below the middle of the last, as after storms, only the first has a peak. The reference is never above the row's best day.
 - A single high day never sets the reference, however short the record. A row's best day is high if it's above what its other days support by more than three times their noise, and by more than 0.3 points. They support the second best day, or the next two days plus the dust that fell since.
 - A level stretch is at the row's usual best unless it starts clearly a point or more below it.
 - With `--clean-row`, a day on which that row wasn't measured is left out of every row.

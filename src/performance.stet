@@ -2,7 +2,7 @@
 import ./daily { Day }
 import ./farm { Period }
 import ./gaps
-import ./teeth { Point, Sawtooth }
+import ./teeth { Point, Sawtooth, Tooth }
 
 // `clean_kw` is the reference, which takes a rating or a measured day. `odd_days` counts the days
 // that were left out because dust can't explain them.
@@ -112,13 +112,25 @@ fn best_kw(rough_kw: F64, rough: Sawtooth) -> F64 {
   confirmed = rough.teeth.filter(tooth => tooth.end - tooth.first > 1)
   trusted = if confirmed.is_empty() { rough.teeth } else { confirmed }
   var peaks = List<F64>()
-  for tooth in trusted {
+  for position, tooth in trusted {
+    // One fall may be the end of a high spell. Any more in a row are only dust arriving, and
+    // mustn't outnumber the peak that they fell from.
+    is_still_falling = position >= 2
+      and starts_lower(rough, trusted[position - 2], trusted[position - 1])
+      and starts_lower(rough, trusted[position - 1], tooth)
     for i, point in rough.points[tooth.first..tooth.end] {
-      if i == 0 or point.follows_wash { peaks.push(tooth.line.percent_at(point.measured.middle())) }
+      if point.follows_wash or (i == 0 and not is_still_falling) {
+        peaks.push(tooth.line.percent_at(point.measured.middle()))
+      }
     }
   }
 
   rough_kw * near_top(peaks) / 100.0
+}
+
+// Whether the later tooth starts below the middle of the earlier one.
+fn starts_lower(sawtooth: Sawtooth, earlier: Tooth, later: Tooth) -> Bool {
+  sawtooth.fitted(later)[0] < teeth.median(sawtooth.fitted(earlier))
 }
 
 // Returns the greatest value, apart from the top tenth of them.

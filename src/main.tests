@@ -128,6 +128,15 @@ test "a decline that the clean row shares isn't dust" with scenarios {
   })
 }
 
+test "a shortfall that a rated clean row shares isn't dust, even if it never ends" with scenarios {
+  with_farm(() => {
+    write_file("farm/readings.csv", header + row_lines("A", _ => 95) + row_lines("B", _ => 190))
+    write_file("farm/ratings.csv", "row,clean_kw\nA,100\nB,200\n")
+    expect listed("rows farm --clean-row B")
+      == ["A,100.00,0.0,0.00,0,0,0", "B,200.00,0.0,0.00,0,0,0"]
+  })
+}
+
 test "ranks the robots" with scenarios {
   with_farm(() => {
     expect listed("robots farm") == ["Worn,0.00,1,0,0,1,0", "Good,100.00,1,1,0,0,0"]

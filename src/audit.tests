@@ -1,9 +1,6 @@
 import random
-import ./farm { Hour, Output }
-import ./helpers { at, is_near }
+import ./helpers { at, defaults, is_near, row_of }
 import ./sample
-
-const defaults = Settings { heat_loss: 0.35, min_rain_mm: 1.0, clean_within: 2.0 }
 
 fn hourly_rain(amounts: [Millimeters]) -> List<Rain> {
   List.filled_by(amounts.size, i => Rain {
@@ -64,19 +61,10 @@ test "the order of the readings changes no finding" {
   expect audit(changed.parse(), defaults) == audit(original.parse(), defaults)
 }
 
-// Audits an unrated row that makes these kW for two hours a day. A pass comes in the night before
-// each of the `passed` days, and rain before each of the `rained` ones.
+// Audits an unrated row. Rain comes in the night before each of the `rained` days.
 fn audit_of(capacities: [F64], passed: [Int], rained: [Int] = []) -> RowAudit {
-  var row = Row { name: "A1", passes: passed.map(day => Pass { at: at(day, 2), robot: "R1" }) }
-  for day, kw in capacities {
-    output = Output { energy_kwh: kw, sunlight: 1000.0, panel_celsius: 25.0 }
-    for hour in 11..13 {
-      row.hours.push(Hour { start: at(day, hour), reading: :producing(output) })
-    }
-  }
-
   rain = rained.map(day => Rain { during: Period { start: at(day, 3), end: at(day, 4) }, mm: 5.0 })
-  audit(Farm { rows: [row], rain }, defaults).rows[0]
+  audit(Farm { rows: [row_of("A1", capacities, passed)], rain }, defaults).rows[0]
 }
 
 fn schedule(days: Int, every_days: Int = 1) -> List<Int> {

@@ -1,6 +1,9 @@
-import ./farm { Pass, Period }
+import ./audit { Settings }
+import ./farm { Hour, Output, Pass, Period, Row }
 import ./gaps { Gap, Percent }
 import ./teeth { Point }
+
+pub const defaults = Settings { heat_loss: 0.35, min_rain_mm: 1.0, clean_within: 2.0 }
 
 // Returns this hour of a day, where day 0 is 1970-01-01.
 pub fn at(day: Int, hour: Int) -> Moment { Moment.epoch() + 24h * day + 1h * hour }
@@ -31,4 +34,18 @@ pub fn night(before: Percent, after: Percent, robots: [Str] = ["R1"]) -> Gap {
     day_after: after,
     margin: 0.4,
   }
+}
+
+// Returns a row that makes these kW for two hours a day. Its own robot, which has the same name,
+// passes in the night before each of the `passed` days.
+pub fn row_of(name: Str, capacities: [F64], passed: [Int] = []) -> Row {
+  var row = Row { name, passes: passed.map(day => Pass { at: at(day, 2), robot: name }) }
+  for day, kw in capacities {
+    output = Output { energy_kwh: kw, sunlight: 1000.0, panel_celsius: 25.0 }
+    for hour in 11..13 {
+      row.hours.push(Hour { start: at(day, hour), reading: :producing(output) })
+    }
+  }
+
+  row
 }

@@ -1,0 +1,44 @@
+import ./audit { Audit, RowAudit, Settings }
+import ./farm { Farm }
+import ./helpers { defaults, is_near, row_of }
+
+// What the season and the light sensor do to every row's output on one day, as a percentage.
+// No day is over 125% of another, which would make it an odd day.
+type SharedPercent = Int where 90 <= it <= 110
+type Season = List<SharedPercent> where 1 <= it.size <= 20
+
+const day_count = 20
+
+// The season repeats to fill the record.
+fn share_on(day: Int, season: Season) -> F64 { F64(season[day % season.size]) / 100.0 }
+
+// Three rows of 100 kW have a pass every night. Two stay clean, and one gathers 0.7 points a day.
+fn audit_in(season: Season, is_rated: Bool) -> Audit {
+  nights = List.filled_by(day_count - 1, day => day + 1)
+  rows = [("Washed", 0.0), ("Clean", 0.0), ("Dusty", 0.7)].map(((name, daily_dust)) => {
+    made = List.filled_by(day_count, day => (100.0 - daily_dust * F64(day)) * share_on(day, season))
+    var row = row_of(name, made, nights)
+    if is_rated { row.clean_kw = 100.0 }
+    row
+  })
+
+  audit.audit(Farm { rows, rain: [] }, Settings { ..defaults, clean_row: "Washed" })
+}
+
+fn row_named(name: Str, found: Audit) -> RowAudit {
+  found.rows.first_where(row => row.name == name) else panic("each row is audited")
+}
+
+test "whatever all rows share with the clean row changes no day's performance, and no verdict" (
+  season: Season,
+  is_rated: Bool,
+) {
+  found = audit_in(season, is_rated)
+  for steady in audit_in([100], is_rated).rows {
+    row = row_named(steady.name, found)
+    expect row.passes.map(judged => judged.verdict) == steady.passes.map(judged => judged.verdict)
+    for day, point in steady.performance.sawtooth.points {
+      expect is_near(row.performance.sawtooth.points[day].percent, point.percent)
+    }
+  }
+}

@@ -81,6 +81,8 @@ A single day that stands out above all the others never sets the reference, howe
 **A seasonal dip with no clean row, or a lasting electrical fault, can make passes over clean panels
 look like failures,** because whatever lowers output for weeks looks like dust. `--clean-row` cancels
 what all rows share, such as the seasons or a drifting sensor, but not one row's broken string.
+**If you rate any row, rate the clean row too.** Otherwise its middling day is taken as normal, and a
+dip that lasts for most of the record makes the rated rows look dusty throughout.
 
 ## Verdicts
 

@@ -211,7 +211,7 @@ fn find_drift(rows: [Row], rain: [Period], settings: Settings) -> Drift? {
   name = try settings.clean_row
   row = rows.first_where(other => other.name == name) else fail UnusableCleanRow { name }
   days = daily.measure(row.hours, washes_of(row, rain), settings.heat_loss)
-  Drift.of(days) else fail UnusableCleanRow { name }
+  Drift.of(days, row.clean_kw) else fail UnusableCleanRow { name }
 }
 
 fn track(row: Row, rain: [Period], shared_drift: Drift?, settings: Settings) -> Performance {

@@ -5,15 +5,15 @@ import ./daily { Day }
 import ./performance
 import ./teeth
 
-// For each date, the clean row's capacity as a share of its usual one.
+// For each date, the clean row's capacity as a share of its rating, or else of its usual one.
 pub type Drift { shares: Map<time.Date, F64> }
 
 // Returns none if the clean row has no measured day.
-pub fn Drift.of(clean_days: [Day]) -> Drift? {
+pub fn Drift.of(clean_days: [Day], rated_kw: F64?) -> Drift? {
   if clean_days.is_empty() { return none }
-  usual_kw = teeth.median(clean_days.map(day => day.capacity_kw))
+  clean_kw = rated_kw else teeth.median(clean_days.map(day => day.capacity_kw))
   var shares =
-    Map.of(clean_days, day => (time.date(day.measured.start), day.capacity_kw / usual_kw))
+    Map.of(clean_days, day => (time.date(day.measured.start), day.capacity_kw / clean_kw))
   shares.retain((_, share) => performance.is_believable(100.0 * share))
   Drift { shares }
 }

@@ -137,6 +137,14 @@ test "a shortfall that a rated clean row shares isn't dust, even if it never end
   })
 }
 
+test "a clean row with a rating in the wrong unit blames no robot" with scenarios {
+  with_farm(() => {
+    write_file("farm/ratings.csv", "row,clean_kw\nA,100000\n")
+    expect listed("robots farm --clean-row A") == ["Good,,1,0,0,0,0", "Worn,,1,0,0,0,0"]
+    expect run_command("chart farm --clean-row A").stdout.contains("No day could be measured.")
+  })
+}
+
 test "ranks the robots" with scenarios {
   with_farm(() => {
     expect listed("robots farm") == ["Worn,0.00,1,0,0,1,0", "Good,100.00,1,1,0,0,0"]

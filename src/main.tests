@@ -137,6 +137,23 @@ test "a shortfall that a rated clean row shares isn't dust, even if it never end
   })
 }
 
+test "a light sensor that reads low doesn't shrink the loss, given a clean row" with scenarios {
+  with_farm(() => {
+    var lines = header + row_lines("A", _ => 90) + row_lines("B", _ => 100)
+    for day in ["10", "11", "12"] {
+      for hour in 10..15 {
+        for reading in ["{day} {hour}:00,A,90", "{day} {hour}:00,B,100"] {
+          lines = lines.replace("{reading},1000", "{reading},850")
+        }
+      }
+    }
+
+    write_file("farm/readings.csv", lines)
+    write_file("farm/ratings.csv", "row,clean_kw\nA,100\nB,100\n")
+    expect listed("rows farm --clean-row B")[0] == "A,100.00,600.0,10.00,1,0,0"
+  })
+}
+
 test "a clean row with a rating in the wrong unit blames no robot" with scenarios {
   with_farm(() => {
     write_file("farm/ratings.csv", "row,clean_kw\nA,100000\n")

@@ -42,3 +42,15 @@ test "whatever all rows share with the clean row changes no day's performance, a
     }
   }
 }
+
+test "in any season, the loss is what the clean row made and the dusty one didn't" (
+  season: Season,
+  is_rated: Bool,
+) {
+  lost_kwh = List.filled_by(day_count, day => 2.0 * 0.7 * F64(day) * share_on(day, season)).sum()
+  found = row_named("Dusty", audit_in(season, is_rated))
+
+  // Rounding moves each of the 40 hours by up to 1 Wh. The line also starts just above 100%, which
+  // is no dust, and so doesn't make up for the 16 Wh that it puts on the second hour.
+  expect is_near(found.loss.lost_kwh(), lost_kwh, 0.06)
+}

@@ -23,14 +23,14 @@
 - An estimated reference passes over the top tenth of a row's peaks. A peak is the start of a decline, or the day after a wash while the row is level. Of the declines in a row that each start below the middle of the last, as after storms, only the first has a peak. The reference is never above the row's best day.
 - A single high day never sets the reference, however short the record. A row's best day is high if it's above what its other days support by more than three times their noise, and by more than 0.3 points. They support the second best day, or the next two days plus the dust that fell since.
 - A level stretch is at the row's usual best unless it starts clearly a point or more below it.
-- With `--clean-row`, a day on which that row wasn't measured, or was outside 20% to 125% of its rating or its median, is left out of every row.
+- With `--clean-row`, a day on which that row wasn't measured, or was outside 20% to 125% of its rating or its median, is left out of every row's fit.
 - A recovery is a step up of at least one point and two standard errors. "Clearly", in a verdict or in the rule for a level row, also means by two standard errors.
 - Rain gets a recovery that it shares with a robot. If two different robots passed, the cause is unknown.
 - A recovery between measurements that are more than 72 hours apart is never a robot's.
 - Rain washes if the records within 12 hours of it add up to `--min-rain`. Lighter rain is ignored.
 - A dust storm is a sudden drop in at least a fifth of the rows. No pass fails on that night, or on one when its own row dropped.
 - Passes between the same two measurements share a verdict.
-- Lost energy is the fitted dust times what clean panels would have made in each producing hour, by one decline for the whole day. A day that no decline covers isn't counted.
+- Lost energy is the fitted dust times what clean panels would have made in each producing hour, by one decline for the whole day. With `--clean-row`, what they would have made rises and falls with that row, on the days when it was measured. An hour with a blank number, or a day that no decline covers isn't counted.
 - A robot's score is the dust that it removed over the dust that it met, in its cleaned, weak and no-effect passes. A robot with none of those comes last. Ties go by more failures, and then by name.
 - A row that's only in the robot log is shown as unmeasured. A pass outside the readings' dates is counted, but not drawn.
 - Two readings for one row and hour are refused, and so are two rain records for one time.

@@ -218,5 +218,5 @@ fn track(row: Row, rain: [Period], shared_drift: Drift?, settings: Settings) -> 
   washes = washes_of(row, rain)
   var days = daily.measure(row.hours, washes, settings.heat_loss)
   if shared_drift is some(known) { days = known.cancel(days) }
-  performance.track(days, washes, row.clean_kw)
+  Performance { ..performance.track(days, washes, row.clean_kw), drift: shared_drift }
 }

@@ -18,6 +18,9 @@ pub fn Drift.of(clean_days: [Day], rated_kw: F64?) -> Drift? {
   Drift { shares }
 }
 
+// Returns 1 on a date when the clean row can't be compared with.
+pub fn Drift.share_on(self, date: time.Date) -> F64 { @shares.get(date) else 1.0 }
+
 // Leaves out the days on which the clean row can't be compared with.
 pub fn Drift.cancel(self, days: [Day]) -> List<Day> {
   days.filter_map(day => {

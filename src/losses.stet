@@ -27,7 +27,7 @@ pub fn Loss.percent(self) -> F64? {
 // decline covers.
 spec fn exact_clean_wh(hour: Hour, tracked: Performance, heat_loss: HeatLoss) -> Int {
   :producing(output) = hour.reading else return 0
-  clean_kw = tracked.clean_kw else return 0
+  clean_kw = tracked.clean_kw_on(time.date(hour.start)) else return 0
   if tracked.sawtooth.line_on(time.date(hour.start)) is none { return 0 }
   clean_wh_in(output, clean_kw, heat_loss) else 0
 }
@@ -87,7 +87,7 @@ fn day_loss(same_day: [Hour], tracked: Performance, heat_loss: HeatLoss) -> DayL
   date = time.date(same_day[0].start)
   spec is_one_day = same_day.all(hour => time.date(hour.start) == date)
   var loss = Loss {}
-  if tracked.clean_kw is some(clean_kw) and tracked.sawtooth.line_on(date) is some(line) {
+  if tracked.clean_kw_on(date) is some(clean_kw) and tracked.sawtooth.line_on(date) is some(line) {
     hourly = same_day.map(hour => {
       hour_loss(hour.reading, clean_kw, dust_share(line.percent_at(hour.start + 30m)), heat_loss)
     })

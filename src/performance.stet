@@ -1,12 +1,20 @@
 // Compares a row's days with its clean reference, and fits their sawtooth.
+import time
 import ./daily { Day }
+import ./drift { Drift }
 import ./farm { Period }
 import ./gaps
 import ./teeth { Point, Sawtooth, Tooth }
 
 // `clean_kw` is the reference, which takes a rating or a measured day. `odd_days` counts the days
-// that were left out because dust can't explain them.
-pub data Performance { clean_kw: F64?, sawtooth: Sawtooth, odd_days: Int }
+// that were left out because dust can't explain them. `drift` is what was canceled from the days
+// before they were compared with the reference.
+pub data Performance { clean_kw: F64?, sawtooth: Sawtooth, odd_days: Int, drift: Drift? = none }
+
+// Returns the capacity that clean panels would have shown on this date.
+pub fn Performance.clean_kw_on(self, date: time.Date) -> F64? {
+  (try @clean_kw) * (@drift?.share_on(date) else 1.0)
+}
 
 pub fn track(days: [Day], washes: [Period], rated_kw: F64? = none) -> Performance {
   if days.is_empty() {

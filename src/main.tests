@@ -102,6 +102,29 @@ test "a pass isn't blamed on a night when a storm hit another row" with scenario
   })
 }
 
+// On the sixth night, robot Good cleans row A, and then a storm puts 4 points on it and on row C.
+fn write_stormy_farm(robots: Str = "") {
+  cleaned = row_lines("A", day => if day < 6 { 100 - day } else { 102 - day })
+  write_file("farm/readings.csv", header + cleaned + row_lines("C", day => 100 - day - day / 6 * 4))
+  write_file("farm/robots.csv", "time,robot,row\n2026-03-06 23:00,Good,A\n{robots}")
+}
+
+test "rows with no readings don't hide a storm" with scenarios {
+  with_farm(() => {
+    write_stormy_farm(["D", "E", "F", "G"].map(row => "2026-03-02 23:00,Other,{row}\n").join(""))
+    expect listed("passes farm").has("A,2026-03-06 23:00,Good,cleaned,94.56,96.56,0.23")
+  })
+}
+
+test "a storm is found even if the rows that show it missed the next day" with scenarios {
+  with_farm(() => {
+    write_stormy_farm()
+    lines = read_file("farm/readings.csv") else panic("it was just written")
+    write_file("farm/readings.csv", lines.replace(",C,90,1000,25,no", ",C,50,1000,25,yes"))
+    expect listed("passes farm") == ["A,2026-03-06 23:00,Good,cleaned,94.56,96.56,0.23"]
+  })
+}
+
 test "a rating shows up a row that was never clean" with scenarios {
   with_farm(() => {
     write_file("farm/ratings.csv", "row,clean_kw\nA,125\n")

@@ -1,5 +1,6 @@
-import ./farm { Period }
-import ./helpers { at, night }
+import ./audit { Audit }
+import ./farm { Farm, Period, Row }
+import ./helpers { at, defaults, night, row_of }
 
 test "it takes a drop in a fifth of the rows" {
   row_count = each(5, 6)
@@ -18,4 +19,53 @@ test "only the storm's own night is marked" {
 test "a drop across a long gap isn't a storm" {
   long = Gap { ..night(98.0, 93.0), during: Period { start: at(0, 16), end: at(3, 17) } }
   expect find([List.filled(1, long)]).is_empty()
+}
+
+// The days that are missing from a row's 30, around a storm in the night before day 10.
+table Hole        | first: Int | end: Int {
+  nothing         | 0          | 0
+  day_before      | 9          | 10
+  day_after       | 10         | 11
+  both_days       | 9          | 11
+  two_days_after  | 10         | 12
+  week            | 7          | 14
+  until_the_storm | 0          | 10
+  from_the_storm  | 10         | 30
+  everything      | 0          | 30
+}
+
+type ShortHole = Hole where it.end - it.first <= 2
+type OtherHoles = List<Hole> where it.size <= 20
+type StormDust = Int where 2 <= it <= 9
+
+// Every row gathers 0.8 points a day, and the storm's dust. Robot Good cleans its row just before
+// the storm, and again ten days later, when robot Dead passes too. Dead's row shows the storm.
+data StormyFarm { storm: StormDust, dead_row: ShortHole, other_rows: OtherHoles }
+
+fn StormyFarm.audit(self) -> Audit {
+  good = List.filled_by(30, day => {
+    100.0 - 0.8 * F64(day % 10) - (if 10 <= day < 20 { F64(@storm) } else { 0.0 })
+  })
+
+  var rows: List<Row> = [row_of("Good", good, [10, 20]), @uncleaned_row("Dead", @dead_row, [20])]
+  for i, hole in @other_rows { rows.push(@uncleaned_row("Other {i}", hole, [])) }
+  audit.audit(Farm { rows, rain: [] }, defaults)
+}
+
+fn StormyFarm.uncleaned_row(self, name: Str, hole: Hole, passed: [Int]) -> Row {
+  made = List.filled_by(30, day => {
+    100.0 - 0.8 * F64(day) - (if day >= 10 { F64(@storm) } else { 0.0 })
+  })
+
+  var row = row_of(name, made, passed)
+  row.hours.retain(hour => not (at(hole.first, 0) <= hour.start < at(hole.end, 0)))
+  row
+}
+
+test "only the dead robot fails, whichever rows weren't measured around a storm" (
+  stormy: StormyFarm,
+) {
+  for standing in stormy.audit().robots {
+    expect standing.failures() == if standing.robot == "Dead" { 1 } else { 0 }
+  }
 }

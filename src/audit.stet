@@ -129,7 +129,7 @@ pub fn audit(farm: Farm, settings: Settings) -> Audit {
   shared_drift = find_drift(farm.rows, rain, settings)
   tracked = farm.rows.map(row => track(row, rain, shared_drift, settings))
   evidence = List.filled_by(count, i => gaps.find(tracked[i].sawtooth, farm.rows[i].passes, rain))
-  storm_dates = storms.find(evidence)
+  storm_dates = storms.find(evidence, tracked.map(row => row.sawtooth.points))
   var rows = List<RowAudit>()
   for i, row in farm.rows {
     invariant rows.size == i

@@ -23,7 +23,7 @@ pub data Gap {
 const longest_short_gap = 72h
 const least_jump: Percent = 1.0
 
-fn is_short(during: Period) -> Bool { during.end - during.start <= longest_short_gap }
+pub fn is_short(during: Period) -> Bool { during.end - during.start <= longest_short_gap }
 
 pub fn Gap.is_short(self) -> Bool { is_short(@during) }
 

@@ -1,22 +1,40 @@
 // Finds the nights of dust storms. A storm just after a good pass can put back about as much dust
 // as the robot removed, and then it only shows in the other rows.
 import time
+import ./farm { Period }
 import ./gaps { Gap }
+import ./teeth { Point }
 
-// A storm makes at least one row in this many drop.
+// A storm makes at least one row in this many drop, of those that were measured around its night.
 const rows_per_drop = 5
 
-// Takes each row's gaps, and returns the first day after each storm.
-pub fn find(rows: [List<Gap>]) -> List<time.Date> {
-  var drops = Map<time.Date, Int>()
-  for row in rows {
+// Takes each row's gaps and its measured days, and returns the first day after each storm.
+pub fn find(evidence: [List<Gap>], measured: [List<Point>]) -> List<time.Date> {
+  var drops = Map<time.Date, Int>(), witnesses = Map<time.Date, Int>()
+  for row in evidence {
     for gap in row {
-      if gap.is_short() and gap.is_drop() { drops.increment(time.date(gap.during.end)) }
+      if gap.is_drop() { count_nights(edit drops, gap.during) }
     }
   }
 
-  drops.retain((_, count) => count * rows_per_drop >= rows.size)
+  for points in measured {
+    for next in 1..points.size {
+      count_nights(edit witnesses, points[next - 1].measured.gap_to(points[next].measured))
+    }
+  }
+
+  drops.retain((date, count) => {
+    count * rows_per_drop >= (witnesses.get(date) else panic("a drop is between measured days"))
+  })
+
   drops.keys()
+}
+
+// Counts each night of a short gap, by the date that follows it, since a storm may have come in
+// any.
+fn count_nights(edit counts: Map<time.Date, Int>, during: Period) {
+  if not gaps.is_short(during) { return }
+  for date in time.date(during.start).through(time.date(during.end))[1..] { counts.increment(date) }
 }
 
 pub fn mark(take row: List<Gap>, storms: [time.Date]) -> List<Gap> {

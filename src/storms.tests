@@ -1,6 +1,6 @@
 import ./audit { Audit }
 import ./farm { Farm, Period, Row }
-import ./helpers { at, defaults, night, row_of }
+import ./helpers { at, daily_points, defaults, night, row_of }
 
 test "it takes a drop in a fifth of the rows" {
   row_count = each(5, 6)
@@ -8,7 +8,8 @@ test "it takes a drop in a fifth of the rows" {
     row_count,
     row => List.filled(1, night(98.0, if row == 0 { 93.0 } else { 98.0 })),
   )
-  expect find(rows).has(time.date(at(1, 0))) == (row_count == 5)
+  measured = List.filled(row_count, daily_points([98.0, 98.0]))
+  expect find(rows, measured).has(time.date(at(1, 0))) == (row_count == 5)
 }
 
 test "only the storm's own night is marked" {
@@ -18,7 +19,8 @@ test "only the storm's own night is marked" {
 
 test "a drop across a long gap isn't a storm" {
   long = Gap { ..night(98.0, 93.0), during: Period { start: at(0, 16), end: at(3, 17) } }
-  expect find([List.filled(1, long)]).is_empty()
+  points = daily_points([98.0, 98.0, 98.0, 98.0, 93.0])
+  expect find([List.filled(1, long)], [points[..1] + points[4..]]).is_empty()
 }
 
 // The days that are missing from a row's 30, around a storm in the night before day 10.

@@ -125,6 +125,16 @@ test "a storm is found even if the rows that show it missed the next day" with s
   })
 }
 
+test "a storm's dust doesn't rank a working robot below a worn one" with scenarios {
+  with_farm(() => {
+    write_stormy_farm("2026-03-09 23:00,Worn,B\n")
+    lines = read_file("farm/readings.csv") else panic("it was just written")
+    worn = row_lines("B", day => 100 - day - day / 6 * 4 + day / 9 * 5)
+    write_file("farm/readings.csv", lines + worn)
+    expect listed("robots farm") == ["Worn,40.19,1,0,1,0,0", "Good,,1,1,0,0,0"]
+  })
+}
+
 test "a rating shows up a row that was never clean" with scenarios {
   with_farm(() => {
     write_file("farm/ratings.csv", "row,clean_kw\nA,125\n")

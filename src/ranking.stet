@@ -15,11 +15,12 @@ pub fn Standing.last_failure(self) -> Moment? {
   @passes.filter(judged => judged.verdict.is_failure).map(judged => judged.pass.at).max()
 }
 
-// The evidence from each pass that counts toward a score.
+// The evidence from each pass that counts toward a score. A storm's dust never does.
 spec fn scored_gaps(passes: [JudgedPass]) -> [Gap] {
   passes
     .filter(judged => judged.verdict is :cleaned | :weak | :no_effect)
     .filter_map(judged => judged.gap)
+    .filter(gap => not gap.has_storm)
 }
 
 // A score is the dust that was removed as a percentage of the dust that was met, to the nearest

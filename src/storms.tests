@@ -71,3 +71,10 @@ test "only the dead robot fails, whichever rows weren't measured around a storm"
     expect standing.failures() == if standing.robot == "Dead" { 1 } else { 0 }
   }
 }
+
+test "a robot that removes all the dust scores 100%, whatever a storm puts back" (
+  stormy: StormyFarm,
+) {
+  [worst, best] = stormy.audit().robots else panic("there are two robots")
+  expect (worst.robot, best.robot) == ("Dead", "Good") and best.removed == 100.0
+}

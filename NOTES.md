@@ -31,7 +31,7 @@
 - A dust storm is a sudden drop in at least a fifth of the rows whose measurements around that night are at most 72 hours apart. A drop across missed days counts for each of their nights. No pass fails on that night, or on one when its own row dropped.
 - Passes between the same two measurements share a verdict.
 - Lost energy is the fitted dust times what clean panels would have made in each producing hour, by one decline for the whole day. With `--clean-row`, what they would have made rises and falls with that row, on the days when it was measured. An hour with a blank number, or a day that no decline covers, isn't counted.
-- A robot's score is the dust that it removed over the dust that it met, in its cleaned, weak and no-effect passes. A robot with none of those comes last. Ties go by more failures, and then by name.
+- A robot's score is the dust that it removed over the dust that it met, in its cleaned, weak and no-effect passes, apart from those on a storm's night. A robot with none of those comes last. Ties go by more failures, and then by name.
 - A row that's only in the robot log is shown as unmeasured. A pass outside the readings' dates is counted, but not drawn.
 - Two readings for one row and hour are refused, and so are two rain records for one time.
 - `sample` only writes to an empty folder, and `chart` never saves over one of the records.

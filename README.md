@@ -118,7 +118,8 @@ Proved, for calls that return, from the records as they were read to the finding
   "Clean" here is against the reference, which is only tested.
 - **Ranking.** Each robot that made a pass is listed once, with just its own passes from all the rows.
   Its score is the dust that its cleaned, weak and no-effect passes removed, over the dust that they
-  met, to the nearest 0.01%. The lowest comes first, and those with no score last. Ties are only tested.
+  met, to the nearest 0.01%, leaving out the nights when a storm was found. The lowest comes first,
+  and those with no score last. Ties are only tested.
 
 Only tested: reading the files and giving each line to its row, measuring the days, the clean
 reference, the fitted lines and their margins, finding storms, `--clean-row`, and the tables and the

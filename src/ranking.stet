@@ -84,13 +84,30 @@ fn dust_removed(passes: [JudgedPass]) -> Percent? {
     0 <= percent <= 100
   }
 
-  evidence: List<Gap> =
-    passes.filter(judged => judged.verdict.is_ranked).filter_map(judged => judged.gap)
+  // On a storm's night, the gain is only what's left of the robot's work.
+  evidence: List<Gap> = passes
+    .filter(judged => judged.verdict.is_ranked)
+    .filter_map(judged => judged.gap)
+    .filter(gap => not gap.has_storm)
+  prove identical(evidence, scored_gaps(passes))
   if evidence.is_empty() { return none }
 
   // Noise can make a pass seem to remove more dust than there was, or a robot less than none.
   dust = evidence.sum(gap => max(gap.dust(), gap.gain()))
   gain = max(evidence.sum(gap => gap.gain()), 0.0)
+  prove dust.units
+    == scored_gaps(passes).sum(gap => max(10_000, gap.after.units) - gap.before.units)
+  prove gain.units == max(scored_gaps(passes).sum(gap => gap.after.units - gap.before.units), 0)
+  prove if every gap in evidence { gap.before < max(100, gap.after) } { 0 < dust and gain <= dust }
+  share_removed(gain, dust)
+}
+
+fn share_removed(gain: Percent, dust: Percent) -> Percent {
+  require dust > 0  // A ranked pass met dust or made a gain.
+
+  claim 2 * (result.units * dust.units - 10_000 * gain.units).abs() <= dust.units
+  claim if 0 <= gain <= dust { 0 <= result <= 100 }
+
   Percent.from_ratio(100 * gain.units, dust.units, :half_even)
-    else panic("a ranked pass met dust or made a gain")
+    else panic("no gain is more than the dust that it met")
 }

@@ -377,6 +377,16 @@ test "rain by day is never a robot's work, and a date alone leaves that day unme
   })
 }
 
+test "a shower across midnight is added up, even if its records only have dates" with scenarios {
+  with_farm(() => {
+    first = each("2026-03-06", "2026-03-06 23:00")
+    second = each("2026-03-07", "2026-03-07 00:00")
+    write_file("farm/rain.csv", "time,rain_mm\n{first},3\n{second},4\n")
+    [recovery] = listed("recoveries farm --min-rain 5") else panic("only row A recovers")
+    expect recovery.ends_with(",rain,")
+  })
+}
+
 test "a robot isn't credited for a row that it didn't pass over" with scenarios {
   with_farm(() => {
     write_file("farm/robots.csv", "time,robot,row\n2026-03-06 23:00,Good,B\n")

@@ -157,7 +157,9 @@ spec fn is_washing_rain(periods: [Period], records: [Rain], min_mm: Millimeters)
 }
 
 spec fn shower_of(rain: Rain, records: [Rain]) -> [Rain] {
-  records.filter(other => rain.during.start - 12h <= other.during.start <= rain.during.start + 12h)
+  records.filter(other => {
+    other.during.start - rain.during.end < 12h and rain.during.start - other.during.end < 12h
+  })
 }
 
 fn washing_rain(records: [Rain], min_mm: Millimeters) -> List<Period> {

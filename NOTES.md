@@ -27,7 +27,7 @@
 - A recovery is a step up of at least one point and two standard errors. "Clearly", in a verdict or in the rule for a level row, also means by two standard errors.
 - Rain gets a recovery that it shares with a robot. If two different robots passed, the cause is unknown.
 - A recovery between measurements that are more than 72 hours apart is never a robot's.
-- Rain washes if the records within 12 hours of it add up to `--min-rain`. Lighter rain is ignored.
+- Rain washes if the records within 12 hours of it add up to `--min-rain`. A record with only a date is within 12 hours of the dates on both sides. Lighter rain is ignored.
 - A dust storm is a sudden drop in at least a fifth of the rows whose measurements around that night are at most 72 hours apart. A drop across missed days counts for each of their nights. No pass fails on that night, or on one when its own row dropped.
 - Passes between the same two measurements share a verdict.
 - Lost energy is the fitted dust times what clean panels would have made in each producing hour, by one decline for the whole day. With `--clean-row`, what they would have made rises and falls with that row, on the days when it was measured. An hour with a blank number, or a day that no decline covers, isn't counted.

@@ -1,7 +1,7 @@
 // Works out everything that the tables and the chart show.
 import ./daily { HeatLoss }
 import ./drift { Drift }
-import ./farm { Farm, Millimeters, Pass, Period, Rain, Row, is_in_order }
+import ./farm { Farm, Millimeters, Pass, Period, Rain, Row }
 import ./gaps { Gap }
 import ./losses { DayLoss, Loss }
 import ./performance { Performance }
@@ -103,7 +103,7 @@ spec fn RowAudit.is_true_to(self, row: Row, rain: [Period], settings: Settings) 
 pub fn audit(farm: Farm, settings: Settings) -> Audit {
   claim if settings.clean_row is none { succeeds }
 
-  claim if succeeds and is_in_order(farm.rain) {
+  claim if succeeds {
     is_washing_rain(result.rain, farm.rain, settings.min_rain_mm)
   }
 
@@ -163,19 +163,15 @@ spec fn shower_of(rain: Rain, records: [Rain]) -> [Rain] {
 }
 
 fn washing_rain(records: [Rain], min_mm: Millimeters) -> List<Period> {
-  claim if is_in_order(records) { is_washing_rain(result, records, min_mm) }
+  claim is_washing_rain(result, records, min_mm)
 
   records.filter(rain => is_enough(shower(rain, records), min_mm)).map(rain => rain.during)
 }
 
-fn shower(rain: Rain, records: [Rain]) -> [Rain] {
-  from records
+fn shower(rain: Rain, records: [Rain]) -> List<Rain> {
+  claim identical(result, shower_of(rain, records))
 
-  claim if is_in_order(records) { identical(result, shower_of(rain, records)) }
-
-  first = records.partition_point(other => other.during.start < rain.during.start - shower_reach)
-  end = records.partition_point(other => other.during.start <= rain.during.start + shower_reach)
-  records[first..end]
+  records.filter(other => rain.during.distance_to(other.during) < shower_reach)
 }
 
 // Rounding keeps ten records of 0.1 mm from adding up to less than 1 mm.

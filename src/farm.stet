@@ -51,6 +51,11 @@ pub fn Period.is_within(self, outer: Period) -> Bool { outer.start <= @start and
 
 pub fn Period.gap_to(self, later: Period) -> Period { Period { start: @end, end: later.start } }
 
+// Returns the time between the two, whichever is first. It's negative if they overlap.
+pub fn Period.distance_to(self, other: Period) -> Duration {
+  max(other.start - @end, @start - other.end)
+}
+
 pub fn Period.overlap(self, other: Period) -> Period? {
   if @interrupts(other) {
     Period { start: max(@start, other.start), end: min(@end, other.end) }

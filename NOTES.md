@@ -1,9 +1,14 @@
 # Notes
 
 ## Open questions
-- **Is a short high spell clean panels, or a bad sensor?** Without a rating the records can't say, and rules 3 and 7 pull opposite ways. It's taken as a bad sensor on a level row, and as clean panels on a declining one. README.md gives the rule, and the case on each side that it gets wrong.
-- **Should a row's only clean peak count, if weak passes follow it?** With five peaks or more, the best is passed over, so the reference comes from a weak pass. An unrated row that gathers 0.6 points a day, and whose brush removes a quarter every 14 days, has its loss understated by 6 points. Counting that peak would let one bad week blame robots, so it's left.
+- **Is a short high spell clean panels, or a bad sensor?** Without a rating the records can't say, and rules 3 and 7 pull opposite ways. It's taken as a bad sensor on a level row, and as clean panels on a declining one. README.md gives the rule, and the case on each side that it gets wrong. A row with a working weekly robot counts as declining, and in a 60-day record a week that reads 6% high failed that robot in 31 of 54 positions. In 100 days it never did. The alternative is to ignore any short spell that both starts and ends with a sudden step, which would hide a real wash that a storm soon undid.
+- **Should a row's only clean peak count, if weak passes follow it?** With five peaks or more, the best is passed over, so the reference comes from a weak pass. An unrated row that gathers 0.6 points a day, and whose brush removes a quarter every 14 days, has its loss understated by 6 points. That's 791 kWh in place of 1,475, and the robot scores 42% in place of 26%. Counting that peak would let one bad week blame robots, so it's left.
 - **Should a pass by day split that day's loss?** The whole day is counted at the dust on its sunnier side. So if passes always come near noon, a row's loss is off by up to half a day's dust, or 0.3 points at 0.6 a day. It's left, since the chart shades whole days.
+- **Should a day whose midday was limited still be measured?** It's measured from its early and late hours, and real panels do worse in low sun. With up to 8% lost to the sun's angle, five such days showed 2.4 points of false dust, and the next pass got a false recovery. Leaving those days out would leave more passes unmeasured.
+- **Can the operators log dust storms?** A storm is only seen as a drop. If the whole farm was cleaned that night and none drops, a working robot is marked weak. A nightly robot is marked "no effect" from the second night of a storm that lasts for days. A storm log would settle both.
+- **How should two robots share a weak recovery?** Its cause is unknown, but each is scored as if the whole gain were its own, so a dead robot that follows a worn one gets the worn one's score. Leaving it out would give no score to robots that always work in pairs.
+- **Should a repeated line in the robot log be refused?** It counts as two passes, so overlapping exports double the failures. Repeated readings and rain are refused, but a robot may go out and back within the log's minute.
+- **Should `--clean-row` need a rating when other rows have one?** Without it, a dip over most of the record fails passes over clean rated rows. README.md warns of it. Refusing would also stop the runs that have no such dip.
 
 ## Rules that must always hold
 1. Hours when output was deliberately limited never count as dust loss.
@@ -29,7 +34,8 @@
 - A recovery between measurements that are more than 72 hours apart is never a robot's.
 - Rain washes if the records within 12 hours of it add up to `--min-rain`. A record with only a date is within 12 hours of the dates on both sides. Lighter rain is ignored.
 - A dust storm is a sudden drop in at least a fifth of the rows whose measurements around that night are at most 72 hours apart. A drop across missed days counts for each of their nights. No pass fails on that night, or on one when its own row dropped.
-- Passes between the same two measurements share a verdict.
+- Passes between the same two measurements share a verdict, and each is scored with the whole gain.
+- A one-day dip that ends with a pass looks like dust that the pass removed, even if it was a fault.
 - Lost energy is the fitted dust times what clean panels would have made in each producing hour, by one decline for the whole day. With `--clean-row`, what they would have made rises and falls with that row, on the days when it was measured. An hour with a blank number, or a day that no decline covers, isn't counted.
 - A robot's score is the dust that it removed over the dust that it met, in its cleaned, weak and no-effect passes, apart from those on a storm's night. A robot with none of those comes last. Ties go by more failures, and then by name.
 - A row that's only in the robot log is shown as unmeasured. A pass outside the readings' dates is counted, but not drawn.

@@ -72,11 +72,14 @@ That rule has a limit on each side:
   noise, it takes a fall of about 2 points in a month.
 - On a clean row that drifts down by more than that, a week that reads too high can become the
   reference, just as it can with an empty robot log. Passes over clean panels then look like failures.
+  That includes a row that's washed well every week, if the record is under about three months.
 
 A rating avoids both. It also helps a row that was clean only once, and that a worn brush then kept
 dirty, since that one peak can be passed over as a bad sensor, which understates the loss.
 
-A single day that stands out above all the others never sets the reference, however short the record.
+A single day that stands out above all the others, by more than three times their noise, never sets
+the reference, however short the record. A smaller spike can lift it: by about a point, for 3% in a
+week with 1% of noise.
 
 **A seasonal dip with no clean row, or a lasting electrical fault, can make passes over clean panels
 look like failures,** because whatever lowers output for weeks looks like dust. `--clean-row` cancels
@@ -96,12 +99,16 @@ dip that lasts for most of the record makes the rated rows look dusty throughout
 | unmeasured | there's no measured day close by on both sides |
 | unclear | noise, a dust storm or another robot hides what it did |
 
+A dust storm is only known by the rows that it makes drop. **If every row was cleaned that night and
+none drops, the storm's dust is blamed on the robots.**
+
 ## What's proved, and what's tested
 
 Proved, for calls that return, from the records as they were read to the findings:
 - **Limited hours.** An hour that's marked as limited is read as limited, and gives no sample for
   its day's performance. A day's loss, and a row's, is the sum over its hours that weren't limited.
-  It's never negative, or more than clean panels would have made. The formula for one hour, and the
+  An hour with a blank number adds nothing, and nor does a day that no decline covers. The loss is
+  never negative, or more than clean panels would have made. The formula for one hour, and the
   fitted dust that goes into it, are only tested.
 - **Evidence.** Every verdict and recovery rests on two neighboring measured days of its own row, on
   exactly the passes logged for that row between them, and on whether washing rain fell then. Washing
@@ -119,7 +126,8 @@ Proved, for calls that return, from the records as they were read to the finding
 - **Ranking.** Each robot that made a pass is listed once, with just its own passes from all the rows.
   Its score is the dust that its cleaned, weak and no-effect passes removed, over the dust that they
   met, to the nearest 0.01%, leaving out the nights when a storm was found. The lowest comes first,
-  and those with no score last. Ties are only tested.
+  and those with no score last. Ties are only tested. Robots that shared a weak recovery are each
+  scored with all of it.
 
 Only tested: reading the files and giving each line to its row, measuring the days, the clean
 reference, the fitted lines and their margins, finding storms, `--clean-row`, and the tables and the
@@ -128,5 +136,6 @@ never sets the reference.
 
 The tests hold each row's loss, verdicts and recoveries against generated farms whose real dust is
 known, with robots that work, are worn or are dead, and that pass by night or by day. They also try
-the sample with up to 1% of noise, and generated rows whose passes or rain do nothing. No real farm's
-records have been tried. The ranges of the numbers are checked as they're read.
+the sample with up to 1% of noise, generated rows whose passes or rain do nothing, storms with
+holes in the records, and seasons that a clean row cancels. No real farm's records have been tried.
+The ranges of the numbers are checked as they're read.

@@ -462,3 +462,62 @@ test "a pass outside the readings' dates is counted, but not drawn" with scenari
     expect marks_with("Worn at").size == 1
   })
 }
+
+// Returns a row that makes these kW at 11:00 and 12:00, apart from the `limited` days. For each
+// unit of sunlight, it makes `low_sun` of that at 09:00 and 14:00.
+fn midday_lines(name: Str, capacities: [F64], limited: [Int], low_sun: F64 = 0.92) -> Text {
+  var text = ""
+  for day, kw in capacities {
+    shoulder = "{(0.4 * low_sun * kw).to_fixed(3)},400,25,false"
+    midday = if limited.has(day) { "30,1000,25,true" } else { "{kw},1000,25,false" }
+    for (hour, cells) in [(9, shoulder), (11, midday), (12, midday), (14, shoulder)] {
+      text.add("{time_on(day, hour)},{name},{cells}\n")
+    }
+  }
+
+  text
+}
+
+test "a midday limit isn't dust, and fails no pass over clean panels" with scenarios {
+  with_farm(() => {
+    (low_sun, clean_kw) = each((0.92, "100.00"), (0.96, "98.86"))
+    lines = midday_lines("A1", [100.0; 12], limited: [4, 5, 6, 7], low_sun)
+    write_file("farm/readings.csv", header + lines)
+    write_file("farm/robots.csv", log_of("Falcon", passes: 11))
+    days = listed("days farm")
+    expect days.size == 12 and days.all(line => line.ends_with(",100.00,100.00"))
+    expect listed("rows farm") == ["A1,{clean_kw},0.0,0.00,0,8,0"]
+  })
+}
+
+test "a dead robot gets no recovery when a midday limit ends" with scenarios {
+  with_farm(() => {
+    lines = midday_lines("A1", falling(99.0, 1.0, days: 16), limited: [4, 5, 11, 12])
+    write_file("farm/readings.csv", header + lines)
+    write_file("farm/robots.csv", log_of("Oryx", passes: 15))
+    write_file("farm/ratings.csv", "row,clean_kw\nA1,100\n")
+    expect listed("recoveries farm").is_empty()
+    expect listed("rows farm") == ["A1,100.00,308.8,8.39,13,8,0"]
+  })
+}
+
+test "a limit on the clean row moves no other row's days" with scenarios {
+  with_farm(() => {
+    dusty = midday_lines("A1", falling(100.0, 1.0, days: 12), limited: [])
+    write_file("farm/robots.csv", log_of("Oryx", passes: 11))
+    write_file("farm/readings.csv", header + dusty + midday_lines("REF", [100.0; 12], limited: []))
+    unlimited = listed("days farm --clean-row REF")
+    write_file("farm/readings.csv", header + dusty + midday_lines("REF", [100.0; 12], [4, 5, 6]))
+    expect listed("days farm --clean-row REF") == unlimited
+  })
+}
+
+test "a row that's limited every midday is still judged" with scenarios {
+  with_farm(() => {
+    lines = midday_lines("A1", falling(99.0, 1.0, days: 10), List.filled_by(10, day => day))
+    write_file("farm/readings.csv", header + lines)
+    write_file("farm/robots.csv", log_of("Oryx", passes: 9))
+    write_file("farm/ratings.csv", "row,clean_kw\nA1,100\n")
+    expect listed("rows farm") == ["A1,100.00,104.5,13.06,9,20,0"]
+  })
+}

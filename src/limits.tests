@@ -1,0 +1,135 @@
+// Draws rows that do better at some hours than at others, and holds the findings with the grid's
+// limits against those with none.
+import time
+import ./audit { RowAudit, Settings }
+import ./farm { Farm, Hour, Output, Pass, Reading, Row }
+import ./helpers { at, defaults, is_near }
+
+const day_count = 20
+const first_hour = 7
+const hour_count = 10
+
+type DayNumber = Int where 0 <= it < day_count
+type BrightHour = Int where first_hour <= it < first_hour + hour_count
+type HourPercent = Int where 70 <= it <= 100
+
+// It covers the hours between its two, on the days between its two.
+data Limit { days: (DayNumber, DayNumber), hours: (BrightHour, BrightHour) }
+type Limits = List<Limit> where it.size <= 4
+
+// `shape` is what each bright hour makes of its sunlight. No limit applies on `free_day`. A robot
+// passes every day, at `pass_hour` or else by night.
+data Plan {
+  shape: [HourPercent; hour_count],
+  limits: Limits,
+  free_day: DayNumber,
+  pass_hour: BrightHour?,
+}
+
+fn is_between(value: Int, ends: (Int, Int)) -> Bool {
+  min(ends.0, ends.1) <= value <= max(ends.0, ends.1)
+}
+
+fn Plan.is_limited(self, day: Int, hour: Int) -> Bool {
+  day != @free_day
+    and @limits.any(limit => is_between(day, limit.days) and is_between(hour, limit.hours))
+}
+
+fn Plan.has_two_hours(self, day: Int) -> Bool {
+  left = List.filled_by(hour_count, i => first_hour + i).filter(hour => not @is_limited(day, hour))
+  before_pass = left.count(hour => hour < (@pass_hour else 0))
+  max(before_pass, left.size - before_pass) >= 2
+}
+
+fn made(kw: F64) -> Reading {
+  :producing(Output { energy_kwh: kw / 2.0, sunlight: 500.0, panel_celsius: 25.0 })
+}
+
+fn Plan.row(self, name: Str, daily_dust: F64, clean_kw: F64? = none) -> Row {
+  var row = Row { name, clean_kw }
+  for day in 0..day_count {
+    row.passes.push(Pass { at: at(day, @pass_hour else 22), robot: name })
+    for i, percent in @shape {
+      hour = first_hour + i
+
+      // The tenth keeps an hour from being exactly 5% from the day's median. Rounding would then
+      // leave it out on some days, and there would be no steady days to compare with.
+      kw = (100.0 - daily_dust * F64(day)) * (F64(percent) - 0.1) / 100.0
+      reading: Reading = if @is_limited(day, hour) { :limited } else { made(kw) }
+      row.hours.push(Hour { start: at(day, hour), reading })
+    }
+  }
+
+  row
+}
+
+// Audits the first of these rows. The second, if there is one, is the clean row.
+fn audit_first(rows: [Row]) -> RowAudit {
+  settings = Settings { ..defaults, clean_row: rows.get(1)?.name }
+  audit.audit(Farm { rows, rain: [] }, settings).rows.first_where(row => row.name == rows[0].name)
+    else panic("each row is audited")
+}
+
+fn percent_on(day: Int, row: RowAudit) -> F64? {
+  row.performance.sawtooth.points.first_where(
+    point => time.date(point.measured.start) == time.date(at(day, 0))
+  )?.percent
+}
+
+test "no limit moves a day's performance, whether it's on the row or on the clean row" (
+  plan: Plan,
+  is_on_clean_row: Bool,
+) {
+  unlimited = Plan { ..plan, limits: [] }
+  (found, expected) = if is_on_clean_row {
+    dusty = unlimited.row("A1", 0.5, clean_kw: 100.0)
+    (
+      audit_first([dusty, plan.row("REF", 0.0, clean_kw: 100.0)]),
+      audit_first([dusty, unlimited.row("REF", 0.0, clean_kw: 100.0)]),
+    )
+  } else {
+    (
+      audit_first([plan.row("A1", 0.5, clean_kw: 100.0)]),
+      audit_first([unlimited.row("A1", 0.5, clean_kw: 100.0)]),
+    )
+  }
+
+  for day in 0..day_count {
+    expect (percent_on(day, found) is not none) == plan.has_two_hours(day)
+    if percent_on(day, found) is some(percent) {
+      expect percent_on(day, expected) is some(unmoved) and is_near(percent, unmoved)
+    }
+  }
+}
+
+test "no limit costs a clean row energy, fails its passes, or credits a dead robot" (plan: Plan) {
+  clean = audit_first([plan.row("A1", 0.0)])
+  expect clean.loss.lost_wh == 0 and clean.failures() == 0
+  expect audit_first([plan.row("A1", 0.5)]).recoveries.is_empty()
+}
+
+type LowSunPercent = Int where 85 <= it <= 94
+type SeasonDay = Int where 5 <= it < 115
+
+test "a limit can last while the season changes what low sun makes" (
+  low_sun: (LowSunPercent, LowSunPercent),
+  limited_days: (SeasonDay, SeasonDay),
+) {
+  var row = Row { name: "A1", clean_kw: 100.0 }
+  for day in 0..120 {
+    row.passes.push(Pass { at: at(day, 22), robot: "Falcon" })
+    low_kw = F64(low_sun.0) + F64((low_sun.1 - low_sun.0) * day) / 120.0
+    midday: Reading = if is_between(day, limited_days) { :limited } else { made(100.0) }
+    for (hour, reading) in [(9, made(low_kw)), (11, midday), (12, midday), (14, made(low_kw))] {
+      row.hours.push(Hour { start: at(day, hour), reading })
+    }
+  }
+
+  // Low sun changes by up to 9 points in all, and may be followed a few days late.
+  found = audit_first([row])
+  for day in 0..120 {
+    expect percent_on(day, found) is some(percent) and is_near(percent, 100.0, 0.25)
+  }
+
+  expect found.recoveries.is_empty() and found.failures() == 0
+}

@@ -4,7 +4,6 @@
 - **Is a short high spell clean panels, or a bad sensor?** Without a rating the records can't say, and rules 3 and 7 pull opposite ways. It's taken as a bad sensor on a level row, and as clean panels on a declining one. README.md gives the rule, and the case on each side that it gets wrong. A row with a working weekly robot counts as declining, and in a 60-day record a week that reads 6% high failed that robot in 31 of 54 positions. In 100 days it never did. The alternative is to ignore any short spell that both starts and ends with a sudden step, which would hide a real wash that a storm soon undid.
 - **Should a row's only clean peak count, if weak passes follow it?** With five peaks or more, the best is passed over, so the reference comes from a weak pass. An unrated row that gathers 0.6 points a day, and whose brush removes a quarter every 14 days, has its loss understated by 6 points. That's 791 kWh in place of 1,475, and the robot scores 42% in place of 26%. Counting that peak would let one bad week blame robots, so it's left.
 - **Should a pass by day split that day's loss?** The whole day is counted at the dust on its sunnier side. So if passes always come near noon, a row's loss is off by up to half a day's dust, or 0.3 points at 0.6 a day. It's left, since the chart shades whole days.
-- **Should a day whose midday was limited still be measured?** It's measured from its early and late hours, and real panels do worse in low sun. With up to 8% lost to the sun's angle, five such days showed 2.4 points of false dust, and the next pass got a false recovery. Leaving those days out would leave more passes unmeasured.
 - **Can the operators log dust storms?** A storm is only seen as a drop. If the whole farm was cleaned that night and none drops, a working robot is marked weak. A nightly robot is marked "no effect" from the second night of a storm that lasts for days. A storm log would settle both.
 - **How should two robots share a weak recovery?** Its cause is unknown, but each is scored as if the whole gain were its own, so a dead robot that follows a worn one gets the worn one's score. Leaving it out would give no score to robots that always work in pairs.
 - **Should a repeated line in the robot log be refused?** It counts as two passes, so overlapping exports double the failures. Repeated readings and rain are refused, but a robot may go out and back within the log's minute.
@@ -21,6 +20,8 @@
 
 ## Other rules
 - A day is measured from its hours with at least 200 W/m², and needs two. An hour that's more than 5% from the day's median is left out.
+- A limited day is one with any limited hour. Its hours are scaled as README.md says, and then the 5% rule applies. Between two days with no limit, an hour's share follows a straight line. The share at such a day is the median of the five nearest to it, or the higher of two middle ones. A share under 20% is a fault, and is ignored.
+- On a limited day, an hour with nothing to compare it with is left out, unless they all are like that. An hour on the far side of a pass or rain is only compared with if none of the day's hours has anything else.
 - A day with a pass or rain in it is measured on the sunnier side of that. Rain with only a date leaves its whole day unmeasured.
 - Only the readings say which hours were limited. A limit that isn't marked, and that lasts for most of a day, can look like dust.
 - An hour with less than 1 Wh is night or an outage, and isn't dust loss.

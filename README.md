@@ -55,6 +55,19 @@ Leave a missing number blank.
     row,clean_kw
     A1,52.0
 
+## Limited days
+
+Panels do worse in low sun, so the hours that a midday limit leaves would look dusty by themselves.
+**On a day with a limit, each remaining hour is scaled by how that hour compares with its whole day
+on the row's nearest days with no limit,** before and after. The clean row's days are scaled too.
+
+That takes low sun to cost what it did on those days. If it costs more or less, the difference looks
+like dust or like cleaner panels, and can fail a pass over clean ones. That can happen under a very
+different sky, in a limit that lasts for months at the start or the end of the records, or if there
+are only a day or two to compare with, and they had a shadow. With no day to compare with, a limited
+day is measured as it is. So a row that's limited every midday is still judged, but against a rating
+or a clean row, its low sun counts as dust.
+
 ## The clean reference
 
 A row with no rating is taken to be clean at its best after a wash, so if it never got clean, its
@@ -131,11 +144,11 @@ Proved, for calls that return, from the records as they were read to the finding
 
 Only tested: reading the files and giving each line to its row, measuring the days, the clean
 reference, the fitted lines and their margins, finding storms, `--clean-row`, and the tables and the
-picture. So it's only tested that passes which do nothing hide no dust, and that a single high day
-never sets the reference.
+picture. So it's only tested that a limit doesn't move a day's performance, that passes which do
+nothing hide no dust, and that a single high day never sets the reference.
 
 The tests hold each row's loss, verdicts and recoveries against generated farms whose real dust is
 known, with robots that work, are worn or are dead, and that pass by night or by day. They also try
 the sample with up to 1% of noise, generated rows whose passes or rain do nothing, storms with
-holes in the records, and seasons that a clean row cancels. No real farm's records have been tried.
-The ranges of the numbers are checked as they're read.
+holes in the records, seasons that a clean row cancels, and limits on rows that do worse at some
+hours. No real farm's records have been tried. The ranges of the numbers are checked as they're read.

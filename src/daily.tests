@@ -56,3 +56,48 @@ test "an hour counts from 200 W/m², and within 5% of the day's median" {
   expect is_near(measured([made(100.0), made(100.0), made(95.2)])[0].capacity_kw, 98.4)
   expect is_near(measured([made(100.0), made(100.0), made(94.8)])[0].capacity_kw, 100.0)
 }
+
+// Returns each day's capacity, from its readings, of which the first is at 08:00.
+fn capacities(days: [List<Reading>], washes: [Period] = []) -> List<F64> {
+  var hours = List<Hour>()
+  for day, readings in days {
+    for i, reading in readings { hours.push(Hour { start: at(day, 8 + i), reading }) }
+  }
+
+  measure(hours, washes, 0.4).map(day => day.capacity_kw)
+}
+
+fn free_day(first_kw: F64 = 90.0) -> List<Reading> {
+  [made(first_kw), made(100.0), made(100.0), made(90.0)]
+}
+
+fn limited_day(first_kw: F64 = 90.0) -> List<Reading> {
+  [made(first_kw), :limited, :limited, made(90.0)]
+}
+
+test "a shadow on a limited day, or on a day that it's compared with, doesn't move it" {
+  shaded = each(0..6)
+  days = List.filled_by(6, day => {
+    first_kw = if day == shaded { 70.0 } else { 90.0 }
+    if day == 1 { limited_day(first_kw) } else { free_day(first_kw) }
+  })
+
+  expect is_near(capacities(days[..each(3, 6)])[1], 100.0)
+}
+
+test "an hour with nothing to compare it with is left out of a limited day" {
+  var free = free_day()
+  free[0] = each(:missing, made(0.001))
+  expect is_near(capacities([free, limited_day(first_kw: 93.0)])[1], 100.0)
+}
+
+test "a limited day is measured as it is, if none of its hours can be compared" {
+  free: List<Reading> = [:missing, made(100.0), made(100.0), :missing]
+  expect is_near(capacities([free, limited_day()])[1], 90.0)
+}
+
+test "the dust that a pass by day removed isn't taken for low sun" {
+  washed: List<Reading> = [made(72.0), made(100.0), made(100.0), made(90.0)]
+  pass = Period { start: at(0, 9), end: at(0, 9) }
+  expect is_near(capacities([washed, limited_day()], [pass])[1], 100.0)
+}

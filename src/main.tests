@@ -521,3 +521,23 @@ test "a row that's limited every midday is still judged" with scenarios {
     expect listed("rows farm") == ["A1,100.00,104.5,13.06,9,20,0"]
   })
 }
+
+// Row A1 has a pass, and reads 95 throughout, as does row REF.
+fn write_level_farm(ratings: Str) {
+  write_file("farm/readings.csv", header + row_lines("A1", _ => 95) + row_lines("REF", _ => 95))
+  write_file("farm/robots.csv", "time,robot,row\n2026-03-05 22:00,Kite,A1\n")
+  write_file("farm/ratings.csv", "row,clean_kw\n{ratings}")
+}
+
+test "a clean row needs a rating if another row has one" with scenarios {
+  with_farm(() => {
+    write_level_farm(ratings: "A1,100\n")
+    expect run_command("{each("list passes", "chart")} farm --clean-row REF") == CommandResult {
+      exit_code: 2,
+      stderr: "sawtooth: --clean-row: row REF needs a rating, since another row has one\n",
+    }
+
+    write_level_farm(ratings: each("", "REF,100\n", "A1,100\nREF,100\n"))
+    expect listed("passes farm --clean-row REF")[0].contains(",already clean,")
+  })
+}

@@ -103,6 +103,12 @@ spec fn RowAudit.is_true_to(self, row: Row, rain: [Period], settings: Settings) 
 pub fn audit(farm: Farm, settings: Settings) -> Audit {
   claim if settings.clean_row is none { succeeds }
 
+  // A rated row is never compared with a clean row that has no rating.
+  claim if succeeds and settings.clean_row is some(name) {
+    farm.rows.all(row => row.clean_kw is none)
+      or farm.rows.any(row => row.name == name and row.clean_kw is not none)
+  }
+
   claim if succeeds {
     is_washing_rain(result.rain, farm.rain, settings.min_rain_mm)
   }

@@ -1,5 +1,5 @@
 import ./audit { Audit, RowAudit, Settings }
-import ./farm { Farm }
+import ./farm { Farm, Row }
 import ./helpers { defaults, is_near, row_of }
 
 // What the season and the light sensor do to every row's output on one day, as a percentage.
@@ -53,4 +53,23 @@ test "in any season, the loss is what the clean row made and the dusty one didn'
   // Rounding moves each of the 40 hours by up to 1 Wh. The line also starts just above 100%, which
   // is no dust, and so doesn't make up for the 16 Wh that it puts on the second hour.
   expect is_near(found.loss.lost_kwh(), lost_kwh, 0.06)
+}
+
+test "whichever rows are rated, the clean row cancels what they share, or is refused" (
+  season: Season,
+  rated: [Bool; 3],
+) {
+  made = List.filled_by(day_count, day => 100.0 * share_on(day, season))
+  rows = List.filled_by(3, i => {
+    Row { ..row_of("A{i}", made, [5, 10]), clean_kw: if rated[i] { 100.0 } else { none } }
+  })
+
+  is_comparable = rated[0] or not rated.has(true)
+  found = audit.audit(Farm { rows, rain: [] }, Settings { ..defaults, clean_row: "A0" }) catch _ {
+    expect not is_comparable
+    return
+  }
+
+  expect found.rows.all(row => row.failures() == 0 and row.loss.lost_wh == 0)
+  expect is_comparable
 }

@@ -7,7 +7,6 @@
 - **Can the operators log dust storms?** A storm is only seen as a drop. If the whole farm was cleaned that night and none drops, a working robot is marked weak. A nightly robot is marked "no effect" from the second night of a storm that lasts for days. A storm log would settle both.
 - **How should two robots share a weak recovery?** Its cause is unknown, but each is scored as if the whole gain were its own, so a dead robot that follows a worn one gets the worn one's score. Leaving it out would give no score to robots that always work in pairs.
 - **Should a repeated line in the robot log be refused?** It counts as two passes, so overlapping exports double the failures. Repeated readings and rain are refused, but a robot may go out and back within the log's minute.
-- **Should `--clean-row` need a rating when other rows have one?** Without it, a dip over most of the record fails passes over clean rated rows. README.md warns of it. Refusing would also stop the runs that have no such dip.
 
 ## Rules that must always hold
 1. Hours when output was deliberately limited never count as dust loss.

@@ -97,8 +97,7 @@ week with 1% of noise.
 **A seasonal dip with no clean row, or a lasting electrical fault, can make passes over clean panels
 look like failures,** because whatever lowers output for weeks looks like dust. `--clean-row` cancels
 what all rows share, such as the seasons or a drifting sensor, but not one row's broken string.
-**If you rate any row, rate the clean row too.** Otherwise its middling day is taken as normal, and a
-dip that lasts for most of the record makes the rated rows look dusty throughout.
+**If you rate any row, rate the clean row too,** or it's refused with exit code 2.
 
 ## Verdicts
 
@@ -141,11 +140,12 @@ Proved, for calls that return, from the records as they were read to the finding
   met, to the nearest 0.01%, leaving out the nights when a storm was found. The lowest comes first,
   and those with no score last. Ties are only tested. Robots that shared a weak recovery are each
   scored with all of it.
+- **The clean row.** If any row has a rating, there are no findings unless the clean row has one too.
 
 Only tested: reading the files and giving each line to its row, measuring the days, the clean
-reference, the fitted lines and their margins, finding storms, `--clean-row`, and the tables and the
-picture. So it's only tested that a limit doesn't move a day's performance, that passes which do
-nothing hide no dust, and that a single high day never sets the reference.
+reference, the fitted lines and their margins, finding storms, what `--clean-row` cancels, and the
+tables and the picture. So it's only tested that a limit doesn't move a day's performance, that
+passes which do nothing hide no dust, and that a single high day never sets the reference.
 
 The tests hold each row's loss, verdicts and recoveries against generated farms whose real dust is
 known, with robots that work, are worn or are dead, and that pass by night or by day. They also try

@@ -17,7 +17,12 @@ pub data Settings {
   clean_row: Text? = none,
 }
 
-pub data UnusableCleanRow { name: Text }
+pub data UnusableCleanRow { name: Text, problem: CleanRowProblem }
+
+pub table CleanRowProblem | message: Str {
+  unmeasured              | "has no measured day"
+  unrated                 | "needs a rating, since another row has one"
+}
 
 // The row that lost the most energy comes first. `rain` is only the rain that was enough to wash
 // panels.
@@ -213,9 +218,16 @@ fn washes_of(row: Row, rain: [Period]) -> List<Period> {
 
 fn find_drift(rows: [Row], rain: [Period], settings: Settings) -> Drift? {
   name = try settings.clean_row
-  row = rows.first_where(other => other.name == name) else fail UnusableCleanRow { name }
+  row = rows.first_where(other => other.name == name)
+    else fail UnusableCleanRow { name, problem: :unmeasured }
+
+  // Its own median would cancel none of a lasting shortfall against the others' ratings.
+  if row.clean_kw is none and rows.any(other => other.clean_kw is not none) {
+    fail UnusableCleanRow { name, problem: :unrated }
+  }
+
   days = daily.measure(row.hours, washes_of(row, rain), settings.heat_loss)
-  Drift.of(days, row.clean_kw) else fail UnusableCleanRow { name }
+  Drift.of(days, row.clean_kw) else fail UnusableCleanRow { name, problem: :unmeasured }
 }
 
 fn track(row: Row, rain: [Period], shared_drift: Drift?, settings: Settings) -> Performance {

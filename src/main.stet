@@ -105,7 +105,7 @@ fn main() -> u8 {
   run(options.command) catch e {
     return match e {
       BadRecord(bad) => report(1, "{bad.source.file_name}: {bad.problem}")
-      UnusableCleanRow(row) => report(2, "--clean-row: row {row.name} has no measured day")
+      UnusableCleanRow(row) => report(2, "--clean-row: row {row.name} {row.problem.message}")
       cli.Error(error) => cli.report(error)
       io.Error(error) => report(2, "{error}")
     }

@@ -187,11 +187,11 @@ test "a light sensor that reads low doesn't shrink the loss, given a clean row" 
   })
 }
 
-test "a clean row with a rating in the wrong unit blames no robot" with scenarios {
+test "a chart says so if no row has a day that could be measured" with scenarios {
   with_farm(() => {
-    write_file("farm/ratings.csv", "row,clean_kw\nA,100000\n")
-    expect listed("robots farm --clean-row A") == ["Good,,1,0,0,0,0", "Worn,,1,0,0,0,0"]
-    expect run_command("chart farm --clean-row A").stdout.contains("No day could be measured.")
+    write_file("farm/ratings.csv", "row,clean_kw\nA,100000\nB,100000\n")
+    expect listed("robots farm") == ["Good,,1,0,0,0,0", "Worn,,1,0,0,0,0"]
+    expect run_command("chart farm").stdout.contains("No day could be measured.")
   })
 }
 
@@ -539,5 +539,19 @@ test "a clean row needs a rating if another row has one" with scenarios {
 
     write_level_farm(ratings: each("", "REF,100\n", "A1,100\nREF,100\n"))
     expect listed("passes farm --clean-row REF")[0].contains(",already clean,")
+  })
+}
+
+test "a clean row is refused if none of its days is near its rating" with scenarios {
+  with_farm(() => {
+    write_level_farm(ratings: "A1,100\nREF,{each("0.1", "75.9", "475.1", "100000")}\n")
+    expect run_command("{each("list rows", "chart")} farm --clean-row REF") == CommandResult {
+      exit_code: 2,
+      stderr: "sawtooth: --clean-row: row REF has no day within 20% to 125% of its rating, "
+        + "so check its rating\n",
+    }
+
+    write_level_farm(ratings: "A1,100\nREF,{each(76, 475)}\n")
+    expect run_command("list rows farm --clean-row REF").exit_code == 0
   })
 }

@@ -10,6 +10,9 @@ pub type Drift { shares: Map<time.Date, F64> }
 
 // Returns none if the clean row has no measured day.
 pub fn Drift.of(clean_days: [Day], rated_kw: F64?) -> Drift? {
+  // No rating can leave every row unmeasured, which would look as if they had lost nothing.
+  claim if rated_kw is not none and result is some(found) { not found.shares.is_empty() }
+
   if clean_days.is_empty() { return none }
   clean_kw = rated_kw else teeth.median(clean_days.map(day => day.capacity_kw))
   var shares =

@@ -73,3 +73,21 @@ test "whichever rows are rated, the clean row cancels what they share, or is ref
   expect found.rows.all(row => row.failures() == 0 and row.loss.lost_wh == 0)
   expect is_comparable
 }
+
+type AnyKilowatts = Int where 1 <= it <= 1000
+type CleanDays = List<AnyKilowatts> where 1 <= it.size <= 4
+
+test "however the clean row is rated, some day of another row is measured, or it's refused" (
+  made: CleanDays,
+  rated_kw: AnyKilowatts,
+) {
+  washed = Row { ..row_of("Washed", made.map(kw => F64(kw))), clean_kw: F64(rated_kw) }
+  farm = Farm { rows: [washed, row_of("Other", [100.0; 4])], rain: [] }
+  found = audit.audit(farm, Settings { ..defaults, clean_row: "Washed" }) catch _ {
+    // One day that's near the rating is enough.
+    expect made.all(kw => 5 * kw < rated_kw or 4 * kw > 5 * rated_kw)
+    return
+  }
+
+  expect not row_named("Other", found).performance.sawtooth.points.is_empty()
+}

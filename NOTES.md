@@ -1,6 +1,7 @@
 # Notes
 
 ## Open questions
+- **Should an unrated clean row be refused if no day is within 20% to 125% of its median?** It leaves every row unmeasured, with exit 0, as a wrong rating would. It takes exactly half of its days to read over nine times as much as the other half. Only a wrong rating was asked for, so it's accepted.
 - **Is a short high spell clean panels, or a bad sensor?** Without a rating the records can't say, and rules 3 and 7 pull opposite ways. It's taken as a bad sensor on a level row, and as clean panels on a declining one. README.md gives the rule, and the case on each side that it gets wrong. A row with a working weekly robot counts as declining, and in a 60-day record a week that reads 6% high failed that robot in 31 of 54 positions. In 100 days it never did. The alternative is to ignore any short spell that both starts and ends with a sudden step, which would hide a real wash that a storm soon undid.
 - **Should a row's only clean peak count, if weak passes follow it?** With five peaks or more, the best is passed over, so the reference comes from a weak pass. An unrated row that gathers 0.6 points a day, and whose brush removes a quarter every 14 days, has its loss understated by 6 points. That's 791 kWh in place of 1,475, and the robot scores 42% in place of 26%. Counting that peak would let one bad week blame robots, so it's left.
 - **Should a pass by day split that day's loss?** The whole day is counted at the dust on its sunnier side. So if passes always come near noon, a row's loss is off by up to half a day's dust, or 0.3 points at 0.6 a day. It's left, since the chart shades whole days.

@@ -22,6 +22,7 @@ pub data UnusableCleanRow { name: Text, problem: CleanRowProblem }
 pub table CleanRowProblem | message: Str {
   unmeasured              | "has no measured day"
   unrated                 | "needs a rating, since another row has one"
+  misrated                | "has no day within 20% to 125% of its rating, so check its rating"
 }
 
 // The row that lost the most energy comes first. `rain` is only the rain that was enough to wash
@@ -227,7 +228,10 @@ fn find_drift(rows: [Row], rain: [Period], settings: Settings) -> Drift? {
   }
 
   days = daily.measure(row.hours, washes_of(row, rain), settings.heat_loss)
-  Drift.of(days, row.clean_kw) else fail UnusableCleanRow { name, problem: :unmeasured }
+  Drift.of(days, row.clean_kw) else fail UnusableCleanRow {
+    name,
+    problem: if days.is_empty() { :unmeasured } else { :misrated },
+  }
 }
 
 fn track(row: Row, rain: [Period], shared_drift: Drift?, settings: Settings) -> Performance {

@@ -8,7 +8,7 @@ import ./teeth
 // For each date, the clean row's capacity as a share of its rating, or else of its usual one.
 pub type Drift { shares: Map<time.Date, F64> }
 
-// Returns none if the clean row has no measured day.
+// Returns none if the clean row has no measured day, or none that's near its rating.
 pub fn Drift.of(clean_days: [Day], rated_kw: F64?) -> Drift? {
   // No rating can leave every row unmeasured, which would look as if they had lost nothing.
   claim if rated_kw is not none and result is some(found) { not found.shares.is_empty() }
@@ -18,6 +18,7 @@ pub fn Drift.of(clean_days: [Day], rated_kw: F64?) -> Drift? {
   var shares =
     Map.of(clean_days, day => (time.date(day.measured.start), day.capacity_kw / clean_kw))
   shares.retain((_, share) => performance.is_believable(100.0 * share))
+  if rated_kw is not none and shares.is_empty() { return none }
   Drift { shares }
 }
 

@@ -555,3 +555,25 @@ test "a clean row is refused if none of its days is near its rating" with scenar
     expect run_command("list rows farm --clean-row REF").exit_code == 0
   })
 }
+
+test "a repeated line in the robot log is one pass, however its time is written" with scenarios {
+  with_farm(() => {
+    write_row(falling(100.0, 1.0, days: 12))
+    write_file("farm/ratings.csv", "row,clean_kw\nA1,100\n")
+    write_file(
+      "farm/robots.csv",
+      """
+        time,robot,row
+        2026-03-08 22:00,Kite,A1
+        2026-03-08 22:00,Oryx,A1
+        2026-03-08 22:00,Kite,A1
+        2026-03-10 22:00,Kite,A1
+        2026-03-10 22:01,Kite,A1
+        2026-03-08T22:00,Kite,A1
+        """,
+    )
+    expect listed("robots farm") == ["Kite,0.00,3,0,0,3,0", "Oryx,0.00,1,0,0,1,0"]
+    expect listed("passes farm").size == 4
+    expect marks_with("Kite at 2026-03-08").size == 1
+  })
+}

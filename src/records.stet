@@ -48,6 +48,11 @@ table BadLine     | message: Str {
 pub fn Records.parse(self) -> Farm {
   claim if succeeds { farm.is_in_order(result.rain) }
 
+  // No row has the same pass twice.
+  claim if succeeds {
+    every row in result.rows { are_distinct(row.passes) }
+  }
+
   var rows = Map<Text, Row>()
   each_line<ReadingLine>(:readings, @readings, line => {
     rows.get_or_insert_by(line.row, () => Row { name: line.row }).hours.push(line.hour())
@@ -74,6 +79,12 @@ pub fn Records.parse(self) -> Farm {
   for _, row in take rows { ordered.push(in_order(row)) }
 
   Farm { rows: ordered, rain: parse_rain(@rain) }
+}
+
+spec fn are_distinct(passes: [Pass]) -> Bool {
+  every later in 0..passes.size {
+    every earlier in 0..later { passes[earlier] != passes[later] }
+  }
 }
 
 fn each_line<T: csv.Csv + Owned>(source: Source, text: Str, handle: fn(T) fails BadLine) {

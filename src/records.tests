@@ -78,3 +78,32 @@ test "a rating has to be for a known row, and its only one" {
   expect problem(Records { ..records(), ratings: "row,clean_kw\nA,50\nA,51" })
     == "ratings.csv: line 3: this row already has a rating"
 }
+
+type OneOfTwo = Int where 0 <= it <= 1
+type Spelling = Int where 0 <= it <= 3
+
+data Logged { minute: OneOfTwo, robot: OneOfTwo, row: OneOfTwo }
+
+fn Logged.line(self, spelling: Spelling) -> Text {
+  clock = "22:0{@minute}"
+  moment = match spelling {
+    0 => "2026-03-01 {clock}"
+    1 => "2026-03-01T{clock}"
+    2 => " 2026-03-01 {clock}:00 "
+    3 => "2026-03-01T{clock}:00.000"
+  }
+
+  "{moment},R{@robot},A{@row}\n"
+}
+
+test "a log has one pass for each time, robot and row that it names" (
+  log: List<(Logged, Spelling)>,
+) {
+  rows =
+    records(robots: log.map(((logged, spelling)) => logged.line(spelling)).join("")).parse().rows
+  found = rows.flat_map(row => {
+    row.passes.map(pass => "{format_time(pass.at)},{pass.robot},{row.name}\n")
+  })
+
+  expect found.sorted() == Set.of(log.map(((logged, _)) => logged.line(0))).keys().sorted()
+}

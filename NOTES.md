@@ -7,7 +7,6 @@
 - **Should a pass by day split that day's loss?** The whole day is counted at the dust on its sunnier side. So if passes always come near noon, a row's loss is off by up to half a day's dust, or 0.3 points at 0.6 a day. It's left, since the chart shades whole days.
 - **Can the operators log dust storms?** A storm is only seen as a drop. If the whole farm was cleaned that night and none drops, a working robot is marked weak. A nightly robot is marked "no effect" from the second night of a storm that lasts for days. A storm log would settle both.
 - **How should two robots share a weak recovery?** Its cause is unknown, but each is scored as if the whole gain were its own, so a dead robot that follows a worn one gets the worn one's score. Leaving it out would give no score to robots that always work in pairs.
-- **Should a repeated line in the robot log be refused?** It counts as two passes, so overlapping exports double the failures. Repeated readings and rain are refused, but a robot may go out and back within the log's minute.
 
 ## Rules that must always hold
 1. Hours when output was deliberately limited never count as dust loss.
@@ -17,6 +16,7 @@
 5. No robot is blamed without measurements from just before and just after its pass.
 6. Every logged pass gets one verdict, and the robot that removed the least dust is ranked first.
 7. Passes that do nothing while dust builds up never hide that dust, or the energy that it took.
+8. Repeating a line of the robot log changes no answer.
 
 ## Other rules
 - A day is measured from its hours with at least 200 W/m², and needs two. An hour that's more than 5% from the day's median is left out.
@@ -40,5 +40,6 @@
 - Lost energy is the fitted dust times what clean panels would have made in each producing hour, by one decline for the whole day. With `--clean-row`, what they would have made rises and falls with that row, on the days when it was measured. An hour with a blank number, or a day that no decline covers, isn't counted.
 - A robot's score is the dust that it removed over the dust that it met, in its cleaned, weak and no-effect passes, apart from those on a storm's night. A robot with none of those comes last. Ties go by more failures, and then by name.
 - A row that's only in the robot log is shown as unmeasured. A pass outside the readings' dates is counted, but not drawn.
+- Two passes whose times differ only in their seconds are two passes, though the lists show times to the minute.
 - Two readings for one row and hour are refused, and so are two rain records for one time.
 - `sample` only writes to an empty folder, and `chart` never saves over one of the records.

@@ -38,7 +38,8 @@ Leave a missing number blank.
     time,row,energy_kwh,sunlight_w_m2,panel_temp_c,limited
     2026-03-01 09:00,A1,37.9,809,48.2,false
 
-`robots.csv` has a line for each pass.
+`robots.csv` has a line for each pass. Lines with the same time, robot and row are one pass, so
+exports may overlap.
 
     time,robot,row
     2026-03-01 22:00,Falcon,A1
@@ -124,6 +125,8 @@ Proved, for calls that return, from the records as they were read to the finding
   An hour with a blank number adds nothing, and nor does a day that no decline covers. The loss is
   never negative, or more than clean panels would have made. The formula for one hour, and the
   fitted dust that goes into it, are only tested.
+- **Repeats.** No row has the same pass twice, and removing the repeats loses no pass. That different
+  spellings of a time are read as the same time is only tested.
 - **Evidence.** Every verdict and recovery rests on two neighboring measured days of its own row, on
   exactly the passes logged for that row between them, and on whether washing rain fell then. Washing
   rain is exactly the logged rain whose shower was big enough. Adding up its millimeters is only tested.

@@ -3,8 +3,8 @@
 
 pub data Farm { rows: List<Row>, rain: List<Rain> }
 
-// A row of panels. Its hours and its passes are in order of time. `clean_kw` is its rating,
-// if the operators gave one.
+// A row of panels. Its hours and its passes are in order of time, with no repeats. `clean_kw` is
+// its rating, if the operators gave one.
 pub data Row {
   name: Text,
   hours: List<Hour> = [],

@@ -139,8 +139,15 @@ pub fn format_time(moment: Moment) -> Text {
 }
 
 fn in_order(take row: Row) -> Row {
+  // Only repeats are dropped from the passes.
+  claim if succeeds {
+    are_distinct(result.passes)
+      and every pass: Pass { result.passes.has(pass) == (old row).passes.has(pass) }
+  }
+
   row.hours.sort_by(hour => hour.start)
   row.passes.sort_by(pass => (pass.at, pass.robot[..]))
+  row.passes.dedup()  // Exports of the log may overlap.
   for i in 1..row.hours.size {
     start = row.hours[i].start
     if start == row.hours[i - 1].start {

@@ -240,6 +240,19 @@ test "the chart is printed or saved, but never over a record" with scenarios {
   })
 }
 
+test "the chart isn't saved as ratings.csv, even if there's none yet" with scenarios {
+  with_farm(() => {
+    path = each("farm/ratings.csv", "./farm//ratings.csv", "farm/../farm/ratings.csv")
+    result = run_command("chart {each("farm", "./farm/")} -o {path}")
+    expect (result.exit_code, result.stdout) == (2, "")
+    expect result.stderr.contains("--out is one of the records")
+    expect read_file("farm/ratings.csv") is none
+
+    expect run_command("chart farm -o {each("ratings.csv", "farm/ratings.csv.svg")}")
+      == CommandResult {}
+  })
+}
+
 test "whatever fails, the chart is saved whole or not at all" with scenarios {
   with_farm(() => check_all_or_nothing("chart farm -o chart.svg"))
 }

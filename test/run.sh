@@ -11,6 +11,19 @@ grep -q '19 of 91 robot passes clearly failed' chart.svg
 "$PROGRAM" list robots demo > robots.csv
 test "$(cut -d, -f1 robots.csv | tr '\n' ' ')" = 'robot Oryx Gazelle Ibex Falcon '
 
+# The sample has no ratings.csv, and no path to that name may make one.
+ln -s demo linked
+ln -s demo/ratings.csv dangling.svg
+for out in "$PWD/demo/ratings.csv" linked/ratings.csv dangling.svg; do
+  code=0
+  "$PROGRAM" chart demo -o "$out" 2> error || code=$?
+  test "$code" = 2
+  test ! -e demo/ratings.csv
+done
+
+# Asking where the output leads mustn't get in the way of a pipe.
+"$PROGRAM" chart demo -o /dev/fd/1 | cmp - chart.svg
+
 code=0
 "$PROGRAM" list days missing 2> error || code=$?
 test "$code" = 2

@@ -42,4 +42,4 @@
 - A row that's only in the robot log is shown as unmeasured. A pass outside the readings' dates is counted, but not drawn.
 - Two passes whose times differ only in their seconds are two passes, though the lists show times to the minute.
 - Two readings for one row and hour are refused, and so are two rain records for one time.
-- `sample` only writes to an empty folder, and `chart` never saves over one of the records.
+- `sample` only writes to an empty folder, and `chart` never saves as one of the records, even one that doesn't exist yet.

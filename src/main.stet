@@ -1,5 +1,6 @@
 // The command line, and all reading and writing of files.
 import cli
+import file_details
 import io
 import system
 import ./audit { Audit, Settings, UnusableCleanRow }
@@ -76,12 +77,22 @@ fn save_sample(folder: cli.File) {
   io.save_new(path_of(:readings, folder), made_up.readings)
 }
 
+// Whether saving to this path would replace one of the records, or create one that's missing.
+fn is_record(path: Path, folder: cli.File) -> Bool {
+  if io.stat(path) is not none {
+    return Source.all.any(source => io.is_same_file(path, path_of(source, folder)))
+  }
+
+  // Saving follows a link, even to a name that's free.
+  target = file_details.resolve_link(path)
+  Source.all.any(source => io.is_within(target, path_of(source, folder)))
+}
+
 fn run(command: Command) {
   match command {
     :chart(folder, drawing, analysis) => {
       out = drawing.out?.path()
-      if out is some(path)
-          and Source.all.any(source => io.is_same_file(path, path_of(source, folder))) {
+      if out is some(path) and is_record(path, folder) {
         fail cli.invalid("sawtooth", "--out is one of the records")
       }
 

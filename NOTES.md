@@ -2,11 +2,6 @@
 
 ## Open questions
 - **Should an unrated clean row be refused if no day is within 20% to 125% of its median?** It leaves every row unmeasured, with exit 0, as a wrong rating would. It takes exactly half of its days to read over nine times as much as the other half. Only a wrong rating was asked for, so it's accepted.
-- **Is a short high spell clean panels, or a bad sensor?** Without a rating the records can't say, and rules 3 and 7 pull opposite ways. It's taken as a bad sensor on a level row, and as clean panels on a declining one. README.md gives the rule, and the case on each side that it gets wrong. A row with a working weekly robot counts as declining, and in a 60-day record a week that reads 6% high failed that robot in 31 of 54 positions. In 100 days it never did. The alternative is to ignore any short spell that both starts and ends with a sudden step, which would hide a real wash that a storm soon undid.
-- **Should a row's only clean peak count, if weak passes follow it?** With five peaks or more, the best is passed over, so the reference comes from a weak pass. An unrated row that gathers 0.6 points a day, and whose brush removes a quarter every 14 days, has its loss understated by 6 points. That's 791 kWh in place of 1,475, and the robot scores 42% in place of 26%. Counting that peak would let one bad week blame robots, so it's left.
-- **Should a pass by day split that day's loss?** The whole day is counted at the dust on its sunnier side. So if passes always come near noon, a row's loss is off by up to half a day's dust, or 0.3 points at 0.6 a day. It's left, since the chart shades whole days.
-- **Can the operators log dust storms?** A storm is only seen as a drop. If the whole farm was cleaned that night and none drops, a working robot is marked weak. A nightly robot is marked "no effect" from the second night of a storm that lasts for days. A storm log would settle both.
-- **How should two robots share a weak recovery?** Its cause is unknown, but each is scored as if the whole gain were its own, so a dead robot that follows a worn one gets the worn one's score. Leaving it out would give no score to robots that always work in pairs.
 
 ## Rules that must always hold
 1. Hours when output was deliberately limited never count as dust loss.
@@ -27,6 +22,8 @@
 - An hour with less than 1 Wh is night or an outage, and isn't dust loss.
 - A day is odd, and left out, if it's outside 20% to 125% of the reference, or is a lone spike or dip that no wash explains.
 - An estimated reference passes over the top tenth of a row's peaks. A peak is the start of a decline, or the day after a wash while the row is level. Of the declines in a row that each start below the middle of the last, as after storms, only the first has a peak. The reference is never above the row's best day.
+- Without a rating, a short high spell is a bad sensor on a level row, and clean panels on a declining one.
+- With five peaks or more, a row's only clean peak may be passed over when weak passes follow it.
 - A single high day never sets the reference, however short the record. A row's best day is high if it's above what its other days support by more than three times their noise, and by more than 0.3 points. They support the second best day, or the next two days plus the dust that fell since.
 - A level stretch is at the row's usual best unless it starts clearly a point or more below it.
 - With `--clean-row`, a day on which that row wasn't measured, or was outside 20% to 125% of its rating or its median, is left out of every row's fit.
@@ -34,10 +31,11 @@
 - Rain gets a recovery that it shares with a robot. If two different robots passed, the cause is unknown.
 - A recovery between measurements that are more than 72 hours apart is never a robot's.
 - Rain washes if the records within 12 hours of it add up to `--min-rain`. A record with only a date is within 12 hours of the dates on both sides. Lighter rain is ignored.
-- A dust storm is a sudden drop in at least a fifth of the rows whose measurements around that night are at most 72 hours apart. A drop across missed days counts for each of their nights. No pass fails on that night, or on one when its own row dropped.
-- Passes between the same two measurements share a verdict, and each is scored with the whole gain.
+- A dust storm is only known by its drop: a sudden one in at least a fifth of the rows whose measurements around that night are at most 72 hours apart. A drop across missed days counts for each of their nights. No pass fails on that night, or on one when its own row dropped.
+- Passes between the same two measurements share a verdict, and each is scored with the whole gain. So two robots that share a weak recovery are each scored with all of it.
 - A one-day dip that ends with a pass looks like dust that the pass removed, even if it was a fault.
 - Lost energy is the fitted dust times what clean panels would have made in each producing hour, by one decline for the whole day. With `--clean-row`, what they would have made rises and falls with that row, on the days when it was measured. An hour with a blank number, or a day that no decline covers, isn't counted.
+- A day with a pass in it is counted at its sunnier side's dust.
 - A robot's score is the dust that it removed over the dust that it met, in its cleaned, weak and no-effect passes, apart from those on a storm's night. A robot with none of those comes last. Ties go by more failures, and then by name.
 - A row that's only in the robot log is shown as unmeasured. A pass outside the readings' dates is counted, but not drawn.
 - Two passes whose times differ only in their seconds are two passes, though the lists show times to the minute.

@@ -80,7 +80,8 @@ nightly passes hold level keeps that level, even if one week in a hundred days r
 next, and doesn't clearly fall by one percentage point in all that time.** Its usual best is its
 best apart from the top tenth of its days. Anywhere else, it counts as declining.
 
-That rule has a limit on each side:
+So a short high spell is taken for a bad sensor on a level row, and for clean panels on a declining
+one. That rule has a limit on each side:
 - A dirty row that falls by less than that looks just like a clean one. Its dust stays hidden,
   unless it's seen cleaner on over a tenth of its days. Noise raises the limit: with 1% of daily
   noise, it takes a fall of about 2 points in a month.
@@ -89,7 +90,8 @@ That rule has a limit on each side:
   That includes a row that's washed well every week, if the record is under about three months.
 
 A rating avoids both. It also helps a row that was clean only once, and that a worn brush then kept
-dirty, since that one peak can be passed over as a bad sensor, which understates the loss.
+dirty, since that one peak can be passed over as a bad sensor, which understates the loss. At
+0.6 points of dust a day, with a quarter removed every 14 days, it showed 791 kWh of 1,475.
 
 A single day that stands out above all the others, by more than three times their noise, never sets
 the reference, however short the record. A smaller spike can lift it: by about a point, for 3% in a
@@ -115,7 +117,14 @@ and shifts every rated row's performance.
 | unclear | noise, a dust storm or another robot hides what it did |
 
 A dust storm is only known by the rows that it makes drop. **If every row was cleaned that night and
-none drops, the storm's dust is blamed on the robots.**
+none drops, the storm's dust is blamed on the robots. A storm of several days is blamed on a nightly
+robot too,** from its second night.
+
+Two robots that share a weak recovery are each scored with all of it, so a dead robot that follows a
+worn one gets the worn one's score.
+
+A day with a pass in it is counted at its sunnier side's dust. So if passes always come near noon, a
+row's loss is off by up to half a day's dust, or 0.3 points at 0.6 a day.
 
 ## What's proved, and what's tested
 

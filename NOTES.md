@@ -17,7 +17,7 @@
 - A day is measured from its hours with at least 200 W/m², and needs two. An hour that's more than 5% from the day's median is left out.
 - A limited day is one with any limited hour. Its hours are scaled as README.md says, and then the 5% rule applies. Between two days with no limit, an hour's share follows a straight line. The share at such a day is the median of the five nearest to it, or the higher of two middle ones. A share under 20% is a fault, and is ignored.
 - On a limited day, an hour with nothing to compare it with is left out, unless they all are like that. An hour on the far side of a pass or rain is only compared with if none of the day's hours has anything else.
-- A day with a pass or rain in it is measured on the sunnier side of that. Rain with only a date leaves its whole day unmeasured.
+- A day with a pass or rain in it is measured on the sunnier side of that, going by the hours that weren't limited. So a limit can change which side is measured. Rain with only a date leaves its whole day unmeasured.
 - Only the readings say which hours were limited. A limit that isn't marked, and that lasts for most of a day, can look like dust.
 - An hour with less than 1 Wh is night or an outage, and isn't dust loss.
 - A day is odd, and left out, if it's outside 20% to 125% of the reference, or is a lone spike or dip that no wash explains.

@@ -1,7 +1,7 @@
 # Notes
 
 ## Open questions
-- **Should an unrated clean row be refused if no day is within 20% to 125% of its median?** It leaves every row unmeasured, with exit 0, as a wrong rating would. It takes exactly half of its days to read over nine times as much as the other half. Only a wrong rating was asked for, so it's accepted.
+None.
 
 ## Rules that must always hold
 1. Hours when output was deliberately limited never count as dust loss.
@@ -11,13 +11,15 @@
 5. No robot is blamed without measurements from just before and just after its pass.
 6. Every logged pass gets one verdict, and the robot that removed the least dust is ranked first.
 7. Passes that do nothing while dust builds up never hide that dust, or the energy that it took.
-8. Repeating a line of the robot log changes no answer.
+8. Repeating a line of the robot log, or of the diary, changes no answer.
+9. No robot is credited or blamed for a logged wash, storm or fault.
+10. A logged fault never counts as dust loss.
 
 ## Other rules
 - A day is measured from its hours with at least 200 W/m², and needs two. An hour that's more than 5% from the day's median is left out.
 - A limited day is one with any limited hour. Its hours are scaled as README.md says, and then the 5% rule applies. Between two days with no limit, an hour's share follows a straight line. The share at such a day is the median of the five nearest to it, or the higher of two middle ones. A share under 20% is a fault, and is ignored.
 - On a limited day, an hour with nothing to compare it with is left out, unless they all are like that. An hour on the far side of a pass or rain is only compared with if none of the day's hours has anything else.
-- A day with a pass or rain in it is measured on the sunnier side of that, going by the hours that weren't limited. So a limit can change which side is measured. Rain with only a date leaves its whole day unmeasured.
+- A day with a pass, a hand wash or rain in it is measured on the sunnier side of that, going by the hours that weren't limited. So a limit can change which side is measured. Rain or a hand wash with only a date leaves its whole day unmeasured.
 - Only the readings say which hours were limited. A limit that isn't marked, and that lasts for most of a day, can look like dust.
 - An hour with less than 1 Wh is night or an outage, and isn't dust loss.
 - A day is odd, and left out, if it's outside 20% to 125% of the reference, or is a lone spike or dip that no wash explains.
@@ -26,12 +28,12 @@
 - With five peaks or more, a row's only clean peak may be passed over when weak passes follow it.
 - A single high day never sets the reference, however short the record. A row's best day is high if it's above what its other days support by more than three times their noise, and by more than 0.3 points. They support the second best day, or the next two days plus the dust that fell since.
 - A level stretch is at the row's usual best unless it starts clearly a point or more below it.
-- With `--clean-row`, a day on which that row wasn't measured, or was outside 20% to 125% of its rating or its median, is left out of every row's fit.
+- With `--clean-row`, a day on which that row wasn't measured, or was outside 20% to 125% of its rating or its median, is left out of every row's fit. A clean row with no other day is refused, with exit 2.
 - A recovery is a step up of at least one point and two standard errors. "Clearly", in a verdict or in the rule for a level row, also means by two standard errors.
 - Rain gets a recovery that it shares with a robot. If two different robots passed, the cause is unknown.
 - A recovery between measurements that are more than 72 hours apart is never a robot's.
 - Rain washes if the records within 12 hours of it add up to `--min-rain`. A record with only a date is within 12 hours of the dates on both sides. Lighter rain is ignored.
-- A dust storm is only known by its drop: a sudden one in at least a fifth of the rows whose measurements around that night are at most 72 hours apart. A drop across missed days counts for each of their nights. No pass fails on that night, or on one when its own row dropped.
+- An unlogged dust storm is only known by its drop: a sudden one in at least a fifth of the rows whose measurements around that night are at most 72 hours apart. A drop across missed days counts for each of their nights. No pass fails on that night, or on one when its own row dropped.
 - Passes between the same two measurements share a verdict, and each is scored with the whole gain. So two robots that share a weak recovery are each scored with all of it.
 - A one-day dip that ends with a pass looks like dust that the pass removed, even if it was a fault.
 - Lost energy is the fitted dust times what clean panels would have made in each producing hour, by one decline for the whole day. With `--clean-row`, what they would have made rises and falls with that row, on the days when it was measured. An hour with a blank number, or a day that no decline covers, isn't counted.
@@ -41,3 +43,15 @@
 - Two passes whose times differ only in their seconds are two passes, though the lists show times to the minute.
 - Two readings for one row and hour are refused, and so are two rain records for one time.
 - `sample` only writes to an empty folder, and `chart` never saves as one of the records, even one that doesn't exist yet.
+
+## The diary
+- A line with a blank row is for every row, even one that's only in the robot log. A file with no text at all is an empty diary.
+- An `until` is only compared with its `time` by date, since clock times are ignored. They still have to be real times.
+- A fault's readings count as blank, so an hour that's marked as limited is still limited.
+- A logged storm's night is any time between two measurements of its row that has part of the storm's dates. No pass fails then, or counts in a score, but one can still be "cleaned".
+- A recovery across a hand wash is rain's if it rained, and otherwise unknown. A pass between the same two measurements is rained, unmeasured, already clean or unclear.
+- A hand wash's level is fitted to the days that were measured wholly within 168 hours after it, up to the first logged storm. It needs three, the first within 72 hours. With only a date, those hours run from the end of that date.
+- A row's levels replace its rating or its estimated reference, which then runs straight from one level's date to the next. If two washes have the same first day, the later one's level counts.
+- The clean row's share is still of its rating or its median, and it still needs a rating if another row has one. Levels are fitted after that share is canceled.
+- A wash with only a date, and one with a time on that date, are two washes.
+- A wash's `before_percent` is read at the first pass or wash between the same two measurements, and at noon for a wash with only a date.

@@ -101,8 +101,8 @@ week with 1% of noise.
 look like failures,** because whatever lowers output for weeks looks like dust. `--clean-row` cancels
 what all rows share, such as the seasons or a drifting sensor, but not one row's broken string.
 **If you rate any row, rate the clean row too,** or it's refused with exit code 2. So is a clean row
-with no day within 20% to 125% of its rating. A rating that's wrong by less than that isn't noticed,
-and shifts every rated row's performance.
+with no day within 20% to 125% of its rating, or of its median if it has none. A rating that's wrong
+by less than that isn't noticed, and shifts every rated row's performance.
 
 ## Verdicts
 

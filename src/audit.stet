@@ -23,6 +23,7 @@ pub table CleanRowProblem | message: Str {
   unmeasured              | "has no measured day"
   unrated                 | "needs a rating, since another row has one"
   misrated                | "has no day within 20% to 125% of its rating, so check its rating"
+  unsteady                | "has no day within 20% to 125% of its median, so check its readings"
 }
 
 // The row that lost the most energy comes first. `rain` is only the rain that was enough to wash
@@ -228,9 +229,10 @@ fn find_drift(rows: [Row], rain: [Period], settings: Settings) -> Drift? {
   }
 
   days = daily.measure(row.hours, washes_of(row, rain), settings.heat_loss)
+  if days.is_empty() { fail UnusableCleanRow { name, problem: :unmeasured } }
   Drift.of(days, row.clean_kw) else fail UnusableCleanRow {
     name,
-    problem: if days.is_empty() { :unmeasured } else { :misrated },
+    problem: if row.clean_kw is none { :unsteady } else { :misrated },
   }
 }
 

@@ -49,7 +49,15 @@ test "any history can be drawn and listed" (events: List<Event>, has_clean_row: 
     clean_row: if has_clean_row and events.any(event => event is :day(_, _)) { "B" } else { none },
   }
 
-  found = audit.audit(farm_after(events), chosen)
+  found = audit.audit(farm_after(events), chosen) catch refused {
+    // A clean row has no day near its median only if half of its days dwarf the other half.
+    made = events.filter_map(event => if event is :day(_, b) { some(b.energy_kwh) } else { none })
+    half = made.size / 2
+    expect refused.problem == :unsteady and made.size % 2 == 0
+    expect made.sorted()[half] > 9.0 * made.sorted()[half - 1]
+    return
+  }
+
   expect found.robots.sum(standing => standing.passes.size)
     == events.count(event => event is :pass(_))
   output = draw(found) + Topic.all.map(topic => tables.write(topic, found)).join("")

@@ -8,17 +8,17 @@ import ./teeth
 // For each date, the clean row's capacity as a share of its rating, or else of its usual one.
 pub type Drift { shares: Map<time.Date, F64> }
 
-// Returns none if the clean row has no measured day, or none that's near its rating.
+// Returns none if the clean row has no measured day, or none that's near its rating or median.
 pub fn Drift.of(clean_days: [Day], rated_kw: F64?) -> Drift? {
-  // No rating can leave every row unmeasured, which would look as if they had lost nothing.
-  claim if rated_kw is not none and result is some(found) { not found.shares.is_empty() }
+  // No clean row can leave every row unmeasured, which would look as if they had lost nothing.
+  claim if result is some(found) { not found.shares.is_empty() }
 
   if clean_days.is_empty() { return none }
   clean_kw = rated_kw else teeth.median(clean_days.map(day => day.capacity_kw))
   var shares =
     Map.of(clean_days, day => (time.date(day.measured.start), day.capacity_kw / clean_kw))
   shares.retain((_, share) => performance.is_believable(100.0 * share))
-  if rated_kw is not none and shares.is_empty() { return none }
+  if shares.is_empty() { return none }
   Drift { shares }
 }
 

@@ -569,6 +569,20 @@ test "a clean row is refused if none of its days is near its rating" with scenar
   })
 }
 
+test "an unrated clean row is refused if none of its days is near its median" with scenarios {
+  with_farm(() => {
+    write_file("farm/readings.csv", readings() + row_lines("REF", day => 10 + day % 2 * 81))
+    expect run_command("{each("list rows", "chart")} farm --clean-row REF") == CommandResult {
+      exit_code: 2,
+      stderr: "sawtooth: --clean-row: row REF has no day within 20% to 125% of its median, "
+        + "so check its readings\n",
+    }
+
+    write_file("farm/readings.csv", readings() + row_lines("REF", day => 10 + day % 2 * 79))
+    expect run_command("list rows farm --clean-row REF").exit_code == 0
+  })
+}
+
 test "a repeated line in the robot log is one pass, however its time is written" with scenarios {
   with_farm(() => {
     write_row(falling(100.0, 1.0, days: 12))

@@ -10,7 +10,19 @@ pub data Row {
   hours: List<Hour> = [],
   passes: List<Pass> = [],
   clean_kw: Kilowatts? = none,
+  diary: Diary = Diary {},
 }
+
+// What the site diary says about one row. Each list is in order of time, with no repeats. A hand
+// wash is a moment, or a whole day if only its date is known. Storms and faults cover whole dates.
+pub data Diary {
+  hand_washes: List<Period> = [],
+  storms: List<Period> = [],
+  faults: List<Fault> = [],
+}
+
+// `end` is none if it's not yet repaired.
+pub data Fault { start: Moment, end: Moment? }
 
 pub data Hour { start: Moment, reading: Reading }
 

@@ -56,6 +56,7 @@ fn audit_folder(folder: cli.File, analysis: Analysis) -> Audit {
     robots: io.read_text(path_of(:robots, folder)),
     rain: io.read_text(path_of(:rain, folder)),
     ratings: read_if_present(path_of(:ratings, folder)),
+    diary: read_if_present(path_of(:diary, folder)),
   }.parse()
 
   audit.audit(farm, Settings {

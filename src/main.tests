@@ -240,16 +240,16 @@ test "the chart is printed or saved, but never over a record" with scenarios {
   })
 }
 
-test "the chart isn't saved as ratings.csv, even if there's none yet" with scenarios {
+test "the chart isn't saved as an optional record, even if there's none yet" with scenarios {
   with_farm(() => {
-    path = each("farm/ratings.csv", "./farm//ratings.csv", "farm/../farm/ratings.csv")
+    name = each("ratings.csv", "diary.csv")
+    path = each("farm/{name}", "./farm//{name}", "farm/../farm/{name}")
     result = run_command("chart {each("farm", "./farm/")} -o {path}")
     expect (result.exit_code, result.stdout) == (2, "")
     expect result.stderr.contains("--out is one of the records")
-    expect read_file("farm/ratings.csv") is none
+    expect read_file("farm/{name}") is none
 
-    expect run_command("chart farm -o {each("ratings.csv", "farm/ratings.csv.svg")}")
-      == CommandResult {}
+    expect run_command("chart farm -o {each(name, "farm/{name}.svg")}") == CommandResult {}
   })
 }
 
@@ -602,5 +602,19 @@ test "a repeated line in the robot log is one pass, however its time is written"
     expect listed("robots farm") == ["Kite,0.00,3,0,0,3,0", "Oryx,0.00,1,0,0,1,0"]
     expect listed("passes farm").size == 4
     expect marks_with("Kite at 2026-03-08").size == 1
+  })
+}
+
+fn write_diary(lines: Str) {
+  write_file("farm/diary.csv", "time,until,row,event\n{lines}")
+}
+
+test "a bad line in the diary exits with 1" with scenarios {
+  with_farm(() => {
+    write_diary("2026-03-02,,A,storm\n2026-03-03,,A7,fault\n")
+    expect run_command("list rows farm") == CommandResult {
+      exit_code: 1,
+      stderr: "sawtooth: diary.csv: line 3: no other file names this row\n",
+    }
   })
 }

@@ -2,8 +2,8 @@
 import csv
 import time
 import ./farm {
-  Celsius, Energy, Farm, Hour, Kilowatts, Millimeters, Output, Pass, Period, Rain, Reading, Row,
-  Sunlight,
+  Celsius, Diary, Energy, Farm, Fault, Hour, Kilowatts, Millimeters, Output, Pass, Period, Rain,
+  Reading, Row, Sunlight,
 }
 
 pub table Source | file_name: Str {
@@ -11,10 +11,17 @@ pub table Source | file_name: Str {
   robots         | "robots.csv"
   rain           | "rain.csv"
   ratings        | "ratings.csv"
+  diary          | "diary.csv"
 }
 
 // The text of each file.
-pub data Records { readings: Text, robots: Text, rain: Text, ratings: Text? = none }
+pub data Records {
+  readings: Text,
+  robots: Text,
+  rain: Text,
+  ratings: Text? = none,
+  diary: Text? = none,
+}
 
 pub data BadRecord { source: Source, problem: Text }
 
@@ -32,17 +39,22 @@ data ReadingLine {
 data RobotLine { time: Text, robot: Name, row: Name }
 data RainLine { time: Text, rain_mm: Millimeters }
 data RatingLine { row: Name, clean_kw: Kilowatts }
+data DiaryLine { time: Text, until: Text, row: Text, event: Text }
 
 ReadingLine is csv.Csv
 RobotLine is csv.Csv
 RainLine is csv.Csv
 RatingLine is csv.Csv
+DiaryLine is csv.Csv
 
 table BadLine     | message: Str {
   not_a_time      | "the time must be local, and look like 2026-03-01 09:00"
   not_on_the_hour | "a reading covers one hour, so its time must be on the hour"
   unknown_row     | "no other file names this row"
   rated_twice     | "this row already has a rating"
+  unknown_event   | "the event must be wash, storm or fault"
+  ends_too_early  | "until is before the time"
+  wash_with_until | "a wash can't have an until"
 }
 
 pub fn Records.parse(self) -> Farm {
@@ -72,6 +84,18 @@ pub fn Records.parse(self) -> Farm {
       edit row = rows.get(line.row) else fail BadLine.unknown_row
       if row.clean_kw is not none { fail BadLine.rated_twice }
       row.clean_kw = line.clean_kw
+    })
+  }
+
+  if @diary is some(diary) and not diary.is_blank() {
+    each_line<DiaryLine>(:diary, diary, line => {
+      entry = line.entry()
+      if line.row.is_empty() {
+        for _, edit row in rows { add_entry(edit row.diary, entry) }
+      } else {
+        edit row = rows.get(line.row) else fail BadLine.unknown_row
+        add_entry(edit row.diary, entry)
+      }
     })
   }
 
@@ -132,6 +156,52 @@ fn parse_time(text: Str) -> Moment {
   date.at(time.TimeOfDay.parse(clock) else fail BadLine.not_a_time)
 }
 
+// A date alone covers its whole day, and a time covers `length`.
+fn parse_period(text: Str, length: Duration) -> Period {
+  if time.Date.parse(text) is some(date) { return whole_day(date) }
+  start = parse_time(text)
+  Period { start, end: start + length }
+}
+
+fn whole_day(date: time.Date) -> Period {
+  Period { start: date.start_of_day(), end: date.start_of_day() + 24h }
+}
+
+// Ignores a clock time, so long as it's a real one.
+fn parse_day(text: Str) -> Period { whole_day(time.date(parse_period(text, 0s).start)) }
+
+type Entry = wash(Period) | storm(Period) | fault(Fault)
+
+fn DiaryLine.entry(self) -> Entry {
+  first = parse_day(@time)
+  last: Period? = if @until.is_empty() { none } else { parse_day(@until) }
+  if last is some(day) and day.start < first.start { fail BadLine.ends_too_early }
+  match @event {
+    "wash" if last is none => :wash(parse_period(@time, 0s))
+    "wash" => fail BadLine.wash_with_until
+    "storm" => :storm(Period { start: first.start, end: (last else first).end })
+    "fault" => :fault(Fault { start: first.start, end: last?.end })
+    else => fail BadLine.unknown_event
+  }
+}
+
+fn add_entry(edit diary: Diary, entry: Entry) {
+  match entry {
+    :wash(during) => diary.hand_washes.push(during)
+    :storm(during) => diary.storms.push(during)
+    :fault(fault) => diary.faults.push(fault)
+  }
+}
+
+fn put_in_order(edit diary: Diary) {
+  diary.hand_washes.sort_by(wash => (wash.start, wash.end))
+  diary.hand_washes.dedup()
+  diary.storms.sort_by(storm => (storm.start, storm.end))
+  diary.storms.dedup()
+  diary.faults.sort_by(fault => (fault.start, fault.end else fault.start))
+  diary.faults.dedup()
+}
+
 // Writes a time as the files do, to the minute.
 pub fn format_time(moment: Moment) -> Text {
   clock = time.time_of_day(moment)
@@ -148,6 +218,7 @@ fn in_order(take row: Row) -> Row {
   row.hours.sort_by(hour => hour.start)
   row.passes.sort_by(pass => (pass.at, pass.robot[..]))
   row.passes.dedup()  // Exports of the log may overlap.
+  put_in_order(edit row.diary)
   for i in 1..row.hours.size {
     start = row.hours[i].start
     if start == row.hours[i - 1].start {
@@ -166,7 +237,7 @@ fn parse_rain(text: Str) -> List<Rain> {
 
   var records = List<Rain>()
   each_line<RainLine>(:rain, text, line => {
-    records.push(Rain { during: rain_period(line.time), mm: line.rain_mm })
+    records.push(Rain { during: parse_period(line.time, 1h), mm: line.rain_mm })
   })
 
   records.sort_by(rain => rain.during.start)
@@ -178,14 +249,4 @@ fn parse_rain(text: Str) -> List<Rain> {
   }
 
   records.filter(rain => rain.mm > 0.0)
-}
-
-// A record covers the hour from its time, or the whole day if it only has a date.
-fn rain_period(text: Str) -> Period {
-  if time.Date.parse(text) is some(date) {
-    return Period { start: date.start_of_day(), end: date.start_of_day() + 24h }
-  }
-
-  start = parse_time(text)
-  Period { start, end: start + 1h }
 }

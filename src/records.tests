@@ -107,3 +107,67 @@ test "a log has one pass for each time, robot and row that it names" (
 
   expect found.sorted() == Set.of(log.map(((logged, _)) => logged.line(0))).keys().sorted()
 }
+
+// Returns the records of rows A and B, with these lines in the diary. B is only in the robot log.
+fn with_diary(lines: Str) -> Records {
+  Records { ..records(robots: "2026-03-01 22:10,R1,B"), diary: "time,until,row,event\n{lines}" }
+}
+
+fn diaries(lines: Str) -> List<Diary> { with_diary(lines).parse().rows.map(row => row.diary) }
+
+fn march(day: Int, hour: Int = 0) -> Moment {
+  time.Date { year: 2026, month: 3, day: 1 }.start_of_day() + 24h * (day - 1) + 1h * hour
+}
+
+test "a wash is a moment or a whole day, and a storm or a fault covers whole dates" {
+  lines = """
+    2026-03-09,,A,wash
+    2026-03-08 20:00,,A,wash
+    2026-03-14 18:00,2026-03-16 06:00,A,storm
+    2026-03-12 18:00,2026-03-12 06:00,A,storm
+    2026-03-10,,A,storm
+    2026-03-20 09:00,,A,fault
+    2026-03-02,2026-03-02,A,fault
+    """
+  expect diaries(lines) == [
+    Diary {
+      hand_washes: [
+        Period { start: march(8, 20), end: march(8, 20) },
+        Period { start: march(9), end: march(10) },
+      ],
+      storms: [(10, 11), (12, 13), (14, 17)].map(((first, end)) => {
+        Period { start: march(first), end: march(end) }
+      }),
+      faults: [Fault { start: march(2), end: march(3) }, Fault { start: march(20), end: none }],
+    },
+    Diary {},
+  ]
+}
+
+test "a blank row is every row, and a repeat counts once" {
+  event = each("wash", "storm", "fault")
+  once = diaries("2026-03-08 20:00,,A,{event}\n2026-03-08 20:00,,B,{event}\n2026-03-01,,B,{event}")
+  expect diaries("2026-03-08T20:00,,B,{event}\n2026-03-01,,B,{event}\n2026-03-08 20:00,, ,{event}")
+    == once
+}
+
+test "an empty diary is no diary" {
+  text = each("", "\n", "time,until,row,event", "event,row,note,until,time\r\n")
+  expect Records { ..records(), diary: text }.parse() == records().parse()
+}
+
+test "a bad line of the diary is refused, with its number" {
+  (line, message) = each(
+    ("2026-03-02,,A,rain", "the event must be wash, storm or fault"),
+    ("2026-03-02,,A,", "the event must be wash, storm or fault"),
+    (",,A,wash", "the time must be local, and look like 2026-03-01 09:00"),
+    ("2026-03-02 25:00,,A,storm", "the time must be local, and look like 2026-03-01 09:00"),
+    ("2026-03-02,2026-04-31,A,fault", "the time must be local, and look like 2026-03-01 09:00"),
+    ("2026-03-03,,A7,fault", "no other file names this row"),
+    ("2026-03-02,2026-03-01 23:59,,storm", "until is before the time"),
+    ("2026-03-02,2026-03-01,A,fault", "until is before the time"),
+    ("2026-03-02,2026-03-02,A,wash", "a wash can't have an until"),
+  )
+
+  expect problem(with_diary("2026-03-02,,A,storm\n{line}")) == "diary.csv: line 3: {message}"
+}

@@ -24,6 +24,10 @@ pub data Diary {
 // `end` is none if it's not yet repaired.
 pub data Fault { start: Moment, end: Moment? }
 
+pub fn Fault.covers(self, moment: Moment) -> Bool {
+  @start <= moment and not (@end is some(end) and end <= moment)
+}
+
 pub data Hour { start: Moment, reading: Reading }
 
 // A limited hour keeps none of its numbers, so no later step can mistake them for dust.

@@ -290,14 +290,18 @@ test "a chart of the worst rows still ranks every robot" with scenarios {
 
 // Gives the farm a single row, A1, which makes these kW for two hours a day from 1 March.
 fn write_row(capacities: [F64]) {
-  var text = "{header}"
+  write_file("farm/readings.csv", header + two_hours_a_day("A1", capacities))
+}
+
+fn two_hours_a_day(name: Str, capacities: [F64]) -> Text {
+  var text = ""
   for day, kw in capacities {
     for hour in 11..13 {
-      text.add("{time_on(day, hour)},A1,{kw.to_fixed(1)},1000,25,false\n")
+      text.add("{time_on(day, hour)},{name},{kw.to_fixed(1)},1000,25,false\n")
     }
   }
 
-  write_file("farm/readings.csv", text)
+  text
 }
 
 fn time_on(day: Int, hour: Int) -> Text {
@@ -616,5 +620,34 @@ test "a bad line in the diary exits with 1" with scenarios {
       exit_code: 1,
       stderr: "sawtooth: diary.csv: line 3: no other file names this row\n",
     }
+  })
+}
+
+// Gives the farm these rows, each rated at 100 kW, and a pass by Falcon in each of their nights.
+fn write_nightly_farm(rows: [(Str, List<F64>)]) {
+  var lines = "{header}", passes = "time,robot,row\n", ratings = "row,clean_kw\n"
+  for (name, capacities) in rows {
+    lines.add(two_hours_a_day(name, capacities))
+    for day in 0..capacities.size - 1 { passes.add("{time_on(day, 22)},Falcon,{name}\n") }
+    ratings.add("{name},100\n")
+  }
+
+  write_file("farm/readings.csv", lines)
+  write_file("farm/robots.csv", passes)
+  write_file("farm/ratings.csv", ratings)
+}
+
+// Returns each of these kW for its number of days.
+fn spells(runs: [(F64, Size)]) -> List<F64> { runs.flat_map(((kw, days)) => List.filled(days, kw)) }
+
+test "a logged fault isn't dust, and fails no pass, whether or not it's repaired" with scenarios {
+  with_farm(() => {
+    write_nightly_farm([
+      ("A1", spells([(100.0, 4), (80.0, 4), (100.0, 4)])),
+      ("B1", spells([(100.0, 8), (70.0, 4)])),
+    ])
+    write_diary("2026-03-05,2026-03-08,A1,fault\n2026-03-09,,B1,fault\n")
+    expect listed("rows farm") == ["A1,100.00,0.0,0.00,0,0,0", "B1,100.00,0.0,0.00,0,0,0"]
+    expect listed("recoveries farm").is_empty()
   })
 }

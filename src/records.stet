@@ -65,6 +65,11 @@ pub fn Records.parse(self) -> Farm {
     every row in result.rows { are_distinct(row.passes) }
   }
 
+  // No hour in a logged fault keeps its numbers, so none can count as dust loss.
+  claim if succeeds {
+    every row in result.rows { has_no_faulty_numbers(row) }
+  }
+
   var rows = Map<Text, Row>()
   each_line<ReadingLine>(:readings, @readings, line => {
     rows.get_or_insert_by(line.row, () => Row { name: line.row }).hours.push(line.hour())
@@ -100,7 +105,7 @@ pub fn Records.parse(self) -> Farm {
   }
 
   var ordered = List<Row>()
-  for _, row in take rows { ordered.push(in_order(row)) }
+  for _, row in take rows { ordered.push(blank_faults(in_order(row))) }
 
   Farm { rows: ordered, rain: parse_rain(@rain) }
 }
@@ -108,6 +113,19 @@ pub fn Records.parse(self) -> Farm {
 spec fn are_distinct(passes: [Pass]) -> Bool {
   every later in 0..passes.size {
     every earlier in 0..later { passes[earlier] != passes[later] }
+  }
+}
+
+spec fn is_in_fault(hour: Hour, faults: [Fault]) -> Bool {
+  faults.any(
+    fault => fault.start <= hour.start
+      and (fault.end is none or fault.end is some(end) and hour.start < end)
+  )
+}
+
+spec fn has_no_faulty_numbers(row: Row) -> Bool {
+  every hour in row.hours {
+    if is_in_fault(hour, row.diary.faults) { hour.reading is :limited | :missing }
   }
 }
 
@@ -226,6 +244,27 @@ fn in_order(take row: Row) -> Row {
         source: :readings,
         problem: "row {row.name} has two readings for {format_time(start)}",
       }
+    }
+  }
+
+  row
+}
+
+fn blank_faults(take row: Row) -> Row {
+  claim has_no_faulty_numbers(result)
+
+  // Nothing else changes, and an hour that was limited still is.
+  claim identical(result, Row { ..old row, hours: result.hours })
+  claim result.hours.size == (old row).hours.size
+  claim every i, hour in (old row).hours {
+    if hour.reading is :limited or not is_in_fault(hour, result.diary.faults) {
+      identical(result.hours[i], hour)
+    }
+  }
+
+  for edit hour in row.hours {
+    if hour.reading is not :limited and row.diary.faults.any(fault => fault.covers(hour.start)) {
+      hour.reading = :missing
     }
   }
 

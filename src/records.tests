@@ -171,3 +171,35 @@ test "a bad line of the diary is refused, with its number" {
 
   expect problem(with_diary("2026-03-02,,A,storm\n{line}")) == "diary.csv: line 3: {message}"
 }
+
+type MarchDay = Int where 1 <= it <= 6
+type ExtraDays = Int where 0 <= it <= 3
+
+data LoggedFault { first: MarchDay, extra_days: ExtraDays?, is_for_every_row: Bool }
+
+test "a fault's readings are the same as blank ones" (faults: List<LoggedFault>) {
+  var diary = "time,until,row,event\n", given = "", blanked = ""
+  for fault in faults {
+    until = fault.extra_days.map(days => "2026-03-0{fault.first + days} 01:00") else ""
+    row = if fault.is_for_every_row { "" } else { "A" }
+    diary.add("2026-03-0{fault.first} 13:00,{until},{row},fault\n")
+  }
+
+  for row in ["A", "B"] {
+    for day in 1..=9 {
+      is_faulty = faults.any(fault => {
+        (row == "A" or fault.is_for_every_row)
+          and fault.first <= day <= fault.first + (fault.extra_days else 9)
+      })
+
+      for (clock, kwh, limited) in [("00", 0, false), ("12", 9, true), ("23", 30, false)] {
+        place = "2026-03-0{day} {clock}:00,{row}"
+        given.add("{place},{kwh},700,45,{limited}\n")
+        blanked.add("{place},{if is_faulty { ",," } else { "{kwh},700,45" }},{limited}\n")
+      }
+    }
+  }
+
+  expect Records { ..records(given), diary }.parse().rows.map(row => row.hours)
+    == records(blanked).parse().rows.map(row => row.hours)
+}

@@ -98,11 +98,22 @@ spec fn RowAudit.is_fair(self, passes: [Pass], rain: [Period]) -> Bool {
     }
 }
 
+// No pass fails, or counts in a score, if part of a logged storm fell between its measurements.
+spec fn RowAudit.excuses(self, logged: [Period]) -> Bool {
+  every judged in @passes {
+    if judged.gap is some(gap)
+        and logged.any(storm => storm.start < gap.during.end and gap.during.start < storm.end) {
+      gap.has_storm and not judged.verdict.is_failure
+    }
+  }
+}
+
 spec fn RowAudit.is_true_to(self, row: Row, rain: [Period], settings: Settings) -> Bool {
   @name == row.name
     and @judges_by(row.passes, rain, settings.clean_within)
     and @credits_by(row.passes, rain)
     and @is_fair(row.passes, rain)
+    and @excuses(row.diary.storms)
     and @loss.adds_up(row.hours, @performance, settings.heat_loss)
     and losses.days_add_up(@days, row.hours, @performance, settings.heat_loss)
 }
@@ -150,7 +161,7 @@ pub fn audit(farm: Farm, settings: Settings) -> Audit {
     // Until they're sorted, each audit is at its own row's position.
     invariant every done in 0..i { rows[done].is_true_to(farm.rows[done], rain, settings) }
 
-    marked = storms.mark(evidence[i], storm_dates)
+    marked = storms.mark(evidence[i], storm_dates, row.diary.storms)
     prove gaps.are_evidence(evidence[i], tracked[i].sawtooth, row.passes, rain)
     rows.push(audit_row(row, tracked[i], marked, settings, proof_only(rain)))
   }
@@ -201,6 +212,14 @@ fn audit_row(
   rain: ProofOnly<List<Period>>,
 ) -> RowAudit {
   proved require gaps.are_evidence(evidence, tracked.sawtooth, row.passes, rain)
+  proved require every gap in evidence {
+    if row.diary.storms.any(
+      storm => storm.start < gap.during.end and gap.during.start < storm.end
+    ) {
+      gap.has_storm
+    }
+  }
+
   claim result.is_true_to(row, rain, settings)
 
   lost = losses.of_row(row.hours, tracked, settings.heat_loss)
@@ -240,5 +259,5 @@ fn track(row: Row, rain: [Period], shared_drift: Drift?, settings: Settings) -> 
   washes = washes_of(row, rain)
   var days = daily.measure(row.hours, washes, settings.heat_loss)
   if shared_drift is some(known) { days = known.cancel(days) }
-  Performance { ..performance.track(days, washes, row.clean_kw), drift: shared_drift }
+  Performance { ..performance.track(days, washes, row.clean_kw, row.diary), drift: shared_drift }
 }

@@ -21,6 +21,10 @@ pub data Diary {
   faults: List<Fault> = [],
 }
 
+pub fn Diary.has_storm_in(self, during: Period) -> Bool {
+  @storms.any(storm => storm.interrupts(during))
+}
+
 // `end` is none if it's not yet repaired.
 pub data Fault { start: Moment, end: Moment? }
 

@@ -651,3 +651,16 @@ test "a logged fault isn't dust, and fails no pass, whether or not it's repaired
     expect listed("recoveries farm").is_empty()
   })
 }
+
+test "a logged storm fails no pass and is in no score, but its dust is still lost" with scenarios {
+  with_farm(() => {
+    stormy = spells([(100.0, 5), (94.0, 3), (100.0, 5)])
+    write_nightly_farm([("A1", stormy), ("B1", stormy)])
+    write_diary("2026-03-06,2026-03-08,,storm\n")
+    expect listed("robots farm") == ["Falcon,,24,2,0,0,18"]
+    expect listed("rows farm") == ["A1,100.00,36.0,1.38,0,0,0", "B1,100.00,36.0,1.38,0,0,0"]
+
+    write_diary("2026-03-06,2026-03-08,A1,storm\n")
+    expect listed("rows farm") == ["A1,100.00,36.0,1.38,0,0,0", "B1,100.00,36.0,1.38,2,0,0"]
+  })
+}

@@ -2,7 +2,7 @@
 import time
 import ./daily { Day }
 import ./drift { Drift }
-import ./farm { Period }
+import ./farm { Diary, Period }
 import ./gaps
 import ./teeth { Point, Sawtooth, Tooth }
 
@@ -16,13 +16,18 @@ pub fn Performance.clean_kw_on(self, date: time.Date) -> F64? {
   (try @clean_kw) * (@drift?.share_on(date) else 1.0)
 }
 
-pub fn track(days: [Day], washes: [Period], rated_kw: F64? = none) -> Performance {
+pub fn track(
+  days: [Day],
+  washes: [Period],
+  rated_kw: F64? = none,
+  diary: Diary = Diary {},
+) -> Performance {
   if days.is_empty() {
     return Performance { clean_kw: rated_kw, sawtooth: teeth.fit([]), odd_days: 0 }
   }
 
   clean_kw = rated_kw else estimate_clean_kw(days, washes)
-  sawtooth = fit_against(clean_kw, days, washes)
+  sawtooth = fit_against(clean_kw, days, washes, diary)
   Performance { clean_kw, odd_days: days.size - sawtooth.points.size, sawtooth }
 }
 
@@ -50,7 +55,7 @@ fn find_high_day(days: [Day]) -> HighDay? {
   top = try days.find_max_by(day => day.capacity_kw)
   other_days = days[..top] + days[top + 1..]
   second_kw = try other_days.map(day => day.capacity_kw).max()
-  var others = to_points(days, second_kw, [])
+  var others = to_points(days, second_kw, [], Diary {})
   highest = others.remove(top)
   usual = teeth.estimate_scatter(others, assumed_noise: teeth.least_noise)
 
@@ -151,9 +156,9 @@ fn near_top(values: [F64]) -> F64 {
 // Outside this range, something is wrong with the row or with a sensor.
 pub fn is_believable(performance: F64) -> Bool { 20.0 <= performance <= 125.0 }
 
-fn fit_against(clean_kw: F64, days: [Day], washes: [Period]) -> Sawtooth {
+fn fit_against(clean_kw: F64, days: [Day], washes: [Period], diary: Diary = Diary {}) -> Sawtooth {
   believable = days.filter(day => is_believable(percent(day, clean_kw)))
-  points = to_points(believable, clean_kw, washes)
+  points = to_points(believable, clean_kw, washes, diary)
   noise = teeth.estimate_scatter(points).noise
   var kept = List<Day>()
   for i, day in believable {
@@ -163,17 +168,22 @@ fn fit_against(clean_kw: F64, days: [Day], washes: [Period]) -> Sawtooth {
     }
   }
 
-  teeth.fit(to_points(kept, clean_kw, washes))
+  teeth.fit(to_points(kept, clean_kw, washes, diary))
 }
 
 fn percent(day: Day, clean_kw: F64) -> F64 { 100.0 * day.capacity_kw / clean_kw }
 
-fn to_points(days: [Day], clean_kw: F64, washes: [Period]) -> List<Point> {
-  List.filled_by(days.size, i => Point {
-    measured: days[i].measured,
-    percent: percent(days[i], clean_kw),
-    follows_wash: i > 0
-      and washes.any(wash => wash.is_within(days[i - 1].measured.gap_to(days[i].measured))),
+fn to_points(days: [Day], clean_kw: F64, washes: [Period], diary: Diary) -> List<Point> {
+  List.filled_by(days.size, i => {
+    measured = days[i].measured
+    point = Point { measured, percent: percent(days[i], clean_kw), follows_wash: false }
+    if i == 0 { return point }
+    since = days[i - 1].measured.gap_to(measured)
+    Point {
+      ..point,
+      follows_wash: washes.any(wash => wash.is_within(since)),
+      follows_storm: diary.has_storm_in(since),
+    }
   })
 }
 

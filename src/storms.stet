@@ -37,18 +37,22 @@ fn count_nights(edit counts: Map<time.Date, Int>, during: Period) {
   for date in time.date(during.start).through(time.date(during.end))[1..] { counts.increment(date) }
 }
 
-pub fn mark(take row: List<Gap>, storms: [time.Date]) -> List<Gap> {
-  // A gap is marked if a storm's night is in it, and nothing else about it changes.
+// `found` are the dates that `find` gave, and `logged` are this row's storms in the diary.
+pub fn mark(take row: List<Gap>, found: [time.Date], logged: [Period] = []) -> List<Gap> {
+  // A gap is marked if it has a found storm's night, or any part of a logged storm, and nothing
+  // else about it changes.
   claim result.size == (old row).size
   claim every i, gap in result { gap == Gap { ..(old row)[i], has_storm: gap.has_storm } }
   claim every gap in result {
     gap.has_storm
-      == storms.any(date => time.date(gap.during.start) < date <= time.date(gap.during.end))
+      == (found.any(date => time.date(gap.during.start) < date <= time.date(gap.during.end))
+        or logged.any(storm => storm.start < gap.during.end and gap.during.start < storm.end))
   }
 
   for edit gap in row {
     (last_before, first_after) = (time.date(gap.during.start), time.date(gap.during.end))
-    gap.has_storm = storms.any(date => last_before < date <= first_after)
+    gap.has_storm = found.any(date => last_before < date <= first_after)
+      or logged.any(storm => storm.interrupts(gap.during))
   }
 
   row

@@ -1,5 +1,5 @@
 import ./audit { Audit }
-import ./farm { Farm, Period, Row }
+import ./farm { Diary, Farm, Period, Row }
 import ./helpers { at, daily_points, defaults, night, row_of }
 
 test "it takes a drop in a fifth of the rows" {
@@ -15,6 +15,12 @@ test "it takes a drop in a fifth of the rows" {
 test "only the storm's own night is marked" {
   day = each(0, 1, 2)
   expect mark([night(95.0, 95.0)], [time.date(at(day, 0))])[0].has_storm == (day == 1)
+}
+
+test "a logged storm marks the nights on both sides of its dates" {
+  day = each(-1, 0, 1, 2)
+  logged = [Period { start: at(day, 0), end: at(day + 1, 0) }]
+  expect mark([night(95.0, 95.0)], [], logged)[0].has_storm == (day == 0 or day == 1)
 }
 
 test "a drop across a long gap isn't a storm" {
@@ -77,4 +83,21 @@ test "a robot that removes all the dust scores 100%, whatever a storm puts back"
 ) {
   [worst, best] = stormy.audit().robots else panic("there are two robots")
   expect (worst.robot, best.robot) == ("Dead", "Good") and best.removed == 100.0
+}
+
+// A rated row is at 90%, until a logged storm adds dust on each of its days.
+test "a dead robot gets no recovery from a logged storm, and fails on just the other nights" {
+  (first, storm_days, calm_days) = (each(3, 10), each(1, 2, 3, 5), each(0, 1, 6))
+  daily_dust = each(0.5, 1.0, 2.0, 4.0)
+  made = List.filled_by(first + storm_days + calm_days, day => {
+    90.0 - daily_dust * F64((day + 1 - first).clamp(0, storm_days))
+  })
+
+  diary = Diary { storms: [Period { start: at(first, 0), end: at(first + storm_days, 0) }] }
+  for day in 1..made.size {
+    row = Row { ..row_of("Dead", made, [day]), clean_kw: 100.0, diary }
+    found = audit.audit(Farm { rows: [row], rain: [] }, defaults).rows[0]
+    expect found.recoveries.is_empty()
+    expect (found.failures() == 0) == (first <= day <= first + storm_days)
+  }
 }

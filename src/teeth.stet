@@ -4,8 +4,8 @@ import time
 import ./farm { Period }
 
 // One day's performance, as a percentage of the clean reference. `follows_wash` says that a pass
-// or rain was logged since the point before.
-pub data Point { measured: Period, percent: F64, follows_wash: Bool }
+// or rain was logged since the point before, and `follows_storm` that part of a storm was.
+pub data Point { measured: Period, percent: F64, follows_wash: Bool, follows_storm: Bool = false }
 
 pub type Sawtooth {
   pub readonly points: List<Point>,
@@ -72,6 +72,10 @@ pub fn Point.day(self) -> F64 { day_of(@measured.middle()) }
 const logged_step_cost = 7.0
 const unlogged_step_cost = 22.0
 
+// The diary is trusted, so a step there needs next to none. Otherwise the step could be bent into a
+// line, or moved to a robot's night, and that robot would get a recovery.
+const diary_step_cost = 1.0
+
 // Finds the cheapest of all the ways to cut the points into teeth (optimal partitioning).
 pub fn fit(take points: List<Point>) -> Sawtooth {
   scatter = estimate_scatter(points)
@@ -115,6 +119,7 @@ pub fn fit(take points: List<Point>) -> Sawtooth {
 }
 
 fn Point.step_cost(self) -> F64 {
+  if @follows_storm { return diary_step_cost }
   if @follows_wash { logged_step_cost } else { unlogged_step_cost }
 }
 
@@ -184,6 +189,7 @@ data Change { days: F64, percent: F64, was_washed: Bool }
 pub fn estimate_scatter(points: [Point], assumed_noise: F64 = unknown_noise) -> Scatter {
   var changes = List<Change>()
   for i in 1..points.size {
+    if points[i].follows_storm { continue }
     changes.push(Change {
       days: points[i].day() - points[i - 1].day(),
       percent: points[i].percent - points[i - 1].percent,

@@ -44,12 +44,18 @@ pub fn RowAudit.limited_hours(self) -> Int { @days.sum(day => day.limited_hours)
 pub fn RowAudit.failures(self) -> Int { @passes.count(judged => judged.verdict.is_failure) }
 
 // Each logged pass has one verdict, which rests on this row's own measurements and logs.
-spec fn RowAudit.judges_by(self, passes: [Pass], rain: [Period], tolerance: Tolerance) -> Bool {
+spec fn RowAudit.judges_by(
+  self,
+  passes: [Pass],
+  rain: [Period],
+  hand_washes: [Period],
+  tolerance: Tolerance,
+) -> Bool {
   points = @performance.sawtooth.points
   @passes.map(judged => judged.pass) == passes and every judged in @passes {
     if judged.gap is some(gap) {
       gap.is_measured_by(points)
-        and gap.matches_logs(passes, rain)
+        and gap.matches_logs(passes, rain, hand_washes)
         and gap.during.start <= judged.pass.at <= gap.during.end
         and judged.verdict.follows_from(gap, tolerance)
     } else {
@@ -61,14 +67,14 @@ spec fn RowAudit.judges_by(self, passes: [Pass], rain: [Period], tolerance: Tole
 }
 
 // So does each recovery, which is listed once, and its cause.
-spec fn RowAudit.credits_by(self, passes: [Pass], rain: [Period]) -> Bool {
+spec fn RowAudit.credits_by(self, passes: [Pass], rain: [Period], hand_washes: [Period]) -> Bool {
   points = @performance.sawtooth.points
   gaps.are_in_order(@recoveries.map(recovery => recovery.gap), points)
     and every recovery in @recoveries {
       recovery.gap.is_step
         and recovery.gap.after >= recovery.gap.before + max(1, recovery.gap.margin)
         and recovery.gap.is_measured_by(points)
-        and recovery.gap.matches_logs(passes, rain)
+        and recovery.gap.matches_logs(passes, rain, hand_washes)
         and recovery.cause.follows_from(recovery.gap)
     }
 }
@@ -108,12 +114,27 @@ spec fn RowAudit.excuses(self, logged: [Period]) -> Bool {
   }
 }
 
+// No robot gets a recovery, praise or blame from the two measurements around a hand wash.
+spec fn RowAudit.sets_aside(self, hand_washes: [Period]) -> Bool {
+  every wash in hand_washes {
+    (every recovery in @recoveries {
+      if wash.is_within(recovery.gap.during) { recovery.cause is not :robot(_) }
+    })
+      and every judged in @passes {
+        if judged.gap is some(gap) and wash.is_within(gap.during) {
+          judged.verdict is not :cleaned | :weak | :no_effect
+        }
+      }
+  }
+}
+
 spec fn RowAudit.is_true_to(self, row: Row, rain: [Period], settings: Settings) -> Bool {
   @name == row.name
-    and @judges_by(row.passes, rain, settings.clean_within)
-    and @credits_by(row.passes, rain)
+    and @judges_by(row.passes, rain, row.diary.hand_washes, settings.clean_within)
+    and @credits_by(row.passes, rain, row.diary.hand_washes)
     and @is_fair(row.passes, rain)
     and @excuses(row.diary.storms)
+    and @sets_aside(row.diary.hand_washes)
     and @loss.adds_up(row.hours, @performance, settings.heat_loss)
     and losses.days_add_up(@days, row.hours, @performance, settings.heat_loss)
 }
@@ -152,7 +173,10 @@ pub fn audit(farm: Farm, settings: Settings) -> Audit {
   count = farm.rows.size
   shared_drift = find_drift(farm.rows, rain, settings)
   tracked = farm.rows.map(row => track(row, rain, shared_drift, settings))
-  evidence = List.filled_by(count, i => gaps.find(tracked[i].sawtooth, farm.rows[i].passes, rain))
+  evidence = List.filled_by(count, i => {
+    gaps.find(tracked[i].sawtooth, farm.rows[i].passes, rain, farm.rows[i].diary.hand_washes)
+  })
+
   storm_dates = storms.find(evidence, tracked.map(row => row.sawtooth.points))
   var rows = List<RowAudit>()
   for i, row in farm.rows {
@@ -162,7 +186,13 @@ pub fn audit(farm: Farm, settings: Settings) -> Audit {
     invariant every done in 0..i { rows[done].is_true_to(farm.rows[done], rain, settings) }
 
     marked = storms.mark(evidence[i], storm_dates, row.diary.storms)
-    prove gaps.are_evidence(evidence[i], tracked[i].sawtooth, row.passes, rain)
+    prove gaps.are_evidence(
+      evidence[i],
+      tracked[i].sawtooth,
+      row.passes,
+      rain,
+      row.diary.hand_washes,
+    )
     rows.push(audit_row(row, tracked[i], marked, settings, proof_only(rain)))
   }
 
@@ -211,7 +241,9 @@ fn audit_row(
   settings: Settings,
   rain: ProofOnly<List<Period>>,
 ) -> RowAudit {
-  proved require gaps.are_evidence(evidence, tracked.sawtooth, row.passes, rain)
+  proved require gaps.are_evidence(
+    evidence, tracked.sawtooth, row.passes, rain, row.diary.hand_washes,
+  )
   proved require every gap in evidence {
     if row.diary.storms.any(
       storm => storm.start < gap.during.end and gap.during.start < storm.end
@@ -234,7 +266,7 @@ fn audit_row(
 }
 
 fn washes_of(row: Row, rain: [Period]) -> List<Period> {
-  row.passes.map(pass => pass.during()) + rain
+  row.passes.map(pass => pass.during()) + rain + row.diary.hand_washes
 }
 
 fn find_drift(rows: [Row], rain: [Period], settings: Settings) -> Drift? {

@@ -10,6 +10,7 @@ pub data Gap {
   during: Period,
   passes: List<Pass>,
   has_rain: Bool,
+  has_hand_wash: Bool = false,
   has_storm: Bool = false,  // This is set later, from what happened to all the rows.
   is_step: Bool,            // One tooth ends here and the next begins.
   before: Percent,          // This and `after` come from the lines on each side.
@@ -49,10 +50,13 @@ pub spec fn Gap.is_measured_by(self, points: [Point]) -> Bool {
   }
 }
 
-// The gap has just the passes that were logged in it, and has rain if any fell in any part of it.
-pub spec fn Gap.matches_logs(self, passes: [Pass], rain: [Period]) -> Bool {
+// The gap has just the passes and hand washes that were logged in it, and has rain if any fell in
+// any part of it.
+pub spec fn Gap.matches_logs(self, passes: [Pass], rain: [Period], hand_washes: [Period]) -> Bool {
   @passes == passes.filter(pass => @during.start <= pass.at <= @during.end)
     and @has_rain == rain.any(fall => fall.start < @during.end and @during.start < fall.end)
+    and @has_hand_wash
+      == hand_washes.any(wash => @during.start <= wash.start and wash.end <= @during.end)
 }
 
 // Whether the gap ends with the measured day at `next`, and starts with the one before.
@@ -89,18 +93,29 @@ pub spec fn are_in_order(gaps: [Gap], points: [Point]) -> Bool {
 
 // The gaps are true to a row's measurements and logs. No pass between two measured days is missed,
 // and nor is any step.
-pub spec fn are_evidence(gaps: [Gap], sawtooth: Sawtooth, passes: [Pass], rain: [Period]) -> Bool {
+pub spec fn are_evidence(
+  gaps: [Gap],
+  sawtooth: Sawtooth,
+  passes: [Pass],
+  rain: [Period],
+  hand_washes: [Period],
+) -> Bool {
   (every gap in gaps {
-    gap.is_measured_by(sawtooth.points) and gap.matches_logs(passes, rain)
+    gap.is_measured_by(sawtooth.points) and gap.matches_logs(passes, rain, hand_washes)
   })
     and hold_passes(gaps, passes, sawtooth.points, sawtooth.points.size)
     and hold_steps(gaps, sawtooth.teeth, sawtooth.points)
     and are_in_order(gaps, sawtooth.points)
 }
 
-// Returns the gaps that hold a step or a pass, in order.
-pub fn find(sawtooth: Sawtooth, passes: [Pass], rain: [Period]) -> List<Gap> {
-  claim are_evidence(result, sawtooth, passes, rain)
+// Returns the gaps that hold a step, a pass or a hand wash, in order.
+pub fn find(
+  sawtooth: Sawtooth,
+  passes: [Pass],
+  rain: [Period],
+  hand_washes: [Period] = [],
+) -> List<Gap> {
+  claim are_evidence(result, sawtooth, passes, rain, hand_washes)
 
   points = sawtooth.points
   spec is_sorted = every i in 1..points.size {
@@ -129,18 +144,20 @@ pub fn find(sawtooth: Sawtooth, passes: [Pass], rain: [Period]) -> List<Gap> {
 
       during = points[next - 1].measured.gap_to(points[next].measured)
       inside = passes.filter(pass => pass.during().is_within(during))
+      hand_wash = hand_washes.first_where(wash => wash.is_within(during))
       is_step = next == tooth.first
-      if inside.is_empty() and not is_step { continue }
+      if inside.is_empty() and hand_wash is none and not is_step { continue }
 
       // Where a pass left no step, its tooth is cut there to measure how small the gain was.
       first = if is_step { sawtooth.teeth[position - 1].first } else { tooth.first }
       left = teeth.fit_line(points[first..next], sawtooth.scatter)
       right = teeth.fit_line(points[next..tooth.end], sawtooth.scatter)
-      (left_at, right_at) = moments_to_compare(during, inside)
+      (left_at, right_at) = moments_to_compare(during, inside, hand_wash)
       gaps.push(Gap {
         during,
         passes: inside,
         has_rain: rain.any(fall => fall.interrupts(during)),
+        has_hand_wash: hand_wash is not none,
         is_step,
         before: to_percent(left.percent_at(left_at)),
         after: to_percent(right.percent_at(right_at)),
@@ -156,9 +173,10 @@ pub fn find(sawtooth: Sawtooth, passes: [Pass], rain: [Period]) -> List<Gap> {
 
 // Both lines are carried to the same moment, so that the dust that fell during the gap isn't held
 // against a robot. They aren't carried into a long gap.
-fn moments_to_compare(during: Period, passes: [Pass]) -> (Moment, Moment) {
+fn moments_to_compare(during: Period, passes: [Pass], hand_wash: Period?) -> (Moment, Moment) {
   if not is_short(during) { return (during.start, during.end) }
-  moment = passes.first()?.at else during.middle()
+  firsts = [passes.first()?.at, hand_wash?.middle()].filter_map(first => first)
+  moment = firsts.min() else during.middle()
   (moment, moment)
 }
 

@@ -52,3 +52,12 @@ test "the lines aren't carried into a long gap" {
   [gap] = found else panic("there's one pass")
   expect (gap.before, gap.after, gap.is_recovery()) == (95.42, 85.08, false)
 }
+
+test "a hand wash has its evidence, which is read at the night's first pass or wash" {
+  sawtooth = teeth.fit(daily_points(List.filled_by(20, day => 100.0 - 2.4 * F64(day))))
+  wash = Period { start: at(9, 20), end: at(9, 20) }
+  (hours, before) = each((List<Int>(), 77.6), ([22], 77.6), ([18, 22], 77.8))
+  passes = hours.map(hour => Pass { at: at(9, hour), robot: "R" })
+  [gap] = find(sawtooth, passes, [], [wash]) else panic("there's one night with anything in it")
+  expect gap.has_hand_wash and "{gap.before}" == before.to_fixed(2)
+}

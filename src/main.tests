@@ -664,3 +664,37 @@ test "a logged storm fails no pass and is in no score, but its dust is still los
     expect listed("rows farm") == ["A1,100.00,36.0,1.38,0,0,0", "B1,100.00,36.0,1.38,2,0,0"]
   })
 }
+
+// Rows A1 and B1 recover on the eighth night. Robot Good cleans B1 then, and robot Dead passes A1.
+fn write_washed_farm() {
+  washed = two_hours_a_day("A1", spells([(90.0, 8), (100.0, 8)]))
+  cleaned = two_hours_a_day("B1", spells([(92.0, 8), (100.0, 8)]))
+  write_file("farm/readings.csv", header + washed + cleaned)
+  write_file("farm/robots.csv", log_of("Dead", 3, every_nights: 4) + "2026-03-08 22:00,Good,B1\n")
+  write_diary("2026-03-08 20:00,,A1,wash\n")
+}
+
+test "no robot is credited for a hand wash" with scenarios {
+  with_farm(() => {
+    write_washed_farm()
+    expect listed("recoveries farm")
+      == ["A1,2026-03-09,90.00,100.00,unknown,", "B1,2026-03-09,92.00,100.00,robot,Good"]
+    expect listed("robots farm") == ["Dead,0.00,3,0,0,1,1", "Good,100.00,1,1,0,0,0"]
+
+    write_file("farm/rain.csv", "time,rain_mm\n2026-03-09 02:00,3\n")
+    expect listed("recoveries farm")[0] == "A1,2026-03-09,90.00,100.00,rain,"
+  })
+}
+
+test "a hand wash splits its day, or leaves it unmeasured if it has no time" with scenarios {
+  with_farm(() => {
+    lines = row_lines("A", day => if day < 6 { 90 } else { 100 })
+    write_file("farm/readings.csv", header + lines.replace("07 10:00,A,100", "07 10:00,A,97"))
+    write_diary("2026-03-07 11:00,,A,wash\n")
+    expect listed("days farm").has("A,2026-03-07,100.00,100.00")
+
+    write_diary("2026-03-07,,A,wash\n")
+    expect listed("days farm").size == 11
+    expect listed("recoveries farm") == ["A,2026-03-08,90.00,100.00,unknown,"]
+  })
+}

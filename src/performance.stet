@@ -182,6 +182,7 @@ fn to_points(days: [Day], clean_kw: F64, washes: [Period], diary: Diary) -> List
     Point {
       ..point,
       follows_wash: washes.any(wash => wash.is_within(since)),
+      follows_hand_wash: diary.hand_washes.any(wash => wash.is_within(since)),
       follows_storm: diary.has_storm_in(since),
     }
   })

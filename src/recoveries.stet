@@ -6,9 +6,10 @@ pub type Cause = robot(Text) | rain | unknown
 pub data Recovery { gap: Gap, cause: Cause }
 
 // Rain gets any recovery that it may have made. A robot gets one if it passed alone, between close
-// measurements. Any other is unknown.
+// measurements, with no hand wash. Any other is unknown.
 pub spec fn Cause.follows_from(self, gap: Gap) -> Bool {
   is_alone = gap.during.end - gap.during.start <= 72h
+    and not gap.has_hand_wash
     and gap.passes.size > 0
     and gap.passes.all(pass => pass.robot == gap.passes[0].robot)
   match self {
@@ -37,12 +38,19 @@ pub fn cause_of(gap: Gap) -> Cause {
     gap.passes.size > 0 and every pass in gap.passes { pass.robot == name }
   }
 
+  // No robot gets the credit for a hand wash.
+  claim if gap.has_hand_wash { result is :rain | :unknown }
+
   // A robot that passed alone, in dry weather and between close measurements, gets its credit.
-  claim if not gap.has_rain and gap.during.end - gap.during.start <= 72h and gap.passes.size > 0 {
+  claim if not gap.has_rain
+      and not gap.has_hand_wash
+      and gap.during.end - gap.during.start <= 72h
+      and gap.passes.size > 0 {
     (result is :robot(_)) == gap.passes.all(pass => pass.robot == gap.passes[0].robot)
   }
 
   if gap.has_rain { return :rain }
+  if gap.has_hand_wash { return :unknown }
   first = gap.passes.first() else return :unknown
   if gap.is_short() and gap.passes.all(pass => pass.robot == first.robot) {
     :robot(first.robot)

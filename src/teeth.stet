@@ -4,8 +4,14 @@ import time
 import ./farm { Period }
 
 // One day's performance, as a percentage of the clean reference. `follows_wash` says that a pass
-// or rain was logged since the point before, and `follows_storm` that part of a storm was.
-pub data Point { measured: Period, percent: F64, follows_wash: Bool, follows_storm: Bool = false }
+// or rain, or a hand wash, was logged since the point before. The other two are from the diary.
+pub data Point {
+  measured: Period,
+  percent: F64,
+  follows_wash: Bool,
+  follows_hand_wash: Bool = false,
+  follows_storm: Bool = false,
+}
 
 pub type Sawtooth {
   pub readonly points: List<Point>,
@@ -119,7 +125,7 @@ pub fn fit(take points: List<Point>) -> Sawtooth {
 }
 
 fn Point.step_cost(self) -> F64 {
-  if @follows_storm { return diary_step_cost }
+  if @follows_hand_wash or @follows_storm { return diary_step_cost }
   if @follows_wash { logged_step_cost } else { unlogged_step_cost }
 }
 

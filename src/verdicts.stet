@@ -25,10 +25,13 @@ pub spec fn Verdict.follows_from(self, gap: Gap, tolerance: Tolerance) -> Bool {
   is_dry = is_close and not gap.has_rain
   recovered = gap.is_step and gap.after >= gap.before + max(1, gap.margin)
   dropped = gap.is_step and gap.before >= gap.after + max(1, gap.margin)
-  is_credited =
-    recovered and gap.passes.size > 0 and gap.passes.all(pass => pass.robot == gap.passes[0].robot)
+  is_credited = recovered
+    and not gap.has_hand_wash
+    and gap.passes.size > 0
+    and gap.passes.all(pass => pass.robot == gap.passes[0].robot)
   was_clean = gap.before + tolerance >= 100
   failed = not gap.has_storm
+    and not gap.has_hand_wash
     and not dropped
     and max(gap.before, gap.after) + gap.margin + tolerance < 100
     and max(gap.day_before, gap.day_after) + tolerance < 100
@@ -99,12 +102,16 @@ fn judge(gap: Gap, tolerance: Tolerance) -> Verdict {
   // It isn't blamed for a storm's dust.
   claim if gap.has_storm { not result.is_failure }
 
+  // It's neither praised nor blamed for a hand wash.
+  claim if gap.has_hand_wash { result is :rained | :unmeasured | :already_clean | :unclear }
+
   // It's only praised for a recovery that's credited to it.
   claim if result is :cleaned { gap.is_recovery() and recoveries.cause_of(gap) is :robot(_) }
 
   // A pass that made no difference to plainly dirty panels is always exposed.
   claim if not gap.has_rain
       and not gap.has_storm
+      and not gap.has_hand_wash
       and gap.during.end - gap.during.start <= 72h
       and gap.after == gap.before
       and gap.before + tolerance + gap.margin * 2 < 100
@@ -115,8 +122,8 @@ fn judge(gap: Gap, tolerance: Tolerance) -> Verdict {
   if not gap.is_short() { return :unmeasured }
   if gap.has_rain { return :rained }
 
-  is_new_dust = gap.has_storm or gap.is_drop()
-  if stayed_dirty(gap, tolerance) and removed_under_half(gap) and not is_new_dust {
+  is_excused = gap.has_storm or gap.is_drop() or gap.has_hand_wash
+  if stayed_dirty(gap, tolerance) and removed_under_half(gap) and not is_excused {
     return if gap.is_recovery() { :weak } else { :no_effect }
   }
 

@@ -34,3 +34,10 @@ test "a pass without measurements close by on both sides is unmeasured" {
   expect judge_passes(passes, [night(90.0, 90.0)], 2.0).map(judged => judged.verdict)
     == [:unmeasured, :no_effect, :unmeasured]
 }
+
+test "a pass beside a hand wash is already clean or unclear, unless it rained" {
+  after: Percent = each(90.0, 92.0, 100.0)
+  expect verdict(Gap { ..night(each(90.0, 97.99), after), has_hand_wash: true }) == :unclear
+  expect verdict(Gap { ..night(98.0, after), has_hand_wash: true }) == :already_clean
+  expect verdict(Gap { ..night(90.0, after), has_hand_wash: true, has_rain: true }) == :rained
+}

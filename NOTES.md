@@ -51,6 +51,7 @@ None.
 - A logged storm's night is any time between two measurements of its row that has part of the storm's dates. No pass fails then, or counts in a score, but one can still be "cleaned".
 - A recovery across a hand wash is rain's if it rained, and otherwise unknown. A pass between the same two measurements is rained, unmeasured, already clean or unclear.
 - A hand wash's level is fitted to the days that were measured wholly within 168 hours after it, up to the first logged storm. It needs three, the first within 72 hours. With only a date, those hours run from the end of that date.
+- A level is the start of a line that's fitted by medians, and is never below the second lowest of its days. The line starts again after that week's rain and hand washes, or after those and its passes, if that fits clearly better. A logged storm ends the days, but an unlogged one doesn't.
 - A row's levels replace its rating or its estimated reference, which then runs straight from one level's date to the next. If two washes have the same first day, the later one's level counts.
 - The clean row's share is still of its rating or its median, and it still needs a rating if another row has one. Levels are fitted after that share is canceled.
 - A wash with only a date, and one with a time on that date, are two washes.

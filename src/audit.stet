@@ -3,6 +3,7 @@ import ./daily { HeatLoss }
 import ./drift { Drift }
 import ./farm { Farm, Millimeters, Pass, Period, Rain, Row }
 import ./gaps { Gap }
+import ./levels
 import ./losses { DayLoss, Loss }
 import ./performance { Performance }
 import ./ranking { Standing }
@@ -291,5 +292,12 @@ fn track(row: Row, rain: [Period], shared_drift: Drift?, settings: Settings) -> 
   washes = washes_of(row, rain)
   var days = daily.measure(row.hours, washes, settings.heat_loss)
   if shared_drift is some(known) { days = known.cancel(days) }
-  Performance { ..performance.track(days, washes, row.clean_kw, row.diary), drift: shared_drift }
+  found = levels.find(days, row, rain)
+  tracked = if found.is_empty() {
+    performance.track(days, washes, row.clean_kw, row.diary)
+  } else {
+    performance.track_levels(days, washes, found, row.diary)
+  }
+
+  Performance { ..tracked, drift: shared_drift }
 }

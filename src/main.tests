@@ -698,3 +698,36 @@ test "a hand wash splits its day, or leaves it unmeasured if it has no time" wit
     expect listed("recoveries farm") == ["A,2026-03-08,90.00,100.00,unknown,"]
   })
 }
+
+test "hand washes show that a seasonal dip isn't dust" with scenarios {
+  with_farm(() => {
+    write_row(falling(100.0, 0.4, days: 15) + spells([(94.4, 7)]))
+    write_file("farm/robots.csv", log_of("Falcon", passes: 21))
+    write_diary("2026-02-28 20:00,,A1,wash\n2026-03-14 20:00,,A1,wash\n")
+    expect listed("robots farm") == ["Falcon,,21,0,0,0,21"]
+    expect listed("rows farm") == ["A1,94.40,0.0,0.00,0,0,0"]
+  })
+}
+
+test "levels replace a rating, and the loss follows the line between them" with scenarios {
+  with_farm(() => {
+    write_row(spells([(100.0, 3), (0.0, 7), (76.0, 1), (0.0, 9), (90.0, 3)]))
+    write_file("farm/robots.csv", "time,robot,row\n")
+    write_file("farm/ratings.csv", "row,clean_kw\nA1,{each(100, 100_000)}\n")
+    write_diary("2026-02-28 20:00,,A1,wash\n2026-03-20 20:00,,A1,wash\n")
+    expect listed("rows farm") == ["A1,90.00,38.0,2.86,0,0,0"]
+    expect listed("days farm").has("A1,2026-03-11,80.00,80.00")
+  })
+}
+
+test "the clean row's share is canceled before a level is fitted" with scenarios {
+  with_farm(() => {
+    washed = two_hours_a_day("A1", spells([(90.0, 8), (95.0, 4)]))
+    clean = two_hours_a_day("REF", spells([(200.0, 8), (190.0, 4)]))
+    write_file("farm/readings.csv", header + washed + clean)
+    write_file("farm/robots.csv", "time,robot,row\n")
+    write_diary("2026-03-08 20:00,,{each("A1", "")},wash\n")
+    expect listed("rows farm --clean-row REF")
+      == ["A1,100.00,160.0,6.78,0,0,0", "REF,200.00,0.0,0.00,0,0,0"]
+  })
+}

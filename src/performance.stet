@@ -4,16 +4,25 @@ import ./daily { Day }
 import ./drift { Drift }
 import ./farm { Diary, Period }
 import ./gaps
+import ./levels { Level }
 import ./teeth { Point, Sawtooth, Tooth }
 
 // `clean_kw` is the reference, which takes a rating or a measured day. `odd_days` counts the days
 // that were left out because dust can't explain them. `drift` is what was canceled from the days
-// before they were compared with the reference.
-pub data Performance { clean_kw: F64?, sawtooth: Sawtooth, odd_days: Int, drift: Drift? = none }
+// before they were compared with the reference. If hand washes gave any `levels`, the reference
+// follows those, and `clean_kw` is only the last.
+pub data Performance {
+  clean_kw: F64?,
+  sawtooth: Sawtooth,
+  odd_days: Int,
+  drift: Drift? = none,
+  levels: List<Level> = [],
+}
 
 // Returns the capacity that clean panels would have shown on this date.
 pub fn Performance.clean_kw_on(self, date: time.Date) -> F64? {
-  (try @clean_kw) * (@drift?.share_on(date) else 1.0)
+  reference_kw = if @levels.is_empty() { try @clean_kw } else { levels.kw_on(@levels, date) }
+  reference_kw * (@drift?.share_on(date) else 1.0)
 }
 
 pub fn track(
@@ -29,6 +38,19 @@ pub fn track(
   clean_kw = rated_kw else estimate_clean_kw(days, washes)
   sawtooth = fit_against(clean_kw, days, washes, diary)
   Performance { clean_kw, odd_days: days.size - sawtooth.points.size, sawtooth }
+}
+
+// Compares each day with the reference that these levels give on its date.
+pub fn track_levels(days: [Day], washes: [Period], found: [Level], diary: Diary) -> Performance {
+  require not found.is_empty()
+
+  last_kw = found[found.size - 1].kw
+  scaled = days.map(day => {
+    scale = last_kw / levels.kw_on(found, time.date(day.measured.start))
+    Day { ..day, capacity_kw: day.capacity_kw * scale }
+  })
+
+  Performance { ..track(scaled, washes, last_kw, diary), levels: found }
 }
 
 // In a short record, a single high day isn't cut off as a tooth of its own, and tilts the line that

@@ -3,6 +3,7 @@ import ./daily { HeatLoss }
 import ./drift { Drift }
 import ./farm { Farm, Millimeters, Pass, Period, Rain, Row }
 import ./gaps { Gap }
+import ./hand_washes { HandWash }
 import ./levels
 import ./losses { DayLoss, Loss }
 import ./performance { Performance }
@@ -38,6 +39,7 @@ pub data RowAudit {
   passes: List<JudgedPass>,
   days: List<DayLoss>,
   loss: Loss,
+  hand_washes: List<HandWash> = [],
 }
 
 pub fn RowAudit.limited_hours(self) -> Int { @days.sum(day => day.limited_hours) }
@@ -263,6 +265,7 @@ fn audit_row(
     passes: verdicts.judge_passes(row.passes, evidence, settings.clean_within),
     days: lost.days,
     loss: lost.total,
+    hand_washes: hand_washes.measure(row.diary.hand_washes, tracked.levels, evidence),
   }
 }
 

@@ -17,7 +17,7 @@ data Options { command: Command }
 
 type Command =
   | chart(folder: cli.File, Drawing, Analysis)  // draw the records in FOLDER as SVG
-  // print robots, rows, days, declines, recoveries or passes as CSV
+  // print robots, rows, days, declines, recoveries, passes or washes as CSV
   | list(topic: Topic, folder: cli.File, Analysis)
   | sample(folder: cli.File)  // save a made-up farm's records in a new folder
 

@@ -731,3 +731,35 @@ test "the clean row's share is canceled before a level is fitted" with scenarios
       == ["A1,100.00,160.0,6.78,0,0,0", "REF,200.00,0.0,0.00,0,0,0"]
   })
 }
+
+test "lists each hand wash once, with its level and the dust that it met" with scenarios {
+  with_farm(() => {
+    write_nightly_farm([
+      ("A1", spells([(85.0, 8), (95.0, 8)])),
+      ("B1", spells([(90.0, 8), (100.0, 8)])),
+    ])
+    write_file("farm/robots.csv", "time,robot,row\n")
+    expect run_command("list washes farm").stdout == "row,time,clean_kw,before_percent\n"
+
+    write_diary("""
+      2026-03-15 20:00,,,wash
+      2026-03-08,,B1,wash
+      2026-03-08 20:00,,A1,wash
+      2026-03-15T20:00,,A1,wash
+      """)
+    expect listed("washes farm") == [
+      "A1,2026-03-08 20:00,95.00,89.47",
+      "A1,2026-03-15 20:00,,100.00",
+      "B1,2026-03-08,100.00,90.00",
+      "B1,2026-03-15 20:00,,100.00",
+    ]
+  })
+}
+
+test "washes are listed by their row's loss, even outside the measured days" with scenarios {
+  with_farm(() => {
+    write_diary("2026-02-28,,,wash\n2026-04-01 08:30,,A,wash\n")
+    expect listed("washes farm")
+      == ["B,2026-02-28,100.00,", "A,2026-02-28,100.00,", "A,2026-04-01 08:30,,"]
+  })
+}

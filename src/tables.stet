@@ -12,6 +12,7 @@ pub table Topic | header: Str {
   declines      | "row,first_day,last_day,start_percent,end_percent,loss_per_day"
   recoveries    | "row,first_seen,before_percent,after_percent,cause,robot"
   passes        | "row,time,robot,verdict,before_percent,after_percent,margin"
+  washes        | "row,time,clean_kw,before_percent"
 }
 
 type Cells = List<Text>
@@ -24,6 +25,7 @@ pub fn write(topic: Topic, found: Audit) -> Text {
     :declines => found.rows.flat_map(decline_lines)
     :recoveries => found.rows.flat_map(recovery_lines)
     :passes => found.rows.flat_map(pass_lines)
+    :washes => found.rows.flat_map(wash_lines)
   }
 
   var writer = csv.Writer.for_people(',', line_ending: :lf)
@@ -114,6 +116,12 @@ fn pass_lines(row: RowAudit) -> List<Cells> {
     }
 
     pass + evidence
+  })
+}
+
+fn wash_lines(row: RowAudit) -> List<Cells> {
+  row.hand_washes.map(wash => {
+    [row.name, wash.time_text(), blank_or(wash.level_kw), wash.before?.text() else ""]
   })
 }
 

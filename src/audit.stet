@@ -1,7 +1,7 @@
 // Works out everything that the tables and the chart show.
 import ./daily { HeatLoss }
 import ./drift { Drift }
-import ./farm { Farm, Millimeters, Pass, Period, Rain, Row }
+import ./farm { Farm, Fault, Millimeters, Pass, Period, Rain, Row }
 import ./gaps { Gap }
 import ./hand_washes { HandWash }
 import ./levels
@@ -40,6 +40,12 @@ pub data RowAudit {
   days: List<DayLoss>,
   loss: Loss,
   hand_washes: List<HandWash> = [],
+  logged_storms: List<Period> = [],
+  faults: List<Fault> = [],
+}
+
+pub fn RowAudit.is_in_diary(self) -> Bool {
+  not (@hand_washes.is_empty() and @logged_storms.is_empty() and @faults.is_empty())
 }
 
 pub fn RowAudit.limited_hours(self) -> Int { @days.sum(day => day.limited_hours) }
@@ -266,6 +272,8 @@ fn audit_row(
     days: lost.days,
     loss: lost.total,
     hand_washes: hand_washes.measure(row.diary.hand_washes, tracked.levels, evidence),
+    logged_storms: row.diary.storms,
+    faults: row.diary.faults,
   }
 }
 

@@ -763,3 +763,52 @@ test "washes are listed by their row's loss, even outside the measured days" wit
       == ["B,2026-02-28,100.00,", "A,2026-02-28,100.00,", "A,2026-04-01 08:30,,"]
   })
 }
+
+test "the chart marks a hand wash, with its numbers, and names it in its recovery" with scenarios {
+  with_farm(() => {
+    write_washed_farm()
+    write_diary("2026-03-08 20:00,,A1,wash\n2026-03-16,,B1,wash\n2026-03-17,,,wash\n")
+    expect marks_with("Hand wash").map(mark => is_in(mark, :hand_wash)) == [true, true]
+    expect marks_with("Hand wash at 2026-03-08 20:00: 90.00% before, 100.00 kW when clean").size
+      == 1
+    expect marks_with("Hand wash at 2026-03-16: unmeasured, no level").size == 1
+
+    [rise] = marks_with("Recovery by a hand wash: 90.00% to 100.00%") else panic("A1 recovers")
+    expect is_in(rise, :hand_wash) and not is_in(rise, :unknown)
+    expect marks_with("Recovery by").size == 2
+
+    write_file("farm/rain.csv", "time,rain_mm\n2026-03-09 02:00,3\n")
+    expect marks_with("Recovery by rain, across a hand wash: ").map(mark => is_in(mark, :rain))
+      == [true]
+  })
+}
+
+// The chart's twelve days are 90 pixels wide, from x = 80.
+test "the chart marks a row's storms and faults, as far as its dates go" with scenarios {
+  with_farm(() => {
+    write_diary("2026-02-20,2026-03-02,,storm\n2026-03-10,,B,fault\n2026-03-13,,A,fault\n")
+    storms = marks_with("Dust storm from 2026-02-20 to 2026-03-02")
+    expect storms.size == 2
+      and storms.all(mark => is_in(mark, :storm) and mark.contains("M80,44 L260,44"))
+
+    [fault] = marks_with("Fault") else panic("only row B's is in the chart's dates")
+    expect marks_with("Fault from 2026-03-10, not yet repaired") == [fault]
+    expect is_in(fault, :fault) and fault.contains("M890,44 L1160,44")
+  })
+}
+
+test "the key explains the diary's marks, and an empty diary changes no answer" with scenarios {
+  with_farm(() => {
+    labels = [">hand wash<", ">by a hand wash<", ">dust storm<", ">fault, not counted<"]
+    commands: [Text] = ["chart farm"] + Topic.all.map(topic => "list {topic} farm")
+    without = commands.map(command => run_command(command))
+    expect not labels.any(label => without[0].stdout.contains(label))
+
+    write_diary("")
+    expect commands.map(command => run_command(command)) == without
+
+    write_diary("2026-03-03,,A,{each("wash", "storm", "fault")}\n")
+    picture = run_command("chart farm").stdout
+    expect labels.all(label => picture.contains(label))
+  })
+}

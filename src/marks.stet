@@ -1,4 +1,5 @@
-// The marks for verdicts and causes, and the key to them. Each has a shape as well as a color.
+// The marks for verdicts, causes and the diary, and the key to them. Each has a shape as well as a
+// color.
 import markup
 import ./recoveries { Cause }
 import ./svg { Block, Color, Spot, left_edge }
@@ -55,7 +56,30 @@ pub fn for_recovery(cause: Cause, foot: Spot, top: Spot) -> List<Html> {
   }
 }
 
-pub fn key() -> Block {
+pub fn for_hand_wash(at: Spot) -> List<Html> {
+  corners = [at.plus(-5.0, 0.0), at.plus(0.0, -5.5), at.plus(5.0, 0.0), at.plus(0.0, 5.5)]
+  [svg.polygon(corners, :hand_wash)]
+}
+
+// Its wash is marked above it, so this needs no badge.
+pub fn for_washed_recovery(foot: Spot, top: Spot) -> List<Html> {
+  [svg.line(foot, top, :hand_wash, 2.8)]
+}
+
+// A storm and a fault are each a band with a line along its top, which is dashed for a fault.
+pub table Spell | label: Str   | fill: Color | edge: Color {
+  storm         | "Dust storm" | :stormy     | :storm
+  fault         | "Fault"      | :faulty     | :fault
+}
+
+pub fn for_spell(spell: Spell, corner: Spot, width: F64, height: F64) -> List<Html> {
+  [
+    svg.rect(corner, width, height, spell.fill),
+    svg.line(corner, corner.plus(width, 0.0), spell.edge, 3.0, is_dashed: spell is :fault),
+  ]
+}
+
+pub fn key(has_diary: Bool) -> Block {
   var shapes: List<Html> = [
     svg.text(
       Spot(left_edge, 40.0),
@@ -104,7 +128,17 @@ pub fn key() -> Block {
     shapes += labeled(for_verdict(verdict, at), at, label)
   }
 
-  Block { height: 126.0, shapes }
+  if not has_diary { return Block { height: 126.0, shapes } }
+  Block { height: 151.0, shapes: shapes + diary_key() }
+}
+
+fn diary_key() -> List<Html> {
+  (rise, wash, storm, fault) = (key_spot(1, 3), key_spot(3, 0), key_spot(3, 1), key_spot(3, 2))
+  labeled(for_washed_recovery(rise.plus(0.0, 9.0), rise.plus(0.0, -6.0)), rise, "by a hand wash")
+    + [svg.text(Spot(left_edge, wash.y + 4.0), "Site diary", :small, :muted)]
+    + labeled(for_hand_wash(wash), wash, "hand wash")
+    + labeled(for_spell(:storm, storm.plus(-7.0, -5.0), 14.0, 12.0), storm, "dust storm")
+    + labeled(for_spell(:fault, fault.plus(-7.0, -5.0), 14.0, 12.0), fault, "fault, not counted")
 }
 
 fn key_spot(line: Int, column: Int) -> Spot {

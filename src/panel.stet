@@ -1,10 +1,12 @@
 // Draws one row's sawtooth, with its recoveries and its robot passes.
 import markup
+import time
 import ./audit { RowAudit }
 import ./axes { Axes, plot_left }
 import ./farm { Period }
+import ./hand_washes { HandWash }
 import ./losses { DayLoss }
-import ./marks
+import ./marks { Spell }
 import ./records { format_time }
 import ./recoveries { Recovery }
 import ./svg { Block, Color, Spot, left_edge, right_edge }
@@ -42,7 +44,9 @@ pub fn draw(row: RowAudit, rain: [Period], axes: Axes) -> Block {
   (low, high) = extent(sawtooth)
   frame = Frame { axes, low, high }
   shapes = heading(row)
+    + row.logged_storms.filter_map(storm => frame.spell(:storm, storm.start, storm.end))
     + frame.bands(joined(row.days.map(limited_part)), :limited)
+    + row.faults.filter_map(fault => frame.spell(:fault, fault.start, fault.end))
     + frame.grid()
     + frame.bands(
       joined(rain).filter_map(fall => fall.overlap(axes.period())),
@@ -53,6 +57,7 @@ pub fn draw(row: RowAudit, rain: [Period], axes: Axes) -> Block {
     + frame.passes(row)
     + frame.declines(sawtooth)
     + frame.steps(sawtooth, row.recoveries)
+    + row.hand_washes.filter_map(wash => frame.hand_wash(wash))
   Block { height: frame.bottom() + 44.0, shapes }
 }
 
@@ -96,6 +101,28 @@ fn Frame.bands(self, periods: [Period], color: Color, least_width: F64 = 0.0) ->
     corner = Spot(@axes.x(period.start), plot_top)
     svg.rect(corner, max(@axes.x(period.end) - corner.x, least_width), @bottom() - plot_top, color)
   })
+}
+
+// With no `end`, it runs to the chart's. Returns none if it's all outside the chart's dates.
+fn Frame.spell(self, spell: Spell, start: Moment, end: Moment?) -> Html? {
+  whole_chart = @axes.period()
+  shown = try Period { start, end: end else whole_chart.end }.overlap(whole_chart)
+  corner = Spot(@axes.x(shown.start), plot_top)
+  until = end.map(midnight => " to {time.date(midnight - 24h)}") else ", not yet repaired"
+  svg.with_tooltip(
+    "{spell.label} from {time.date(start)}{until}",
+    marks.for_spell(spell, corner, @axes.x(shown.end) - corner.x, @bottom() - plot_top),
+  )
+}
+
+fn Frame.hand_wash(self, wash: HandWash) -> Html? {
+  if not wash.during.is_within(@axes.period()) { return none }
+  before = wash.before.map(percent => "{percent}% before") else "unmeasured"
+  level = wash.level_kw.map(kw => "{kw.to_fixed(2)} kW when clean") else "no level"
+  svg.with_tooltip(
+    "Hand wash at {wash.time_text()}: {before}, {level}",
+    marks.for_hand_wash(Spot(@axes.x(wash.during.middle()), plot_top - 5.0)),
+  )
 }
 
 // A day's width is shared between its limited hours and its producing ones, so that no dust is
@@ -171,7 +198,12 @@ fn Frame.steps(self, sawtooth: Sawtooth, recoveries: [Recovery]) -> List<Html> {
     to = @on_line(right.line, sawtooth.days_of(right).start)
     first_seen = sawtooth.points[right.first].measured.start
     if recoveries.first_where(other => other.gap.during.end == first_seen) is some(recovery) {
-      rise = marks.for_recovery(recovery.cause, from, to)
+      rise = if recovery.gap.has_hand_wash and recovery.cause is :unknown {
+        marks.for_washed_recovery(from, to)
+      } else {
+        marks.for_recovery(recovery.cause, from, to)
+      }
+
       shapes.push(svg.with_tooltip(describe_recovery(recovery), rise))
     } else {
       shapes.push(svg.line(from, to, :muted, is_dashed: from.x < to.x))
@@ -184,7 +216,9 @@ fn Frame.steps(self, sawtooth: Sawtooth, recoveries: [Recovery]) -> List<Html> {
 fn describe_recovery(recovery: Recovery) -> Text {
   cause: Text = match recovery.cause {
     :robot(name) => "robot {name}"
+    :rain if recovery.gap.has_hand_wash => "rain, across a hand wash"
     :rain => "rain"
+    :unknown if recovery.gap.has_hand_wash => "a hand wash"
     :unknown => "an unknown cause"
   }
 

@@ -14,6 +14,11 @@ pub table Color | code: Str {
   unknown       | "#8a4fc4"
   weak          | "#d9660b"
   failed        | "#c81e3a"
+  hand_wash     | "#c2268f"
+  storm         | "#8a5a22"
+  stormy        | "#e8dccb"
+  fault         | "#47505c"
+  faulty        | "#f7dede"
 }
 
 pub table Font | size: Int | weight: Int {

@@ -14,7 +14,14 @@ table Level    | energy_kwh: Energy {
 }
 
 type RowNumber = Int where 0 <= it <= 1
-type Event = day(Level, Level) | pass(RowNumber) | rain | wait(u16)
+
+type Event =
+  | day(Level, Level)
+  | pass(RowNumber)
+  | rain
+  | wait(u16)
+  | wash(RowNumber)
+  | storm(RowNumber)
 
 fn farm_after(events: [Event]) -> Farm {
   var built = Farm { rows: [Row { name: "A" }, Row { name: "B" }], rain: [] }, today = 1
@@ -34,6 +41,14 @@ fn farm_after(events: [Event]) -> Farm {
       :pass(i) => built.rows[i].passes.push(Pass { at: at(today, 2), robot: "R{i}" })
       :rain =>
         built.rain.push(Rain { during: Period { start: at(today, 3), end: at(today, 4) }, mm: 5.0 })
+      :wash(i) => built.rows[i].diary.hand_washes.push_unique(Period {
+        start: at(today, 1),
+        end: at(today, 1),
+      })
+      :storm(i) => built.rows[i].diary.storms.push_unique(Period {
+        start: at(today, 0),
+        end: at(today + 1, 0),
+      })
       :wait(days) => today += days
     }
   }

@@ -35,3 +35,18 @@ grep -E ',(weak|no effect),' passes.csv > failures.csv
 test "$(cut -d, -f3 failures.csv | sort -u)" = R0
 test "$(grep -c ',2026-0[1-8]-' failures.csv)" = 0
 test "$(wc -l < failures.csv)" -gt 1000
+
+# The same year with a diary. The crew washes every row monthly, until R0 stops.
+echo time,until,row,event > farm/diary.csv
+for month in 01 02 03 04 05 06 07 08; do
+  echo "2026-$month-15 20:00,,,wash" >> farm/diary.csv
+done
+printf '2026-10-05,2026-10-07,,storm\n2026-12-01,,,fault\n' >> farm/diary.csv
+
+"$PROGRAM" chart farm -o chart.svg
+python3 -c 'import xml.etree.ElementTree as tree; tree.parse("chart.svg")'
+test "$(grep -o 'Hand wash at [^<]* kW when clean' chart.svg | wc -l)" = $((8 * ${ROWS:-100}))
+
+"$PROGRAM" list passes farm | grep -E ',(weak|no effect),' > failures.csv
+test "$(cut -d, -f3 failures.csv | sort -u)" = R0
+test "$(grep -cE ',2026-(0[1-8]-|10-0[4-7]|12-)' failures.csv)" = 0

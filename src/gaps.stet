@@ -124,6 +124,10 @@ pub fn find(
 
   var gaps = List<Gap>()
   for position, tooth in sawtooth.teeth {
+    invariant every gap in gaps {
+      gap.is_measured_by(points) and gap.matches_logs(passes, rain, hand_washes)
+    }
+
     invariant hold_passes(gaps, passes, points, sawtooth.teeth[..position].last()?.end else 0)
     invariant hold_steps(gaps, sawtooth.teeth[..position], points)
     invariant are_in_order(gaps, points)
@@ -135,6 +139,10 @@ pub fn find(
     }
 
     for next in max(tooth.first, 1)..tooth.end {
+      invariant every gap in gaps {
+        gap.is_measured_by(points) and gap.matches_logs(passes, rain, hand_washes)
+      }
+
       invariant hold_passes(gaps, passes, points, next)
       invariant if next > max(tooth.first, 1) { hold_steps(gaps, [tooth], points) }
       invariant are_in_order(gaps, points)

@@ -1,7 +1,7 @@
 # Notes
 
 ## Open questions
-None.
+- **Should a storm that's logged on the clean row alone excuse every row?** Its dust makes the other rows look cleaner, so a robot there can get a recovery. The ticket gives a storm only to its own row, so it doesn't. README.md says to log a fault on the clean row too.
 
 ## Rules that must always hold
 1. Hours when output was deliberately limited never count as dust loss.

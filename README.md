@@ -3,7 +3,7 @@
 `sawtooth` shows whether a solar farm's cleaning robots are working. It draws each row's daily
 performance as an SVG: a slow decline under dust, and a sudden recovery after a wash. The chart
 shades the energy lost to dust, marks the passes that made little or no difference, and ranks the
-robots, worst first. In a browser, point at a pass or a recovery to see its numbers.
+robots, worst first. In a browser, point at a pass, a recovery or a hand wash to see its numbers.
 
 ## Running it
 
@@ -15,8 +15,8 @@ robots, worst first. In a browser, point at a pass or a recovery to see its numb
     out/sawtooth list robots demo
 
 `list` prints the numbers behind the chart as CSV, for `robots`, `rows`, `days`, `declines`,
-`recoveries` or `passes`. The exit code is 1 for a bad record, and 2 for a bad option or a file that
-can't be read or written. A year of 1,000 rows takes about 10 seconds and 1 GB of memory.
+`recoveries`, `passes` or `washes`. The exit code is 1 for a bad record, and 2 for a bad option or a
+file that can't be read or written. A year of 1,000 rows takes about 10 seconds and 1 GB of memory.
 
 | Option | Default | Meaning |
 |-|-|-|
@@ -56,6 +56,49 @@ exports may overlap.
     row,clean_kw
     A1,52.0
 
+`diary.csv` is optional too. It has a line for each hand wash, storm or fault that you know of. A
+blank row means every row. Lines may overlap, and a repeat counts once.
+
+    time,until,row,event
+    2026-03-08 20:00,,A1,wash
+    2026-03-14,2026-03-16,,storm
+    2026-03-20,,B2,fault
+
+## The site diary
+
+**A wash** left the row really clean, and has no `until`. It splits its day as a pass does, or leaves
+that day unmeasured if it has only a date. No robot is credited or blamed for it: a recovery across it
+is `rain` if it rained, and otherwise `unknown`, which the chart shows as a hand wash.
+
+A wash's **level** is the row's kW on the first measured day after it, fitted from the following week
+so that no single high or low day sets it. That takes three measured days in the week, the first
+within 72 hours, and no logged storm from the wash to the third. **A row's levels replace its rating
+or its estimated reference,** which then runs straight from one level's day to the next, and is flat
+before the first and after the last. `--clean-row` cancels its share first. `list rows` gives the last
+level as `clean_kw`. `list washes` gives each one, and in `before_percent`, how much dust the robots
+had left.
+
+**A storm** covers whole dates, from `time` to `until`, or one date if `until` is blank. No pass
+fails, or counts in a score, if part of the storm falls between its two measurements. The storm's dust
+still counts as loss.
+
+**A fault** covers whole dates too, but a blank `until` means that it's not yet repaired. Its row's
+readings on those dates count as blank, so they're never dust loss.
+
+**The diary is trusted,** so what's wrong in it, or missing from it, changes the answers:
+- **A poor wash** gives a level that's too low, and the dust that it left is taken for clean panels.
+  From the level before to the level after, the loss is understated, a bad pass can be "already
+  clean", and a good one can show over 100%.
+- **An unlogged storm or fault just after a wash** does the same, if it lowers most of that week. A
+  deep one can make the row's healthy days odd, at over 125%. One that only lowers the week's later
+  days can instead tilt the level up, which overstates the loss and can fail passes over clean panels.
+  Log it, and the level is fitted without those days, or not at all.
+- **Too few washes** miss what the seasons do between levels, before the first and after the last.
+  Where the season falls below the line, that looks like dust, and passes over clean panels can fail.
+  Where it rises above, it hides dust. One level is a flat reference, which replaces even a good
+  rating. A level also carries its week's noise: about three quarters of one day's.
+- A storm on the clean row alone makes every other row look cleaner. Log a fault on that row too.
+
 ## Limited days
 
 Panels do worse in low sun, so the hours that a midday limit leaves would look dusty by themselves.
@@ -71,7 +114,7 @@ or a clean row, its low sun counts as dust.
 
 ## The clean reference
 
-A row with no rating is taken to be clean at its best after a wash, so if it never got clean, its
+A row with no rating and no level is taken to be clean at its best after a wash, so if it never got clean, its
 loss is understated. A pass or rain only counts for this if it brought a recovery, or if the row was
 level. So a dead robot's passes over a declining row don't lower the reference, and a row that
 nightly passes hold level keeps that level, even if one week in a hundred days reads too high.
@@ -97,9 +140,10 @@ A single day that stands out above all the others, by more than three times thei
 the reference, however short the record. A smaller spike can lift it: by about a point, for 3% in a
 week with 1% of noise.
 
-**A seasonal dip with no clean row, or a lasting electrical fault, can make passes over clean panels
-look like failures,** because whatever lowers output for weeks looks like dust. `--clean-row` cancels
-what all rows share, such as the seasons or a drifting sensor, but not one row's broken string.
+**A seasonal dip with no clean row or logged washes, or a lasting fault that isn't logged, can make
+passes over clean panels look like failures,** because whatever lowers output for weeks looks like
+dust. `--clean-row` cancels what all rows share, such as the seasons or a drifting sensor, but not one
+row's broken string.
 **If you rate any row, rate the clean row too,** or it's refused with exit code 2. So is a clean row
 with no day within 20% to 125% of its rating, or of its median if it has none. A rating that's wrong
 by less than that isn't noticed, and shifts every rated row's performance.
@@ -114,11 +158,11 @@ by less than that isn't noticed, and shifts every rated row's performance.
 | already clean | the panels were clean, and no recovery is credited to it |
 | rained | it rained between the same two measurements |
 | unmeasured | there's no measured day close by on both sides |
-| unclear | noise, a dust storm or another robot hides what it did |
+| unclear | noise, a dust storm, a hand wash or another robot hides what it did |
 
-A dust storm is only known by the rows that it makes drop. **If every row was cleaned that night and
-none drops, the storm's dust is blamed on the robots. A storm of several days is blamed on a nightly
-robot too,** from its second night.
+A dust storm that isn't in the diary is only known by the rows that it makes drop. **If every row was
+cleaned that night and none drops, its dust is blamed on the robots. One of several days is blamed on
+a nightly robot too,** from its second night.
 
 Two robots that share a weak recovery are each scored with all of it, so a dead robot that follows a
 worn one gets the worn one's score.
@@ -137,23 +181,32 @@ Proved, for calls that return, from the records as they were read to the finding
 - **Repeats.** No row has the same pass twice, and removing the repeats loses no pass. That different
   spellings of a time are read as the same time is only tested.
 - **Evidence.** Every verdict and recovery rests on two neighboring measured days of its own row, on
-  exactly the passes logged for that row between them, and on whether washing rain fell then. Washing
-  rain is exactly the logged rain whose shower was big enough. Adding up its millimeters is only tested.
+  exactly the passes logged for that row between them, and on whether washing rain or a hand wash came
+  then. Washing rain is exactly the logged rain whose shower was big enough. Adding up its millimeters
+  is only tested.
 - **Recoveries.** Each one that's listed is a step up of at least a point and its margin, and has one
   cause. That's rain exactly when washing rain fell, and otherwise a robot exactly when it alone
-  passed over that row, between measurements at most 72 hours apart. None is listed twice, if the
-  measured days are in order. That order, and finding the steps, are only tested.
+  passed over that row, between measurements at most 72 hours apart, with no hand wash. None is listed
+  twice, if the measured days are in order. That order, and finding the steps, are only tested.
 - **Verdicts.** Each of a row's passes gets one verdict, the only one that its evidence allows. It's
   "unmeasured" only if it lacks a measured day on one side, or they're over 72 hours apart, and
   "cleaned" only if a listed recovery is credited to its own robot. It's never a failure if the panels
   measured clean before or after it, or it won back half of the dust, or rain or a storm was found
-  that night. Apart from those nights, no change on plainly dirty panels is always "no effect".
-  "Clean" here is against the reference, which is only tested.
+  that night. Apart from those nights and the diary's, no change on plainly dirty panels is always
+  "no effect". "Clean" here is against the reference, which is only tested.
 - **Ranking.** Each robot that made a pass is listed once, with just its own passes from all the rows.
   Its score is the dust that its cleaned, weak and no-effect passes removed, over the dust that they
-  met, to the nearest 0.01%, leaving out the nights when a storm was found. The lowest comes first,
-  and those with no score last. Ties are only tested. Robots that shared a weak recovery are each
-  scored with all of it.
+  met, to the nearest 0.01%, leaving out the nights when a storm was found or logged. The lowest
+  comes first, and those with no score last. Ties are only tested. Robots that shared a weak recovery
+  are each scored with all of it.
+- **The diary.** Between the two measurements around a hand wash, no recovery is a robot's, and no
+  pass is cleaned, weak or no effect. Where part of a logged storm falls between two measurements, no
+  pass fails or counts in a score. An hour in a logged fault is read as blank, unless it was limited,
+  so it adds nothing to the loss. The days that go into a level are just those in its week and before
+  any logged storm, and there are at least three, the first within 72 hours. Reading the diary's
+  lines, counting a repeat once, splitting a wash's day, fitting a level and the line between levels
+  are only tested. So is that the fit doesn't move a wash's or a storm's step to a robot's night,
+  which noise can still do.
 - **The clean row.** If any row has a rating, there are no findings unless the clean row has one too.
 
 Only tested: reading the files and giving each line to its row, measuring the days, the clean
@@ -164,5 +217,6 @@ passes which do nothing hide no dust, and that a single high day never sets the 
 The tests hold each row's loss, verdicts and recoveries against generated farms whose real dust is
 known, with robots that work, are worn or are dead, and that pass by night or by day. They also try
 the sample with up to 1% of noise, generated rows whose passes or rain do nothing, storms with
-holes in the records, seasons that a clean row cancels, and limits on rows that do worse at some
-hours. No real farm's records have been tried. The ranges of the numbers are checked as they're read.
+holes in the records, seasons that a clean row cancels, limits on rows that do worse at some hours,
+and years with a seasonal dip and a diary of washes, a storm and a fault.
+No real farm's records have been tried. The ranges of the numbers are checked as they're read.

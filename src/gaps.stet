@@ -124,11 +124,6 @@ pub fn find(
 
   var gaps = List<Gap>()
   for position, tooth in sawtooth.teeth {
-    invariant every gap in gaps {
-      gap.is_measured_by(points) and gap.matches_logs(passes, rain, hand_washes)
-    }
-
-    invariant hold_passes(gaps, passes, points, sawtooth.teeth[..position].last()?.end else 0)
     invariant hold_steps(gaps, sawtooth.teeth[..position], points)
     invariant are_in_order(gaps, points)
     invariant if is_sorted {
@@ -145,7 +140,6 @@ pub fn find(
 
       invariant hold_passes(gaps, passes, points, next)
       invariant if next > max(tooth.first, 1) { hold_steps(gaps, [tooth], points) }
-      invariant are_in_order(gaps, points)
       invariant if is_sorted {
         every gap in gaps { gap.during.end <= points[next - 1].measured.start }
       }

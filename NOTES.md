@@ -49,11 +49,12 @@
 - An `until` is only compared with its `time` by date, since clock times are ignored. They still have to be real times.
 - A fault's readings count as blank, so an hour that's marked as limited is still limited.
 - A logged storm's night is any time between two measurements of its row that has part of the storm's dates. No pass fails then, or counts in a score, but one can still be "cleaned".
+- A step at a hand wash, or on a logged storm's night, needs almost no evidence, so a decline often ends there.
 - A recovery across a hand wash is rain's if it rained, and otherwise unknown. A pass between the same two measurements is rained, unmeasured, already clean or unclear.
 - A hand wash's level is fitted to the days that were measured wholly within 168 hours after it, up to the first logged storm. It needs three, the first within 72 hours. With only a date, those hours run from the end of that date.
 - A level is the start of a line that's fitted by medians, and is never below the second lowest of its days. The line starts again after that week's rain and hand washes, or after those and its passes, if that fits clearly better. A logged storm ends the days, but an unlogged one doesn't.
 - A row's levels replace its rating or its estimated reference, which then runs straight from one level's date to the next. If two washes have the same first day, the later one's level counts.
 - The clean row's share is still of its rating or its median, and it still needs a rating if another row has one. Levels are fitted after that share is canceled.
-- The chart's key only explains the diary's marks if it has a line. A wash outside the readings' dates is listed, and may give a level, but isn't drawn. A recovery across both rain and a hand wash is drawn as rain's, and its tooltip names both.
+- The chart's key only explains the diary's marks if the diary has a line. A wash outside the readings' dates is listed, and may give a level, but isn't drawn. A recovery across both rain and a hand wash is drawn as rain's, and its tooltip names both.
 - A wash with only a date, and one with a time on that date, are two washes.
 - A wash's `before_percent` is read at the first pass or wash between the same two measurements, and at noon for a wash with only a date.

@@ -202,11 +202,11 @@ Proved, for calls that return, from the records as they were read to the finding
 - **The diary.** Between the two measurements around a hand wash, no recovery is a robot's, and no
   pass is cleaned, weak or no effect. Where part of a logged storm falls between two measurements, no
   pass fails or counts in a score. An hour in a logged fault is read as blank, unless it was limited,
-  so it adds nothing to the loss. The days that go into a level are just those in its week and before
-  any logged storm, and there are at least three, the first within 72 hours. Reading the diary's
-  lines, counting a repeat once, splitting a wash's day, fitting a level and the line between levels
-  are only tested. So is that the fit doesn't move a wash's or a storm's step to a robot's night,
-  which noise can still do.
+  so it adds nothing to the loss. The days that are chosen for a level are just those in its week
+  and before any logged storm, and only if there are three, the first within 72 hours. Reading the
+  diary's lines, counting a repeat once, splitting a wash's day, fitting a level to its days and the
+  line between levels are only tested. So is that a wash or a storm gives no robot a recovery on
+  another night. Noise can still give one, on any night.
 - **The clean row.** If any row has a rating, there are no findings unless the clean row has one too.
 
 Only tested: reading the files and giving each line to its row, measuring the days, the clean
@@ -218,5 +218,5 @@ The tests hold each row's loss, verdicts and recoveries against generated farms 
 known, with robots that work, are worn or are dead, and that pass by night or by day. They also try
 the sample with up to 1% of noise, generated rows whose passes or rain do nothing, storms with
 holes in the records, seasons that a clean row cancels, limits on rows that do worse at some hours,
-and years with a seasonal dip and a diary of washes, a storm and a fault.
-No real farm's records have been tried. The ranges of the numbers are checked as they're read.
+and years with a seasonal dip and a diary of washes, a storm and a fault. No real farm's records have
+been tried. The ranges of the numbers are checked as they're read.

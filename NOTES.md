@@ -1,7 +1,7 @@
 # Notes
 
 ## Open questions
-- **Should a storm that's logged on the clean row alone excuse every row?** Its dust makes the other rows look cleaner, so a robot there can get a recovery. The ticket gives a storm only to its own row, so it doesn't. README.md says to log a fault on the clean row too.
+- **Should `clean_kw` in `list rows` follow the range?** For a row with hand washes it's the last level of the whole record, even if that came after `--to`. The ticket doesn't name that column among those that follow the range, so it stays. The loss uses each date's own reference either way.
 
 ## Rules that must always hold
 1. Hours when output was deliberately limited never count as dust loss.
@@ -9,11 +9,14 @@
 3. A pass over panels that were already clean is never marked as a failure.
 4. No robot is credited for a row that it didn't pass over, or for what rain may have done.
 5. No robot is blamed without measurements from just before and just after its pass.
-6. Every logged pass gets one verdict, and the robot that removed the least dust is ranked first.
+6. Every logged pass gets one verdict, whatever the range, and the robot that removed the least dust is ranked first.
 7. Passes that do nothing while dust builds up never hide that dust, or the energy that it took.
 8. Repeating a line of the robot log, or of the diary, changes no answer.
 9. No robot is credited or blamed for a logged wash, storm or fault.
 10. A logged fault never counts as dust loss.
+11. No pass outside the range counts in a robot's score.
+12. No hour outside the range counts in the lost energy.
+13. With neither `--from` nor `--to`, the report covers every record.
 
 ## Other rules
 - A day is measured from its hours with at least 200 W/m², and needs two. An hour that's more than 5% from the day's median is left out.
@@ -48,6 +51,7 @@
 - A line with a blank row is for every row, even one that's only in the robot log. A file with no text at all is an empty diary.
 - An `until` is only compared with its `time` by date, since clock times are ignored. They still have to be real times.
 - A fault's readings count as blank, so an hour that's marked as limited is still limited.
+- A storm belongs only to its own row, even if that's the clean row.
 - A logged storm's night is any time between two measurements of its row that has part of the storm's dates. No pass fails then, or counts in a score, but one can still be "cleaned".
 - A step at a hand wash, or on a logged storm's night, needs almost no evidence, so a decline often ends there.
 - A recovery across a hand wash is rain's if it rained, and otherwise unknown. A pass between the same two measurements is rained, unmeasured, already clean or unclear.
@@ -58,3 +62,12 @@
 - The chart's key only explains the diary's marks if the diary has a line. A wash outside the readings' dates is listed, and may give a level, but isn't drawn. A recovery across both rain and a hand wash is drawn as rain's, and its tooltip names both.
 - A wash with only a date, and one with a time on that date, are two washes.
 - A wash's `before_percent` is read at the first pass or wash between the same two measurements, and at noon for a wash with only a date.
+
+## A range of dates
+- The whole record is still measured, fitted and judged. The range only chooses what's reported, so it changes no reference, line, verdict or cause.
+- So a pass on the range's last night is judged by the next day, though its recovery isn't listed. A recovery on the first day is listed, though its pass isn't. Two passes in one night still share their verdict and gain if only one is in the range.
+- An unmeasured day at an end of the range still has its loss, and its shading, if a decline of the whole record covers it. So the losses of two ranges that meet add up to the loss of both.
+- Any line of readings.csv is a reading, for the refusal and for the chart's dates, even if it's blank, limited or in a fault. One row's is enough.
+- A bad date, or a `--from` after `--to`, is refused before the records are read. A bad record is refused before a range with no reading.
+- A recovery from a day before the range rises from the chart's left edge. A plot is only as deep as what's drawn in it.
+- A storm's or a fault's tooltip gives its whole dates. The key explains the diary's marks even if all its lines are outside the range.

@@ -9,7 +9,7 @@ fn loss_on(day: Int, readings: [Reading], percent: F64 = 90.0) -> DayLoss {
   tracked = Performance {
     clean_kw: 100.0,
     sawtooth: teeth.fit(daily_points([percent; 3])),
-    odd_days: 0,
+    odd_days: [],
   }
 
   hours = List.filled_by(readings.size, i => Hour { start: at(day, 8 + i), reading: readings[i] })

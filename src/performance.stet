@@ -7,14 +7,14 @@ import ./gaps
 import ./levels { Level }
 import ./teeth { Point, Sawtooth, Tooth }
 
-// `clean_kw` is the reference, which takes a rating or a measured day. `odd_days` counts the days
+// `clean_kw` is the reference, which takes a rating or a measured day. `odd_days` are the dates
 // that were left out because dust can't explain them. `drift` is what was canceled from the days
 // before they were compared with the reference. If hand washes gave any `levels`, the reference
 // follows those, and `clean_kw` is only the last.
 pub data Performance {
   clean_kw: F64?,
   sawtooth: Sawtooth,
-  odd_days: Int,
+  odd_days: List<time.Date>,
   drift: Drift? = none,
   levels: List<Level> = [],
 }
@@ -32,12 +32,14 @@ pub fn track(
   diary: Diary = Diary {},
 ) -> Performance {
   if days.is_empty() {
-    return Performance { clean_kw: rated_kw, sawtooth: teeth.fit([]), odd_days: 0 }
+    return Performance { clean_kw: rated_kw, sawtooth: teeth.fit([]), odd_days: [] }
   }
 
   clean_kw = rated_kw else estimate_clean_kw(days, washes)
   sawtooth = fit_against(clean_kw, days, washes, diary)
-  Performance { clean_kw, odd_days: days.size - sawtooth.points.size, sawtooth }
+  kept = Set.of(sawtooth.points.map(point => time.date(point.measured.start)))
+  odd_days = days.map(day => time.date(day.measured.start)).filter(date => not kept.has(date))
+  Performance { clean_kw, odd_days, sawtooth }
 }
 
 // Compares each day with the reference that these levels give on its date.

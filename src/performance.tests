@@ -28,13 +28,13 @@ test "a week with a dirty light sensor doesn't raise the reference" {
 test "one odd day is left out" {
   performance = tracked([50.0, 50.0, 50.0, each(1.0, 30.0, 55.0, 500.0), 50.0, 50.0, 50.0])
   expect performance.is_rated(50.0)
-  expect performance.odd_days == 1
+  expect performance.odd_days == [time.date(at(3, 0))]
   expect performance.sawtooth.teeth.size == 1
 }
 
 test "a storm just before a wash, or just after one, is kept" {
-  expect tracked([50.0, 50.0, 50.0, 45.0, 50.0, 50.0], washed: [4]).odd_days == 0
-  expect tracked([50.0, 49.0, 48.0, 47.0, 50.0, 45.0, 44.0], washed: [4]).odd_days == 0
+  expect tracked([50.0, 50.0, 50.0, 45.0, 50.0, 50.0], washed: [4]).odd_days.size == 0
+  expect tracked([50.0, 49.0, 48.0, 47.0, 50.0, 45.0, 44.0], washed: [4]).odd_days.size == 0
 }
 
 test "no days give no reference, and one day is its own" {
@@ -107,9 +107,9 @@ test "a decline's first day isn't a high day, even before a dip or a long calm" 
 
 test "a day is odd outside 20% to 125% of the reference, or if it's a lone 1.5 points off" {
   (kw, odd_days) = each((19.9, 3), (20.0, 0), (125.0, 0), (125.1, 3))
-  expect track(days_of([kw; 3]), [], rated_kw: 100.0).odd_days == odd_days
+  expect track(days_of([kw; 3]), [], rated_kw: 100.0).odd_days.size == odd_days
 
   (offset, is_odd) = each((-1.6, true), (-1.4, false), (1.4, false), (1.6, true))
   capacities = List.filled_by(20, day => if day == 10 { 100.0 + offset } else { 100.0 })
-  expect (tracked(capacities).odd_days == 1) == is_odd
+  expect (tracked(capacities).odd_days.size == 1) == is_odd
 }

@@ -1,14 +1,15 @@
 // Works out everything that the tables and the chart show.
 import ./daily { HeatLoss }
 import ./drift { Drift }
-import ./farm { Farm, Fault, Millimeters, Pass, Period, Rain, Row }
+import ./farm { Diary, Farm, Fault, Millimeters, Pass, Period, Rain, Row }
 import ./gaps { Gap }
 import ./hand_washes { HandWash }
 import ./levels
 import ./losses { DayLoss, Loss }
 import ./performance { Performance }
+import ./ranges { DateRange }
 import ./ranking { Standing }
-import ./recoveries { Recovery }
+import ./recoveries { Cause, Recovery }
 import ./storms
 import ./verdicts { JudgedPass, Tolerance }
 
@@ -17,6 +18,7 @@ pub data Settings {
   min_rain_mm: Millimeters,
   clean_within: Tolerance,
   clean_row: Text? = none,
+  range: DateRange = DateRange {},
 }
 
 pub data UnusableCleanRow { name: Text, problem: CleanRowProblem }
@@ -32,6 +34,8 @@ pub table CleanRowProblem | message: Str {
 // panels.
 pub data Audit { rows: List<RowAudit>, robots: List<Standing>, rain: List<Period> }
 
+// `performance` and the diary's storms and faults are for the whole record. The other findings are
+// for the dates in the range.
 pub data RowAudit {
   name: Text,
   performance: Performance,
@@ -39,29 +43,30 @@ pub data RowAudit {
   passes: List<JudgedPass>,
   days: List<DayLoss>,
   loss: Loss,
+  odd_days: Int = 0,
   hand_washes: List<HandWash> = [],
   logged_storms: List<Period> = [],
   faults: List<Fault> = [],
-}
-
-pub fn RowAudit.is_in_diary(self) -> Bool {
-  not (@hand_washes.is_empty() and @logged_storms.is_empty() and @faults.is_empty())
+  is_in_diary: Bool = false,
 }
 
 pub fn RowAudit.limited_hours(self) -> Int { @days.sum(day => day.limited_hours) }
 
 pub fn RowAudit.failures(self) -> Int { @passes.count(judged => judged.verdict.is_failure) }
 
-// Each logged pass has one verdict, which rests on this row's own measurements and logs.
+// Each logged pass in the range has one verdict, which rests on all of this row's own measurements
+// and logs.
 spec fn RowAudit.judges_by(
   self,
   passes: [Pass],
   rain: [Period],
   hand_washes: [Period],
   tolerance: Tolerance,
+  range: DateRange,
 ) -> Bool {
   points = @performance.sawtooth.points
-  @passes.map(judged => judged.pass) == passes and every judged in @passes {
+  reported = passes.filter(pass => range.covers(pass.at))
+  @passes.map(judged => judged.pass) == reported and every judged in @passes {
     if judged.gap is some(gap) {
       gap.is_measured_by(points)
         and gap.matches_logs(passes, rain, hand_washes)
@@ -89,8 +94,9 @@ spec fn RowAudit.credits_by(self, passes: [Pass], rain: [Period], hand_washes: [
 }
 
 // No robot is credited for a row that it didn't pass over at that time, or for what rain may have
-// done. None is praised for another's work.
-spec fn RowAudit.is_fair(self, passes: [Pass], rain: [Period]) -> Bool {
+// done. None is praised for another's work. Its recovery is listed, if it's first seen in the
+// range.
+spec fn RowAudit.is_fair(self, passes: [Pass], rain: [Period], range: DateRange) -> Bool {
   (every recovery in @recoveries {
     if recovery.cause is :robot(name) {
       passes.any(
@@ -104,11 +110,14 @@ spec fn RowAudit.is_fair(self, passes: [Pass], rain: [Period]) -> Bool {
   })
     and every judged in @passes {
       if judged.verdict is :cleaned {
-        any recovery in @recoveries {
-          judged.gap == recovery.gap
-            and recovery.cause is :robot(name)
-            and name == judged.pass.robot
-        }
+        judged.gap is some(gap)
+          and gap.is_recovery()
+          and Cause.robot(judged.pass.robot).follows_from(gap)
+          and if range.covers(gap.during.end) {
+            any recovery in @recoveries {
+              gap == recovery.gap and recovery.cause is :robot(name) and name == judged.pass.robot
+            }
+          }
       }
     }
 }
@@ -137,15 +146,24 @@ spec fn RowAudit.sets_aside(self, hand_washes: [Period]) -> Bool {
   }
 }
 
+// Just the hand washes in the range are listed, and no recovery that's first seen outside it.
+spec fn RowAudit.keeps_to(self, range: DateRange, hand_washes: [Period]) -> Bool {
+  @hand_washes.map(wash => wash.during) == hand_washes.filter(wash => range.covers(wash.start))
+    and every recovery in @recoveries { range.covers(recovery.gap.during.end) }
+}
+
 spec fn RowAudit.is_true_to(self, row: Row, rain: [Period], settings: Settings) -> Bool {
+  // No hour outside the range counts in the lost energy, and each one inside it does.
+  hours = row.hours.filter(hour => settings.range.covers(hour.start))
   @name == row.name
-    and @judges_by(row.passes, rain, row.diary.hand_washes, settings.clean_within)
+    and @judges_by(row.passes, rain, row.diary.hand_washes, settings.clean_within, settings.range)
     and @credits_by(row.passes, rain, row.diary.hand_washes)
-    and @is_fair(row.passes, rain)
+    and @is_fair(row.passes, rain, settings.range)
     and @excuses(row.diary.storms)
     and @sets_aside(row.diary.hand_washes)
-    and @loss.adds_up(row.hours, @performance, settings.heat_loss)
-    and losses.days_add_up(@days, row.hours, @performance, settings.heat_loss)
+    and @keeps_to(settings.range, row.diary.hand_washes)
+    and @loss.adds_up(hours, @performance, settings.heat_loss)
+    and losses.days_add_up(@days, hours, @performance, settings.heat_loss)
 }
 
 pub fn audit(farm: Farm, settings: Settings) -> Audit {
@@ -176,6 +194,13 @@ pub fn audit(farm: Farm, settings: Settings) -> Audit {
   claim if succeeds {
     ranking.accounts_for(result.robots, result.rows.flat_map(row => row.passes))
       and ranking.is_worst_first(result.robots)
+  }
+
+  // No pass outside the range counts in a robot's score.
+  claim if succeeds {
+    every standing in result.robots {
+      every judged in standing.passes { settings.range.covers(judged.pass.at) }
+    }
   }
 
   rain = washing_rain(farm.rain, settings.min_rain_mm)
@@ -242,7 +267,8 @@ fn is_enough(records: [Rain], min_mm: Millimeters) -> Bool {
   (records.sum(rain => rain.mm) * 1000.0).round() / 1000.0 >= min_mm
 }
 
-// `rain` is only for the claims, since the evidence already has it.
+// The range is only applied here, after the fit, so that what's outside it still shows what clean
+// is and what a pass did. `rain` is only for the claims, since the evidence already has it.
 fn audit_row(
   row: Row,
   tracked: Performance,
@@ -263,17 +289,23 @@ fn audit_row(
 
   claim result.is_true_to(row, rain, settings)
 
-  lost = losses.of_row(row.hours, tracked, settings.heat_loss)
+  range = settings.range
+  hours = row.hours.filter(hour => range.has(hour.start))
+  passes = row.passes.filter(pass => range.has(pass.at))
+  washes = row.diary.hand_washes.filter(wash => range.has(wash.start))
+  lost = losses.of_row(hours, tracked, settings.heat_loss)
   RowAudit {
     name: row.name,
     performance: tracked,
-    recoveries: recoveries.find(evidence),
-    passes: verdicts.judge_passes(row.passes, evidence, settings.clean_within),
+    recoveries: recoveries.find(evidence).filter(recovery => range.has(recovery.gap.during.end)),
+    passes: verdicts.judge_passes(passes, evidence, settings.clean_within),
     days: lost.days,
     loss: lost.total,
-    hand_washes: hand_washes.measure(row.diary.hand_washes, tracked.levels, evidence),
+    odd_days: tracked.odd_days.count(date => range.has(date.start_of_day())),
+    hand_washes: hand_washes.measure(washes, tracked.levels, evidence),
     logged_storms: row.diary.storms,
     faults: row.diary.faults,
+    is_in_diary: row.diary != Diary {},
   }
 }
 

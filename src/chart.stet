@@ -14,7 +14,7 @@ pub type RowCount = Int where it >= 1
 // With `worst`, only that many rows are drawn, but the totals and the ranking still cover them all.
 pub fn draw(found: Audit, worst: RowCount? = none) -> Text {
   scales = shared_axes(found.rows)
-  key = marks.key(has_diary: found.rows.any(row => row.is_in_diary()))
+  key = marks.key(has_diary: found.rows.any(row => row.is_in_diary))
   var blocks: List<Block> = [header(found, scales), league.draw(found.robots), key]
   shown = found.rows.first_items(worst else found.rows.size)
   for row in shown { blocks.push(panel.draw(row, found.rain, scales)) }

@@ -54,7 +54,7 @@ fn row_line(row: RowAudit) -> Cells {
     blank_or(row.loss.percent()),
     "{row.failures()}",
     "{row.limited_hours()}",
-    "{row.performance.odd_days.size}",
+    "{row.odd_days}",
   ]
 }
 

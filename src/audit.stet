@@ -11,6 +11,7 @@ import ./ranges { DateRange }
 import ./ranking { Standing }
 import ./recoveries { Cause, Recovery }
 import ./storms
+import ./teeth { Tooth }
 import ./verdicts { JudgedPass, Tolerance }
 
 pub data Settings {
@@ -39,6 +40,7 @@ pub data Audit { rows: List<RowAudit>, robots: List<Standing>, rain: List<Period
 pub data RowAudit {
   name: Text,
   performance: Performance,
+  declines: List<Tooth>,
   recoveries: List<Recovery>,
   passes: List<JudgedPass>,
   days: List<DayLoss>,
@@ -297,6 +299,7 @@ fn audit_row(
   RowAudit {
     name: row.name,
     performance: tracked,
+    declines: tracked.sawtooth.teeth_in(range),
     recoveries: recoveries.find(evidence).filter(recovery => range.has(recovery.gap.during.end)),
     passes: verdicts.judge_passes(passes, evidence, settings.clean_within),
     days: lost.days,

@@ -17,6 +17,7 @@ fn shaded(percents: [F64], limited_hours: [Int]) -> List<Text> {
   row = RowAudit {
     name: "A",
     performance: tracked,
+    declines: tracked.sawtooth.teeth,
     recoveries: [],
     passes: [],
     days,

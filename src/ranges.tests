@@ -3,6 +3,7 @@ import ./farm { Farm, Period }
 import ./helpers { at, defaults, row_of }
 import ./losses
 import ./sample
+import ./tables
 
 fn days(first: Int?, last: Int?) -> DateRange {
   DateRange {
@@ -55,6 +56,22 @@ test "an odd day, and a wash with only a date, belong to their own dates" {
   expect (found.hand_washes.size == 1) == (day == 5)
 }
 
+fn lines_of(topic: tables.Topic, found: Audit) -> List<Text> {
+  tables.write(topic, found).lines()[1..].map(line => "{line}")
+}
+
+test "a decline is cut to its measured days in the range, and keeps its line" {
+  var made_up = failing_farm()
+  made_up.rows[0].hours.retain(hour => hour.start < at(7, 0) or hour.start >= at(9, 0))
+  expect lines_of(:declines, audit_in(days(3, 8), made_up)) == [
+    "A,1970-01-04,1970-01-05,97.00,96.00,1.00",
+    "A,1970-01-06,1970-01-07,100.00,99.00,1.00",
+  ]
+  expect lines_of(:declines, audit_in(days(7, 9), made_up))
+    == ["A,1970-01-10,1970-01-10,96.00,96.00,1.00"]
+  expect lines_of(:declines, audit_in(days(7, 8), made_up)).is_empty()
+}
+
 fn row_named(name: Str, found: Audit) -> RowAudit {
   found.rows.first_where(row => row.name == name) else panic("every row is listed")
 }
@@ -79,6 +96,8 @@ test "two ranges that meet share out the findings of the whole record" {
       expect a.odd_days + b.odd_days == row.odd_days
     }
 
+    expect (lines_of(:days, early) + lines_of(:days, late)).sorted()
+      == lines_of(:days, whole).sorted()
     expect late.rows.map(row => -row.loss.lost_wh).is_sorted()
   }
 }

@@ -61,7 +61,7 @@ fn row_line(row: RowAudit) -> Cells {
 fn day_lines(row: RowAudit) -> List<Cells> {
   sawtooth = row.performance.sawtooth
   var lines = List<Cells>()
-  for tooth in sawtooth.teeth {
+  for tooth in row.declines {
     for point in sawtooth.points[tooth.first..tooth.end] {
       fitted = tooth.line.percent_at(point.measured.middle())
       lines.push([
@@ -78,7 +78,7 @@ fn day_lines(row: RowAudit) -> List<Cells> {
 
 fn decline_lines(row: RowAudit) -> List<Cells> {
   sawtooth = row.performance.sawtooth
-  sawtooth.teeth.map(tooth => {
+  row.declines.map(tooth => {
     first = sawtooth.points[tooth.first].measured.middle()
     last = sawtooth.points[tooth.end - 1].measured.middle()
     [

@@ -2,6 +2,7 @@
 import sorted
 import time
 import ./farm { Period }
+import ./ranges { DateRange }
 
 // One day's performance, as a percentage of the clean reference. `follows_wash` says that a pass
 // or rain, or a hand wash, was logged since the point before. The other two are from the diary.
@@ -46,6 +47,16 @@ pub fn Sawtooth.days_of(self, tooth: Tooth) -> Period {
     start: time.date(@points[tooth.first].measured.start).start_of_day(),
     end: time.date(@points[tooth.end - 1].measured.start).start_of_day() + 24h,
   }
+}
+
+// Returns the teeth that have a measured day in the range, each cut to those days on the same line.
+pub fn Sawtooth.teeth_in(self, range: DateRange) -> List<Tooth> {
+  @teeth.filter_map(tooth => {
+    own = @points[tooth.first..tooth.end]
+    first = try own.find_where(point => range.has(point.measured.start))
+    last = try own.find_last_where(point => range.has(point.measured.start))
+    some(Tooth { ..tooth, first: tooth.first + first, end: tooth.first + last + 1 })
+  })
 }
 
 // Returns the height of a tooth's line at each of its points.

@@ -27,12 +27,12 @@ const tallest_plot = 190.0
 fn shared_axes(rows: [RowAudit]) -> Axes {
   dates = rows.flat_map(row => row.days.map(day => day.date))
   depths = rows.map(row => {
-    (low, high) = panel.extent(row.performance.sawtooth)
+    (low, high) = panel.extent(row)
     high - low
   })
 
   (some(first), some(last), some(depth)) =
-    (dates.min(), dates.max(), depths.max()) else panic("a farm has at least one reading")
+    (dates.min(), dates.max(), depths.max()) else panic("a range has at least one reading")
 
   // A very dusty row gets a taller plot, to leave room for its labels.
   Axes { first, last, pixels_per_percent: max(tallest_plot / depth, 4.0) }

@@ -1,6 +1,8 @@
+import time
 import ./audit { Settings }
 import ./farm { Energy, Farm, Hour, Output, Pass, Period, Rain, Row }
 import ./helpers { at }
+import ./ranges { DateRange }
 import ./tables { Topic }
 
 table Level    | energy_kwh: Energy {
@@ -76,5 +78,35 @@ test "any history can be drawn and listed" (events: List<Event>, has_clean_row: 
   expect found.robots.sum(standing => standing.passes.size)
     == events.count(event => event is :pass(_))
   output = draw(found) + Topic.all.map(topic => tables.write(topic, found)).join("")
+  expect not output.contains("NaN") and not output.lower_ascii().contains("infinity")
+}
+
+// Returns the x of each point in a chart's paths and polygons, from its first row's plot on.
+fn plotted_xs(picture: Str) -> List<F64> {
+  plots = picture.cut_text(">Row ").1 else panic("a row is drawn")
+  (plots.split_text(" d=\"").list()[1..] + plots.split_text(" points=\"").list()[1..]).flat_map(
+    shape => shape.cut('"').0.replace("M", " ").replace("L", " ").words().map(pair => {
+      pair.cut(',').0.to_float() else panic("a point is two numbers")
+    })
+  )
+}
+
+test "any range with a reading can be drawn within its axis, and listed" (
+  events: List<Event>,
+  picks: (u8, u8),
+) {
+  built = farm_after(events)
+  hours = built.rows[0].hours
+  (a, b) = (hours[picks.0 % hours.size].start, hours[picks.1 % hours.size].start)
+  range = DateRange { from: time.date(min(a, b)), to: time.date(max(a, b)) }
+  found = audit.audit(built, Settings { ..helpers.defaults, range })
+
+  picture = draw(found)
+  expect picture.contains("{long_date(time.date(min(a, b)))} to {long_date(time.date(max(a, b)))}")
+  expect picture.count("<title>Recovery by") == found.rows.sum(row => row.recoveries.size)
+
+  // A pass's mark, or a wash's, reaches a few pixels to each side of its time.
+  expect plotted_xs(picture).all(x => axes.plot_left - 6.0 <= x <= svg.right_edge + 6.0)
+  output = picture + Topic.all.map(topic => tables.write(topic, found)).join("")
   expect not output.contains("NaN") and not output.lower_ascii().contains("infinity")
 }

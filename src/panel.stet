@@ -10,7 +10,7 @@ import ./marks { Spell }
 import ./records { format_time }
 import ./recoveries { Recovery }
 import ./svg { Block, Color, Spot, left_edge, right_edge }
-import ./teeth { Line, Sawtooth }
+import ./teeth { Line, Point, Sawtooth }
 import ./verdicts { JudgedPass }
 
 const plot_top = 44.0
@@ -29,19 +29,42 @@ fn Frame.on_line(self, line: Line, moment: Moment) -> Spot {
 }
 
 // Returns the lowest and highest percentages that a row's plot has to show.
-pub fn extent(sawtooth: Sawtooth) -> (F64, F64) {
+pub fn extent(row: RowAudit) -> (F64, F64) {
+  days = shown_points(row).map(point => point.percent)
   var low = 95.0, high = 100.0
-  for point in sawtooth.points {
-    low = min(low, point.percent)
-    high = max(high, point.percent)
+  for percent in days + [opening_foot(row), closing_dust(row)].filter_map(edge => edge) {
+    low = min(low, percent)
+    high = max(high, percent)
   }
 
   (low - 1.0, high + 1.0)
 }
 
+fn shown_points(row: RowAudit) -> List<Point> {
+  row.declines.flat_map(tooth => copy row.performance.sawtooth.points[tooth.first..tooth.end])
+}
+
+// Returns where the first recovery rises from, if that's the end of a decline before the range.
+fn opening_foot(row: RowAudit) -> F64? {
+  sawtooth = row.performance.sawtooth
+  first = (try row.declines.first()).first
+  if row.recoveries.first()?.gap.during.end != sawtooth.points[first].measured.start { return none }
+  left = try sawtooth.teeth.first_where(tooth => tooth.end == first)
+  left.line.percent_at(sawtooth.days_of(left).end)
+}
+
+// Returns how far down the dust is shaded, if that goes on after the range's last measured day.
+fn closing_dust(row: RowAudit) -> F64? {
+  sawtooth = row.performance.sawtooth
+  date = (try row.days.last_where(day => day.loss.clean_wh > 0)).date
+  end = date.start_of_day() + 24h
+  if row.declines.last() is some(tooth) and end <= sawtooth.days_of(tooth).end { return none }
+  sawtooth.line_on(date)?.percent_at(end)
+}
+
 pub fn draw(row: RowAudit, rain: [Period], axes: Axes) -> Block {
   sawtooth = row.performance.sawtooth
-  (low, high) = extent(sawtooth)
+  (low, high) = extent(row)
   frame = Frame { axes, low, high }
   shapes = heading(row)
     + row.logged_storms.filter_map(storm => frame.spell(:storm, storm.start, storm.end))
@@ -55,7 +78,7 @@ pub fn draw(row: RowAudit, rain: [Period], axes: Axes) -> Block {
     )
     + frame.dust(row)
     + frame.passes(row)
-    + frame.declines(sawtooth)
+    + frame.declines(row)
     + frame.steps(sawtooth, row.recoveries)
     + row.hand_washes.filter_map(wash => frame.hand_wash(wash))
   Block { height: frame.bottom() + 44.0, shapes }
@@ -153,6 +176,7 @@ fn joined(periods: [Period]) -> List<Period> {
   runs
 }
 
+// This takes the whole teeth, since an unmeasured day at an end of the range has its loss too.
 fn Frame.dust(self, row: RowAudit) -> List<Html> {
   sawtooth = row.performance.sawtooth
   counted = joined(row.days.map(counted_part))
@@ -177,10 +201,11 @@ fn Frame.shade(self, line: Line, run: Period) -> Html? {
   svg.polygon([Spot(start.x, @y(100.0)), start, end, Spot(end.x, @y(100.0))], :dust)
 }
 
-fn Frame.declines(self, sawtooth: Sawtooth) -> List<Html> {
-  days = sawtooth.points.map(point => @spot(point.measured.middle(), point.percent))
+fn Frame.declines(self, row: RowAudit) -> List<Html> {
+  sawtooth = row.performance.sawtooth
+  days = shown_points(row).map(point => @spot(point.measured.middle(), point.percent))
   var shapes: List<Html> = [svg.dots(days, 3.0, :muted)]
-  for tooth in sawtooth.teeth {
+  for tooth in row.declines {
     span = sawtooth.days_of(tooth)
     shapes.push(
       svg.line(@on_line(tooth.line, span.start), @on_line(tooth.line, span.end), :ink, 1.6)
@@ -191,11 +216,15 @@ fn Frame.declines(self, sawtooth: Sawtooth) -> List<Html> {
 }
 
 fn Frame.steps(self, sawtooth: Sawtooth, recoveries: [Recovery]) -> List<Html> {
+  whole_chart = @axes.period()
   var shapes = List<Html>()
   for i in 1..sawtooth.teeth.size {
     (left, right) = (sawtooth.teeth[i - 1], sawtooth.teeth[i])
-    from = @on_line(left.line, sawtooth.days_of(left).end)
-    to = @on_line(right.line, sawtooth.days_of(right).start)
+    between = sawtooth.days_of(left).gap_to(sawtooth.days_of(right))
+
+    // A recovery from before the range rises from the chart's edge.
+    from = @spot(max(between.start, whole_chart.start), left.line.percent_at(between.start))
+    to = @on_line(right.line, between.end)
     first_seen = sawtooth.points[right.first].measured.start
     if recoveries.first_where(other => other.gap.during.end == first_seen) is some(recovery) {
       rise = if recovery.gap.has_hand_wash and recovery.cause is :unknown {
@@ -205,7 +234,7 @@ fn Frame.steps(self, sawtooth: Sawtooth, recoveries: [Recovery]) -> List<Html> {
       }
 
       shapes.push(svg.with_tooltip(describe_recovery(recovery), rise))
-    } else {
+    } else if whole_chart.start < between.start and between.end < whole_chart.end {
       shapes.push(svg.line(from, to, :muted, is_dashed: from.x < to.x))
     }
   }

@@ -3,10 +3,12 @@ import cli
 import file_details
 import io
 import system
+import time
 import ./audit { Audit, Settings, UnusableCleanRow }
 import ./chart
 import ./daily { HeatLoss }
 import ./farm { Millimeters }
+import ./ranges { DateRange }
 import ./records { BadRecord, Records, Source }
 import ./sample
 import ./tables { Topic }
@@ -31,7 +33,9 @@ data Analysis {
   clean_within: Tolerance = 2.0,  // panels that lose no more than this are clean
   heat_loss: HeatLoss = 0.35,     // percentage of output that panels lose for each degree C
   min_rain: Millimeters = 1.0,    // least rain that can wash panels
-}
+  from: time.Date?,               // the first date to report on, such as 2026-03-01
+  to: time.Date?,                 // the last date to report on
+} where not (from is some(first) and to is some(last) and last < first), "--from is after --to"
 
 Options is cli.Cli { command as "COMMAND" }
 
@@ -41,13 +45,22 @@ Analysis is cli.Cli {
   clean_row as "--clean-row NAME",
   clean_within as "--clean-within PERCENT",
   heat_loss as "--heat-loss PERCENT",
-  min_rain as "--min-rain MM"
+  min_rain as "--min-rain MM",
+  from as "--from DATE",
+  to as "--to DATE"
 }
 
 fn path_of(source: Source, folder: cli.File) -> Path { "{folder.path()}/{source.file_name}" }
 
 fn read_if_present(path: Path) -> Text? {
   io.read_text(path) catch io.Error { reason: :missing, .. } { return none }
+}
+
+data NoReadings { range: DateRange }
+
+fn options_for(range: DateRange) -> Text {
+  given = [range.from.map(date => "--from {date}"), range.to.map(date => "--to {date}")]
+  given.filter_map(option => option).join(" ")
 }
 
 fn audit_folder(folder: cli.File, analysis: Analysis) -> Audit {
@@ -59,11 +72,17 @@ fn audit_folder(folder: cli.File, analysis: Analysis) -> Audit {
     diary: read_if_present(path_of(:diary, folder)),
   }.parse()
 
+  range = DateRange { from: analysis.from, to: analysis.to }
+  if not farm.rows.any(row => row.hours.any(hour => range.has(hour.start))) {
+    fail NoReadings { range }
+  }
+
   audit.audit(farm, Settings {
     heat_loss: analysis.heat_loss,
     min_rain_mm: analysis.min_rain,
     clean_within: analysis.clean_within,
     clean_row: analysis.clean_row,
+    range,
   })
 }
 
@@ -118,6 +137,8 @@ fn main() -> u8 {
     return match e {
       BadRecord(bad) => report(1, "{bad.source.file_name}: {bad.problem}")
       UnusableCleanRow(row) => report(2, "--clean-row: row {row.name} {row.problem.message}")
+      NoReadings(empty) =>
+        report(2, "{options_for(empty.range)}: there are no readings on those dates")
       cli.Error(error) => cli.report(error)
       io.Error(error) => report(2, "{error}")
     }

@@ -148,9 +148,10 @@ spec fn RowAudit.sets_aside(self, hand_washes: [Period]) -> Bool {
   }
 }
 
-// Just the hand washes in the range are listed, and no recovery that's first seen outside it.
+// Just the hand washes in the range are listed, and no pass or recovery from outside it.
 spec fn RowAudit.keeps_to(self, range: DateRange, hand_washes: [Period]) -> Bool {
   @hand_washes.map(wash => wash.during) == hand_washes.filter(wash => range.covers(wash.start))
+    and (every judged in @passes { range.covers(judged.pass.at) })
     and every recovery in @recoveries { range.covers(recovery.gap.during.end) }
 }
 
@@ -233,7 +234,13 @@ pub fn audit(farm: Farm, settings: Settings) -> Audit {
   }
 
   rows.sort_by(row => (-row.loss.lost_wh, row.name[..]))
-  Audit { robots: ranking.rank(rows.flat_map(row => row.passes)), rows, rain }
+  passes = rows.flat_map(row => row.passes)
+  prove every row in rows {
+    every judged in row.passes { settings.range.covers(judged.pass.at) }
+  }
+
+  prove every judged in passes { settings.range.covers(judged.pass.at) }
+  Audit { robots: ranking.rank(passes), rows, rain }
 }
 
 // A record counts if enough fell within this time of it, so a shower isn't split by the hour or at
@@ -293,14 +300,15 @@ fn audit_row(
 
   range = settings.range
   hours = row.hours.filter(hour => range.has(hour.start))
+  prove identical(hours, row.hours.filter(hour => range.covers(hour.start)))
   passes = row.passes.filter(pass => range.has(pass.at))
   washes = row.diary.hand_washes.filter(wash => range.has(wash.start))
   lost = losses.of_row(hours, tracked, settings.heat_loss)
-  RowAudit {
+  audited = RowAudit {
     name: row.name,
     performance: tracked,
     declines: tracked.sawtooth.teeth_in(range),
-    recoveries: recoveries.find(evidence).filter(recovery => range.has(recovery.gap.during.end)),
+    recoveries: recoveries.find(evidence, range),
     passes: verdicts.judge_passes(passes, evidence, settings.clean_within),
     days: lost.days,
     loss: lost.total,
@@ -309,6 +317,37 @@ fn audit_row(
     logged_storms: row.diary.storms,
     faults: row.diary.faults,
     is_in_diary: row.diary != Diary {},
+  }
+
+  prove audited.judges_by(row.passes, rain, row.diary.hand_washes, settings.clean_within, range)
+  prove audited.credits_by(row.passes, rain, row.diary.hand_washes)
+  prove audited.keeps_to(range, row.diary.hand_washes)
+  prove every judged in audited.passes {
+    if judged.gap is some(gap) and gap.is_recovery() and range.covers(gap.during.end) {
+      any recovery in audited.recoveries { recovery.gap == gap }
+    }
+  }
+
+  proof is_fair_by_evidence(audited, row, rain, settings)
+  audited
+}
+
+proof fn is_fair_by_evidence(audited: RowAudit, row: Row, rain: [Period], settings: Settings) {
+  require audited.judges_by(
+    row.passes, rain, row.diary.hand_washes, settings.clean_within, settings.range,
+  )
+  require audited.credits_by(row.passes, rain, row.diary.hand_washes)
+  require every judged in audited.passes {
+    if judged.gap is some(gap) and gap.is_recovery() and settings.range.covers(gap.during.end) {
+      any recovery in audited.recoveries { recovery.gap == gap }
+    }
+  }
+
+  claim audited.is_fair(row.passes, rain, settings.range)
+
+  prove every judged in audited.passes { row.passes.has(judged.pass) }
+  prove every judged in audited.passes {
+    if judged.gap is some(gap) { gap.passes.has(judged.pass) }
   }
 }
 

@@ -1,5 +1,6 @@
 // Credits each sudden recovery to its one cause.
 import ./gaps { Gap }
+import ./ranges { DateRange }
 
 pub type Cause = robot(Text) | rain | unknown
 
@@ -19,12 +20,16 @@ pub spec fn Cause.follows_from(self, gap: Gap) -> Bool {
   }
 }
 
-pub fn find(gaps: [Gap]) -> List<Recovery> {
-  // Each recovery is listed once, with one cause, and nothing else is listed.
-  claim result.map(recovery => recovery.gap) == gaps.filter(gap => gap.is_recovery())
+pub fn find(gaps: [Gap], range: DateRange = DateRange {}) -> List<Recovery> {
+  // Each recovery that's first seen in the range is listed once, with one cause, and nothing else
+  // is listed.
+  claim result.map(recovery => recovery.gap)
+    == gaps.filter(gap => gap.is_recovery() and range.covers(gap.during.end))
   claim every recovery in result { recovery.cause == cause_of(recovery.gap) }
 
-  gaps.filter(gap => gap.is_recovery()).map(gap => Recovery { gap, cause: cause_of(gap) })
+  gaps
+    .filter(gap => gap.is_recovery() and range.has(gap.during.end))
+    .map(gap => Recovery { gap, cause: cause_of(gap) })
 }
 
 pub fn cause_of(gap: Gap) -> Cause {

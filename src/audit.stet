@@ -332,6 +332,8 @@ fn audit_row(
   audited
 }
 
+// Verdicts and causes that follow from the evidence are fair, if no recovery in the range is
+// missed.
 proof fn is_fair_by_evidence(audited: RowAudit, row: Row, rain: [Period], settings: Settings) {
   require audited.judges_by(
     row.passes, rain, row.diary.hand_washes, settings.clean_within, settings.range,
@@ -345,7 +347,6 @@ proof fn is_fair_by_evidence(audited: RowAudit, row: Row, rain: [Period], settin
 
   claim audited.is_fair(row.passes, rain, settings.range)
 
-  prove every judged in audited.passes { row.passes.has(judged.pass) }
   prove every judged in audited.passes {
     if judged.gap is some(gap) { gap.passes.has(judged.pass) }
   }

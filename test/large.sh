@@ -36,6 +36,14 @@ test "$(cut -d, -f3 failures.csv | sort -u)" = R0
 test "$(grep -c ',2026-0[1-8]-' failures.csv)" = 0
 test "$(wc -l < failures.csv)" -gt 1000
 
+# One month's report shows that R0 worked in August, and did nothing in October.
+"$PROGRAM" list robots farm --from 2026-08-01 --to 2026-08-31 | grep -qE '^R0,[0-9.]*,310,[0-9]+,0,0,'
+"$PROGRAM" list robots farm --from 2026-10-01 --to 2026-10-31 > robots.csv
+sed -n 2p robots.csv | grep -qE '^R0,0\.[0-9]+,310,0,'
+"$PROGRAM" chart farm --from 2026-10-01 --to 2026-10-31 -o chart.svg
+python3 -c 'import xml.etree.ElementTree as tree; tree.parse("chart.svg")'
+grep -q '1 Oct 2026 to 31 Oct 2026' chart.svg
+
 # The same year with a diary. The crew washes every row monthly, until R0 stops.
 echo time,until,row,event > farm/diary.csv
 for month in 01 02 03 04 05 06 07 08; do

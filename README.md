@@ -13,6 +13,7 @@ robots, worst first. In a browser, point at a pass, a recovery or a hand wash to
     out/sawtooth chart demo -o chart.svg        # without -o, prints the SVG
     out/sawtooth chart demo --worst 3 -o chart.svg
     out/sawtooth list robots demo
+    out/sawtooth chart demo --from 2026-04-01 --to 2026-04-30 -o april.svg
 
 `list` prints the numbers behind the chart as CSV, for `robots`, `rows`, `days`, `declines`,
 `recoveries`, `passes` or `washes`. The exit code is 1 for a bad record, and 2 for a bad option or a
@@ -22,9 +23,31 @@ file that can't be read or written. A year of 1,000 rows takes about 10 seconds 
 |-|-|-|
 | `--clean-within PERCENT` | 2 | Panels that lose no more than this are clean |
 | `--clean-row NAME` | | A row that's washed every day, to compare the others with |
+| `--from DATE`, `--to DATE` | all | Report on just these dates, both included |
 | `--heat-loss PERCENT` | 0.35 | The output that the panels lose for each °C |
 | `--min-rain MM` | 1 | The least rain that can wash panels |
 | `--worst N` | all | Draw only the rows that lost the most |
+
+## One month's report
+
+Give `chart` or `list` the month's first and last dates. Either option may be left out, and either
+date may lie beyond the readings.
+
+    out/sawtooth chart demo --from 2026-04-01 --to 2026-04-30 -o april.svg
+    out/sawtooth list robots demo --from 2026-04-01 --to 2026-04-30
+
+The report then has only those dates' days, passes, hand washes and recoveries, and a decline is cut
+to its measured days among them. Every row is listed, in order of its loss on those dates. Robots are
+ranked by their passes on those dates, and one that made none isn't listed. A date that isn't real, a
+`--from` after `--to` and a range with no reading are refused with exit code 2.
+
+**Leave the other months in the files.** The whole record still gives the clean reference, the fitted
+lines and the verdicts, so a month that starts dirty shows its dust, and the months' losses add up to
+the year's. It also takes about as long, and a bad record is refused whatever its date. `clean_kw` in
+`list rows` is the same for every range.
+
+A pass belongs to the date of its own time, and a recovery to the date when it's first seen. So a pass
+on the evening of 30 April is in April's report, and its recovery is in May's.
 
 ## Your records
 
@@ -173,10 +196,10 @@ row's loss is off by up to half a day's dust, or 0.3 points at 0.6 a day.
 ## What's proved, and what's tested
 
 Proved, for calls that return, from the records as they were read to the findings:
-- **Limited hours.** An hour that's marked as limited is read as limited, and gives no sample for
-  its day's performance. A day's loss, and a row's, is the sum over its hours that weren't limited.
-  An hour with a blank number adds nothing, and nor does a day that no decline covers. The loss is
-  never negative, or more than clean panels would have made. The formula for one hour, and the
+- **Limited hours.** An hour that's marked as limited is read as limited, and gives no sample for its
+  day's performance. A day's loss, and a row's, is the sum over its hours in the range that weren't
+  limited. An hour with a blank number adds nothing, and nor does a day that no decline covers. The
+  loss is never negative, or more than clean panels would have made. The formula for one hour, and the
   fitted dust that goes into it, are only tested.
 - **Repeats.** No row has the same pass twice, and removing the repeats loses no pass. That different
   spellings of a time are read as the same time is only tested.
@@ -188,17 +211,18 @@ Proved, for calls that return, from the records as they were read to the finding
   cause. That's rain exactly when washing rain fell, and otherwise a robot exactly when it alone
   passed over that row, between measurements at most 72 hours apart, with no hand wash. None is listed
   twice, if the measured days are in order. That order, and finding the steps, are only tested.
-- **Verdicts.** Each of a row's passes gets one verdict, the only one that its evidence allows. It's
-  "unmeasured" only if it lacks a measured day on one side, or they're over 72 hours apart, and
-  "cleaned" only if a listed recovery is credited to its own robot. It's never a failure if the panels
-  measured clean before or after it, or it won back half of the dust, or rain or a storm was found
-  that night. Apart from those nights and the diary's, no change on plainly dirty panels is always
-  "no effect". "Clean" here is against the reference, which is only tested.
-- **Ranking.** Each robot that made a pass is listed once, with just its own passes from all the rows.
-  Its score is the dust that its cleaned, weak and no-effect passes removed, over the dust that they
-  met, to the nearest 0.01%, leaving out the nights when a storm was found or logged. The lowest
-  comes first, and those with no score last. Ties are only tested. Robots that shared a weak recovery
-  are each scored with all of it.
+- **Verdicts.** Each of a row's passes in the range gets one verdict, the only one that its evidence
+  allows. It's "unmeasured" only if it lacks a measured day on one side, or they're over 72 hours
+  apart, and "cleaned" only if it brought a recovery that's credited to its own robot, and listed if
+  it's first seen in the range. It's never a failure if the panels measured clean before or after it,
+  or it won back half of the dust, or rain or a storm was found that night. Apart from those nights and
+  the diary's, no change on plainly dirty panels is always "no effect". "Clean" here is against the
+  reference, which is only tested.
+- **Ranking.** Each robot that made a pass in the range is listed once, with just its own passes from
+  all the rows. Its score is the dust that its cleaned, weak and no-effect passes removed, over the
+  dust that they met, to the nearest 0.01%, leaving out the nights when a storm was found or logged.
+  The lowest comes first, and those with no score last. Ties are only tested. Robots that shared a weak
+  recovery are each scored with all of it.
 - **The diary.** Between the two measurements around a hand wash, no recovery is a robot's, and no
   pass is cleaned, weak or no effect. Where part of a logged storm falls between two measurements, no
   pass fails or counts in a score. An hour in a logged fault is read as blank, unless it was limited,
@@ -207,6 +231,11 @@ Proved, for calls that return, from the records as they were read to the finding
   diary's lines, counting a repeat once, splitting a wash's day, fitting a level to its days and the
   line between levels are only tested. So is that a wash or a storm gives no robot a recovery on
   another night. Noise can still give one, on any night.
+- **The range.** No pass outside it counts in a robot's score, and no hour outside it in the lost
+  energy. Every pass and hand wash inside it is reported, and no pass, hand wash or recovery from
+  outside. Every row is still there. Reading and refusing the options, cutting the declines, counting
+  odd days and limited hours, and the order of the rows are only tested. So is that a range changes no
+  reference or verdict.
 - **The clean row.** If any row has a rating, there are no findings unless the clean row has one too.
 
 Only tested: reading the files and giving each line to its row, measuring the days, the clean
@@ -218,5 +247,6 @@ The tests hold each row's loss, verdicts and recoveries against generated farms 
 known, with robots that work, are worn or are dead, and that pass by night or by day. They also try
 the sample with up to 1% of noise, generated rows whose passes or rain do nothing, storms with
 holes in the records, seasons that a clean row cancels, limits on rows that do worse at some hours,
-and years with a seasonal dip and a diary of washes, a storm and a fault. No real farm's records have
-been tried. The ranges of the numbers are checked as they're read.
+years with a seasonal dip and a diary of washes, a storm and a fault, and that two ranges which meet
+share out the whole record's findings. No real farm's records have been tried. The ranges of the
+numbers are checked as they're read.

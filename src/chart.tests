@@ -97,6 +97,11 @@ test "any range with a reading can be drawn within its axis, and listed" (
 ) {
   built = farm_after(events)
   hours = built.rows[0].hours
+
+  // Enough long waits run past the year 9999, and a reading from then is refused.
+  end_of_dates = time.Date { year: 9999, month: 12, day: 31 }.start_of_day() + 24h
+  if hours.any(hour => hour.start >= end_of_dates) { return }
+
   (a, b) = (hours[picks.0 % hours.size].start, hours[picks.1 % hours.size].start)
   range = DateRange { from: time.date(min(a, b)), to: time.date(max(a, b)) }
   found = audit.audit(built, Settings { ..helpers.defaults, range })

@@ -956,3 +956,11 @@ test "the chart covers the range's dates that have readings" with scenarios {
     expect run_command("chart farm{range}").stdout.contains(">by a hand wash<")
   })
 }
+
+test "a reading or a range after the year 9999 is refused" with scenarios {
+  with_farm(() => {
+    expect run_command("chart farm --to 10000-01-01").exit_code == 2
+    write_file("farm/readings.csv", readings() + "10000-01-01 11:00,A,100,1000,25,no\n")
+    expect run_command("chart farm --to 2026-03-05").exit_code == 1
+  })
+}

@@ -195,53 +195,62 @@ row's loss is off by up to half a day's dust, or 0.3 points at 0.6 a day.
 
 ## What's proved, and what's tested
 
-Proved, for calls that return, from the records as they were read to the findings:
-- **Limited hours.** An hour that's marked as limited is read as limited, and gives no sample for its
-  day's performance. A day's loss, and a row's, is the sum over its hours in the range that weren't
-  limited. An hour with a blank number adds nothing, and nor does a day that no decline covers. The
-  loss is never negative, or more than clean panels would have made. The formula for one hour, and the
-  fitted dust that goes into it, are only tested.
-- **Repeats.** No row has the same pass twice, and removing the repeats loses no pass. That different
-  spellings of a time are read as the same time is only tested.
-- **Evidence.** Every verdict and recovery rests on two neighboring measured days of its own row, on
-  exactly the passes logged for that row between them, and on whether washing rain or a hand wash came
-  then. Washing rain is exactly the logged rain whose shower was big enough. Adding up its millimeters
-  is only tested.
-- **Recoveries.** Each one that's listed is a step up of at least a point and its margin, and has one
-  cause. That's rain exactly when washing rain fell, and otherwise a robot exactly when it alone
-  passed over that row, between measurements at most 72 hours apart, with no hand wash. None is listed
-  twice, if the measured days are in order. That order, and finding the steps, are only tested.
-- **Verdicts.** Each of a row's passes in the range gets one verdict, the only one that its evidence
-  allows. It's "unmeasured" only if it lacks a measured day on one side, or they're over 72 hours
-  apart, and "cleaned" only if it brought a recovery that's credited to its own robot, and listed if
-  it's first seen in the range. It's never a failure if the panels measured clean before or after it,
-  or it won back half of the dust, or rain or a storm was found that night. Apart from those nights and
-  the diary's, no change on plainly dirty panels is always "no effect". "Clean" here is against the
-  reference, which is only tested.
-- **Ranking.** Each robot that made a pass in the range is listed once, with just its own passes from
-  all the rows. Its score is the dust that its cleaned, weak and no-effect passes removed, over the
-  dust that they met, to the nearest 0.01%, leaving out the nights when a storm was found or logged.
-  The lowest comes first, and those with no score last. Ties are only tested. Robots that shared a weak
-  recovery are each scored with all of it.
-- **The diary.** Between the two measurements around a hand wash, no recovery is a robot's, and no
-  pass is cleaned, weak or no effect. Where part of a logged storm falls between two measurements, no
-  pass fails or counts in a score. An hour in a logged fault is read as blank, unless it was limited,
-  so it adds nothing to the loss. The days that are chosen for a level are just those in its week
-  and before any logged storm, and only if there are three, the first within 72 hours. Reading the
-  diary's lines, counting a repeat once, splitting a wash's day, fitting a level to its days and the
-  line between levels are only tested. So is that a wash or a storm gives no robot a recovery on
-  another night. Noise can still give one, on any night.
-- **The range.** No pass outside it counts in a robot's score, and no hour outside it in the lost
-  energy. Every pass and hand wash inside it is reported, and no pass, hand wash or recovery from
-  outside. Every row is still there. Reading and refusing the options, cutting the declines, counting
-  odd days and limited hours, and the order of the rows are only tested. So is that a range changes no
-  reference or verdict.
-- **The clean row.** If any row has a rating, there are no findings unless the clean row has one too.
+The proofs show that the findings follow from the program's measurements, whenever it gives an answer.
+**They don't show that the measurements are right.** So "clean", "dust" and "recovery" below mean as
+measured. Clean panels can measure as dirty when a day's sunniest hours are missing, and then a good
+pass can fail. Noise can look like a recovery, and one of those can give a dead robot a score near
+100%. REVIEWS.md shows both.
 
-Only tested: reading the files and giving each line to its row, measuring the days, the clean
-reference, the fitted lines and their margins, finding storms, what `--clean-row` cancels, and the
-tables and the picture. So it's only tested that a limit doesn't move a day's performance, that
-passes which do nothing hide no dust, and that a single high day never sets the reference.
+Proved:
+- **Limited hours.** An hour that's marked as limited never counts as loss, and its numbers aren't used
+  to measure its day.
+- **Lost energy.** A day's loss, and a row's, is the sum over its producing hours that weren't limited.
+  A day that no decline covers adds nothing. The loss is never negative, or more than clean panels
+  would have made.
+- **Repeats.** No row has the same pass twice, and removing the repeats loses no pass.
+- **Evidence.** A recovery, or a verdict other than "unmeasured", rests on two neighboring measured
+  days of its own row, and on just the passes, washing rain and hand washes logged between them.
+  Washing rain is the logged rain whose shower was big enough.
+- **Recoveries.** Each one that's listed is a step up of at least a point, and at least its margin, and
+  has one cause. That's rain if washing rain fell. Otherwise it's a robot if that robot alone passed,
+  with no hand wash, between measurements at most 72 hours apart. Any other is unknown. None is listed
+  twice, if the measured days are in order.
+- **Verdicts.** Each pass in the range gets one verdict, the only one that its evidence allows.
+  - It's "unmeasured" only if it lacks a measured day on one side, or those are over 72 hours apart.
+  - It's "cleaned" only if it brought a recovery that's credited to its own robot. That recovery is
+    listed, if it's first seen in the range.
+  - It never fails if the panels measured clean before or after it, if it won back half of the dust,
+    or if there was washing rain, a hand wash or a known storm between its measurements.
+  - Otherwise, a measured pass that changes nothing on plainly dirty panels is always "no effect".
+- **Ranking.** Each robot that made a pass in the range is listed once, with just its own passes. Its
+  score is the dust that its cleaned, weak and no-effect passes removed, over the dust that they met,
+  leaving out known storms' nights. One such pass is enough for a score. The lowest score comes first,
+  and robots with none come last.
+- **Hand washes.** Between the two measurements around one, no recovery is a robot's, and no pass is
+  cleaned, weak or no effect. The days that are chosen for its level are just those in the next week
+  and before any logged storm. There have to be three, the first within 72 hours.
+- **Logged storms.** If part of one falls between two measurements, no pass between them fails or counts
+  in a score. A robot can still be credited with a recovery there.
+- **Logged faults.** No hour in one counts as loss.
+- **The range.** No pass outside it counts in a score, and no hour outside it in the lost energy. Every
+  pass and hand wash inside it is reported, and no pass, hand wash or recovery from outside. Every row
+  is still there.
+- **The clean row.** With `--clean-row`, if any row has a rating, there are no findings unless the
+  clean row has one too.
+
+Only tested:
+- **Reading** the options and the files. That includes giving each line to its row, reading a blank
+  number as no output, reading two spellings of a time alike, and counting a repeat in the diary once.
+- **Measuring** the days, and keeping them in order. That includes splitting a day at a pass or a wash,
+  what `--clean-row` cancels, and that a limit doesn't move a day's performance.
+- **The clean reference,** with the levels and the line between them. That includes that passes which
+  do nothing hide no dust, and that a single high day never sets it.
+- **Fitting** the declines, their steps and their margins. That includes that a wash or a storm gives
+  no robot a recovery on another night.
+- **Finding** unlogged storms, adding up a shower's millimeters, and the formula for one hour's loss.
+- **The range's other effects:** cutting the declines, counting odd days and limited hours, and that it
+  changes no reference or verdict.
+- **The tables and the picture,** the order of the rows, and ties between robots.
 
 The tests hold each row's loss, verdicts and recoveries against generated farms whose real dust is
 known, with robots that work, are worn or are dead, and that pass by night or by day. They also try

@@ -964,3 +964,55 @@ test "a reading or a range after the year 9999 is refused" with scenarios {
     expect run_command("chart farm --to 2026-03-05").exit_code == 1
   })
 }
+
+// Returns a row that makes these kW from 10:00 to 15:00, and 92% of that in the low sun at 08:00,
+// 09:00 and 15:00. On the `holed` days, `hole` stands for each midday hour's numbers, or if it's
+// none, those hours have no line.
+fn low_sun_lines(name: Str, capacities: [F64], holed: [Int] = [], hole: Str? = none) -> Text {
+  var text = ""
+  for day, kw in capacities {
+    for hour in 8..16 {
+      var cells = "{(0.46 * kw).to_fixed(3)},500,25"
+      if 10 <= hour < 15 {
+        cells = "{kw},1000,25"
+        if holed.has(day) { cells = hole else continue }
+      }
+
+      text.add("{time_on(day, hour)},{name},{cells},false\n")
+    }
+  }
+
+  text
+}
+
+test "missing middays aren't dust, whether they're blank, read 0 or have no line" with scenarios {
+  with_farm(() => {
+    hole: Str? = each(",1000,25", "100,,25", "100,1000,", "0,1000,25", "0,0,0", none)
+    lines = low_sun_lines("A1", [100.0; 14], holed: [5, 6, 7, 8], hole)
+    write_file("farm/readings.csv", header + lines)
+    write_file("farm/robots.csv", log_of("Falcon", passes: 13))
+    expect listed("rows farm") == ["A1,100.00,0.0,0.00,0,0,0"]
+    expect listed("days farm").size == 14 and listed("recoveries farm").is_empty()
+  })
+}
+
+test "an export that stops in the morning doesn't fail last night's pass" with scenarios {
+  with_farm(() => {
+    tooth = falling(100.0, 1.0, days: 10)
+    (lines, _) = low_sun_lines("A1", tooth + tooth + [100.0]).cut_text(time_on(20, 10))
+    write_file("farm/readings.csv", header + lines)
+    write_file("farm/robots.csv", log_of("Falcon", passes: 2, every_nights: 10))
+    write_file("farm/ratings.csv", "row,clean_kw\nA1,100\n")
+    expect listed("robots farm") == ["Falcon,100.00,2,2,0,0,0"]
+  })
+}
+
+test "missing hours on the clean row don't excuse a dead robot on another" with scenarios {
+  with_farm(() => {
+    washed = low_sun_lines("REF", [100.0; 14], holed: [5, 6, 7, 8], hole: ",1000,25")
+    write_file("farm/readings.csv", header + low_sun_lines("A1", [90.0; 14]) + washed)
+    write_file("farm/robots.csv", log_of("Oryx", passes: 13))
+    write_file("farm/ratings.csv", "row,clean_kw\nA1,100\nREF,100\n")
+    expect listed("robots farm --clean-row REF") == ["Oryx,0.00,13,0,0,13,0"]
+  })
+}

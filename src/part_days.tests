@@ -1,5 +1,5 @@
-// Draws rows that do better at some hours than at others, and holds the findings with the grid's
-// limits against those with none.
+// Draws rows that do better at some hours than at others, and holds the findings from part days
+// against those from whole ones.
 import time
 import ./audit { RowAudit, Settings }
 import ./farm { Farm, Hour, Output, Pass, Reading, Row }
@@ -13,15 +13,18 @@ type DayNumber = Int where 0 <= it < day_count
 type BrightHour = Int where first_hour <= it < first_hour + hour_count
 type HourPercent = Int where 70 <= it <= 100
 
-// It covers the hours between its two, on the days between its two.
-data Limit { days: (DayNumber, DayNumber), hours: (BrightHour, BrightHour) }
-type Limits = List<Limit> where it.size <= 4
+// Each way that an hour can have no output to measure.
+type Absence = limited | blank | zero | no_line
 
-// `shape` is what each bright hour makes of its sunlight. No limit applies on `free_day`. A robot
+// It covers the hours between its two, on the days between its two.
+data Hole { days: (DayNumber, DayNumber), hours: (BrightHour, BrightHour), absence: Absence }
+type Holes = List<Hole> where it.size <= 4
+
+// `shape` is what each bright hour makes of its sunlight. No hole applies on `free_day`. A robot
 // passes every day, at `pass_hour` or else by night.
 data Plan {
   shape: [HourPercent; hour_count],
-  limits: Limits,
+  holes: Holes,
   free_day: DayNumber,
   pass_hour: BrightHour?,
 }
@@ -30,13 +33,13 @@ fn is_between(value: Int, ends: (Int, Int)) -> Bool {
   min(ends.0, ends.1) <= value <= max(ends.0, ends.1)
 }
 
-fn Plan.is_limited(self, day: Int, hour: Int) -> Bool {
-  day != @free_day
-    and @limits.any(limit => is_between(day, limit.days) and is_between(hour, limit.hours))
+fn Plan.absence(self, day: Int, hour: Int) -> Absence? {
+  if day == @free_day { return none }
+  @holes.first_where(hole => is_between(day, hole.days) and is_between(hour, hole.hours))?.absence
 }
 
 fn Plan.has_two_hours(self, day: Int) -> Bool {
-  left = List.filled_by(hour_count, i => first_hour + i).filter(hour => not @is_limited(day, hour))
+  left = List.filled_by(hour_count, i => first_hour + i).filter(hour => @absence(day, hour) is none)
   before_pass = left.count(hour => hour < (@pass_hour else 0))
   max(before_pass, left.size - before_pass) >= 2
 }
@@ -55,7 +58,14 @@ fn Plan.row(self, name: Str, daily_dust: F64, clean_kw: F64? = none) -> Row {
       // The tenth keeps an hour from being exactly 5% from the day's median. Rounding would then
       // leave it out on some days, and there would be no steady days to compare with.
       kw = (100.0 - daily_dust * F64(day)) * (F64(percent) - 0.1) / 100.0
-      reading: Reading = if @is_limited(day, hour) { :limited } else { made(kw) }
+      reading: Reading = match @absence(day, hour) {
+        none => made(kw)
+        some(:limited) => :limited
+        some(:blank) => :missing
+        some(:zero) => :idle
+        some(:no_line) => continue
+      }
+
       row.hours.push(Hour { start: at(day, hour), reading })
     }
   }
@@ -76,21 +86,21 @@ fn percent_on(day: Int, row: RowAudit) -> F64? {
   )?.percent
 }
 
-test "no limit moves a day's performance, whether it's on the row or on the clean row" (
+test "no limit or missing hour moves a day's performance, on the row or on the clean row" (
   plan: Plan,
   is_on_clean_row: Bool,
 ) {
-  unlimited = Plan { ..plan, limits: [] }
+  whole = Plan { ..plan, holes: [] }
   (found, expected) = if is_on_clean_row {
-    dusty = unlimited.row("A1", 0.5, clean_kw: 100.0)
+    dusty = whole.row("A1", 0.5, clean_kw: 100.0)
     (
       audit_first([dusty, plan.row("REF", 0.0, clean_kw: 100.0)]),
-      audit_first([dusty, unlimited.row("REF", 0.0, clean_kw: 100.0)]),
+      audit_first([dusty, whole.row("REF", 0.0, clean_kw: 100.0)]),
     )
   } else {
     (
       audit_first([plan.row("A1", 0.5, clean_kw: 100.0)]),
-      audit_first([unlimited.row("A1", 0.5, clean_kw: 100.0)]),
+      audit_first([whole.row("A1", 0.5, clean_kw: 100.0)]),
     )
   }
 
@@ -102,7 +112,7 @@ test "no limit moves a day's performance, whether it's on the row or on the clea
   }
 }
 
-test "no limit costs a clean row energy, fails its passes, or credits a dead robot" (plan: Plan) {
+test "no hole costs a clean row energy, fails its passes, or credits a dead robot" (plan: Plan) {
   clean = audit_first([plan.row("A1", 0.0)])
   expect clean.loss.lost_wh == 0 and clean.failures() == 0
   expect audit_first([plan.row("A1", 0.5)]).recoveries.is_empty()
@@ -111,15 +121,17 @@ test "no limit costs a clean row energy, fails its passes, or credits a dead rob
 type LowSunPercent = Int where 85 <= it <= 94
 type SeasonDay = Int where 5 <= it < 115
 
-test "a limit can last while the season changes what low sun makes" (
+test "a limit or an outage can last while the season changes what low sun makes" (
   low_sun: (LowSunPercent, LowSunPercent),
-  limited_days: (SeasonDay, SeasonDay),
+  holed_days: (SeasonDay, SeasonDay),
+  is_limit: Bool,
 ) {
+  hole: Reading = if is_limit { :limited } else { :missing }
   var row = Row { name: "A1", clean_kw: 100.0 }
   for day in 0..120 {
     row.passes.push(Pass { at: at(day, 22), robot: "Falcon" })
     low_kw = F64(low_sun.0) + F64((low_sun.1 - low_sun.0) * day) / 120.0
-    midday: Reading = if is_between(day, limited_days) { :limited } else { made(100.0) }
+    midday = if is_between(day, holed_days) { hole } else { made(100.0) }
     for (hour, reading) in [(9, made(low_kw)), (11, midday), (12, midday), (14, made(low_kw))] {
       row.hours.push(Hour { start: at(day, hour), reading })
     }

@@ -1,5 +1,6 @@
 // Turns a row's hours into one measurement for each day.
 import time
+import ./daylight { hour_of_day }
 import ./farm { Hour, Output, Period }
 import ./profile { Profile }
 
@@ -7,8 +8,6 @@ import ./profile { Profile }
 const standard_sunlight = 1000.0
 const standard_celsius = 25.0
 
-// In dimmer light, shade and the sun's angle matter more than dust.
-const least_sunlight = 200.0
 const least_hours = 2
 
 // The percentage of output that's lost for each °C.
@@ -20,8 +19,15 @@ pub data Day { measured: Period, capacity_kw: F64 }
 // `share` is how much of its day's capacity this hour is expected to show.
 data Sample { start: Moment, output: Output, share: F64 = 1.0 }
 
-// A day's bright hours. It's measured on those in `stretch`.
-data SampledDay { samples: [Sample], stretch: List<Sample>, is_limited: Bool }
+// `samples` are a day's bright hours, and it's measured on those in `stretch`. `missing` are the
+// hours of the clock that should have been bright too.
+data SampledDay {
+  hours: [Hour],
+  samples: List<Sample>,
+  stretch: List<Sample>,
+  is_limited: Bool = false,
+  missing: List<Int> = [],
+}
 
 // Returns the kWh that each kW of capacity makes in this hour's sunlight and heat.
 pub fn yield_per_kw(output: Output, heat_loss: HeatLoss) -> F64 {
@@ -29,58 +35,82 @@ pub fn yield_per_kw(output: Output, heat_loss: HeatLoss) -> F64 {
   output.sunlight / standard_sunlight * heat_factor
 }
 
-// `washes` are the passes and the rain. Leaves out a day with too few bright hours. On a day with a
-// limit, the hours that are left are compared with the same hours of the days with none.
+// `washes` are the passes and the rain. Leaves out a day with too few bright hours. Some hours do
+// better than others, so the fullest days are measured first, and the hours that a part day has are
+// compared with the same hours of the days that are fuller.
 pub fn measure(hours: [Hour], washes: [Period], heat_loss: HeatLoss) -> List<Day> {
-  limited_dates =
-    Set.of(hours.filter(hour => hour.reading is :limited).map(hour => time.date(hour.start)))
-  samples = bright_samples(hours)
-  var days = List<SampledDay>()
-  for same_day in samples.chunks_by(sample => time.date(sample.start)) {
-    whole_day = period_of(same_day)
-    stretch = sunniest_stretch(same_day, washes.filter(wash => wash.interrupts(whole_day)))
-    if stretch.size >= least_hours {
-      is_limited = limited_dates.has(time.date(whole_day.start))
-      days.push(SampledDay { samples: same_day, stretch, is_limited })
-    }
-  }
-
-  profiles = if limited_dates.is_empty() { [] } else { profiles_of(days, heat_loss) }
-  days.map(day => {
-    compared = if day.is_limited { with_shares(day.stretch, profiles) } else { day.stretch }
-    Day { measured: period_of(day.stretch), capacity_kw: capacity(compared, heat_loss) }
-  })
-}
-
-// Returns what the hours make on the days with no limit, with the better guide first. An hour on
-// the far side of a wash also differs from its day by the dust that was removed, but it may be all
-// that there is, if a robot passes every noon.
-fn profiles_of(days: [SampledDay], heat_loss: HeatLoss) -> List<Profile> {
-  var measured = Profile(), far_side = Profile()
-  for day in days {
-    if day.is_limited { continue }
-    day_kw = capacity(day.stretch, heat_loss)
-    during = period_of(day.stretch)
-    for sample in day.samples {
-      edit chosen = if during.start <= sample.start < during.end { measured } else { far_side }
-      chosen.add(sample.start, sample.capacity_kw(heat_loss) / day_kw)
-    }
-  }
-
-  [measured, far_side]
-}
-
-// Returns the samples that the first helpful profile has a share for, or else all as they are.
-fn with_shares(samples: [Sample], profiles: [Profile]) -> List<Sample> {
-  for usual in profiles {
-    known = samples.filter_map(sample => {
-      some(Sample { ..sample, share: try usual.share_at(sample.start) })
+  days = sampled_days(hours, washes).sorted_by(day => day.shortfall())
+  var measured = List<Day>(), fuller = Profile(), far_side = Profile()
+  for alike in days.chunks_by(day => day.shortfall()) {
+    capacities = alike.map(day => {
+      compared = with_shares(day.stretch, fuller) else with_shares(day.stretch, far_side)
+      capacity(compared else day.stretch, heat_loss)
     })
 
-    if not known.is_empty() { return known }
+    for i, day in alike {
+      measured.push(Day { measured: period_of(day.stretch), capacity_kw: capacities[i] })
+    }
+
+    if measured.size == days.size { break }  // No day is left to compare with these.
+
+    // An hour on the far side of a wash also differs from its day by the dust that was removed, but
+    // it may be all that there is, if a robot passes every noon.
+    for i, day in alike {
+      during = period_of(day.stretch)
+      for sample in day.samples {
+        edit chosen = if during.start <= sample.start < during.end { fuller } else { far_side }
+        chosen.add(sample.start, sample.capacity_kw(heat_loss) / capacities[i])
+      }
+    }
   }
 
-  copy samples
+  measured.sorted_by(day => day.measured.start)
+}
+
+fn sampled_days(hours: [Hour], washes: [Period]) -> List<SampledDay> {
+  var days = List<SampledDay>()
+  for same_day in hours.chunks_by(hour => time.date(hour.start)) {
+    samples = bright_samples(same_day)
+    if samples.is_empty() { continue }
+    whole_day = period_of(samples)
+    stretch = sunniest_stretch(samples, washes.filter(wash => wash.interrupts(whole_day)))
+    if stretch.size >= least_hours { days.push(SampledDay { hours: same_day, samples, stretch }) }
+  }
+
+  missing = daylight.missing_hours(days.map(day => day.hours))
+  free_hours = hours_with_no_limit(days)
+  for i, edit day in days {
+    day.missing = missing[i]
+    day.is_limited = day.hours.any(hour => {
+      hour.reading is :limited and free_hours.has(hour_of_day(hour.start))
+    })
+  }
+
+  days
+}
+
+// Returns the hours of the clock that are bright on some day with no limit. A limit on any other
+// takes nothing that such a day could show.
+fn hours_with_no_limit(days: [SampledDay]) -> Set<Int> {
+  var found = Set<Int>()
+  for day in days {
+    if day.hours.any(hour => hour.reading is :limited) { continue }
+    for sample in day.samples { found.add(hour_of_day(sample.start)) }
+  }
+
+  found
+}
+
+// A day with no limit is fuller than any that has one, and otherwise it goes by the missing hours.
+fn SampledDay.shortfall(self) -> (Bool, Int) { (@is_limited, @missing.size) }
+
+// Returns the samples that the profile has a share for, or none if there are none.
+fn with_shares(samples: [Sample], usual: Profile) -> List<Sample>? {
+  known = samples.filter_map(sample => {
+    some(Sample { ..sample, share: try usual.share_at(sample.start) })
+  })
+
+  if known.is_empty() { none } else { known }
 }
 
 fn bright_samples(hours: [Hour]) -> List<Sample> {
@@ -91,7 +121,7 @@ fn bright_samples(hours: [Hour]) -> List<Sample> {
 
   hours.filter_map(hour => {
     :producing(output) = hour.reading else return none
-    if output.sunlight < least_sunlight { return none }
+    if not daylight.is_bright(output) { return none }
     some(Sample { start: hour.start, output })
   })
 }

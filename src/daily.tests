@@ -101,3 +101,23 @@ test "the dust that a pass by day removed isn't taken for low sun" {
   pass = Period { start: at(0, 9), end: at(0, 9) }
   expect is_near(capacities([washed, limited_day()], [pass])[1], 100.0)
 }
+
+test "a day with missing hours is measured as it is, if no other day has them" {
+  holed: List<Reading> = [made(97.0), :missing, made(100.0), :idle]
+  expect capacities(List.filled(each(1, 3), holed)).all(kw => is_near(kw, 98.5))
+}
+
+test "missing hours don't move a day of a row that's always limited" {
+  full: List<Reading> = [made(96.0), made(100.0), :limited, made(100.0), made(96.0)]
+  holed: List<Reading> = [made(96.0), :missing, each(:limited, :missing), :missing, made(96.0)]
+  expect capacities([full, holed, full]).all(kw => is_near(kw, 98.0))
+}
+
+test "an hour that's missing for a long time doesn't spoil those days for comparing with" {
+  early: List<Reading> = [made(100.0), made(100.0), made(100.0), made(100.0), made(100.0)]
+  late: List<Reading> = [:missing, made(90.0), made(100.0), made(100.0), made(90.0)]
+  hole: Reading = each(:limited, :missing)
+  holed: List<Reading> = [:missing, made(90.0), hole, hole, made(90.0)]
+  days = [early] + List.filled(5, late) + [holed] + List.filled(5, late)
+  expect capacities(days).all(kw => is_near(kw, 100.0))
+}

@@ -1,6 +1,6 @@
 // What a row makes at each hour of the day, as a share of that day's capacity. Real panels do worse
 // in low sun. Dust takes as much from the day as from the hour, so it doesn't change a share.
-import time
+import ./daylight { hour_of_day }
 
 // For each hour of the clock, the shares that were seen, in order of time.
 pub type Profile { by_hour: Map<Int, List<Seen>> = Map() }
@@ -15,18 +15,17 @@ const compared_days = 5
 
 pub fn Profile.new() -> Profile { Profile {} }
 
-// Hours have to be added in order of time.
 pub fn Profile.add(edit self, start: Moment, share: F64) {
-  if share >= least_share {
-    @by_hour.get_or_insert(time.time_of_day(start).hour, []).push(Seen { start, share })
-  }
+  if share < least_share { return }
+  edit seen = @by_hour.get_or_insert(hour_of_day(start), [])
+  seen.insert(seen.partition_point(other => other.start < start), Seen { start, share })
 }
 
 // Returns none if this hour of the clock was never seen. The seasons change a share slowly, so it
 // follows a straight line from when it was last seen to when it's next seen. A step in between
 // would look like a storm or a recovery.
 pub fn Profile.share_at(self, start: Moment) -> F64? {
-  seen = try @by_hour.get(time.time_of_day(start).hour)
+  seen = try @by_hour.get(hour_of_day(start))
   next = seen.partition_point(other => other.start < start)
   if next == 0 { return usual_share(seen, next) }
   before = usual_share(seen, next - 1)

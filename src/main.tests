@@ -1016,3 +1016,49 @@ test "missing hours on the clean row don't excuse a dead robot on another" with 
     expect listed("robots farm --clean-row REF") == ["Oryx,0.00,13,0,0,13,0"]
   })
 }
+
+// Returns a row that makes these kW from 09:00 to 15:00. It reads `slant` percent high from noon,
+// and that much low before.
+fn slanted_lines(name: Str, capacities: [F64], slant: F64) -> Text {
+  var text = ""
+  for day, kw in capacities {
+    for hour in 9..15 {
+      sunlight = if hour is 9 | 14 { 900.0 } else { 1000.0 }
+      kwh = kw * sunlight / 1000.0 * (1.0 + (if hour < 12 { -slant } else { slant }) / 100.0)
+      text.add("{time_on(day, hour)},{name},{kwh.to_fixed(4)},{sunlight},25,false\n")
+    }
+  }
+
+  text
+}
+
+// Over 27 days, robots Kite and Oryx pass at noon each week, on rows that slant opposite ways.
+fn write_slanted_farm(first_kw: F64, daily_kw: F64) {
+  capacities = falling(first_kw, daily_kw, days: 27)
+  lines = slanted_lines("A1", capacities, 1.5) + slanted_lines("B1", capacities, -1.5)
+  write_file("farm/readings.csv", header + lines)
+  passes = [6, 13, 20].map(day => "{time_on(day, 12)},Kite,A1\n{time_on(day, 12)},Oryx,B1\n")
+  write_file("farm/robots.csv", "time,robot,row\n{passes.join("")}")
+}
+
+test "a dead robot's noon passes fail, and bring no recovery, whichever way a row slants"
+    with scenarios {
+  with_farm(() => {
+    write_slanted_farm(100.0, daily_kw: 0.25)
+    expect listed("recoveries farm").is_empty()
+
+    write_slanted_farm(90.0, daily_kw: 0.0)
+    write_file("farm/ratings.csv", "row,clean_kw\nA1,100\nB1,100\n")
+    expect listed("robots farm") == ["Kite,0.00,3,0,0,3,0", "Oryx,0.00,3,0,0,3,0"]
+  })
+}
+
+test "a pass every noon fails over dusty panels, and not over clean ones" with scenarios {
+  with_farm(() => {
+    (kw, robot) = each((100.0, "Kite,,12,0,0,0,11"), (96.0, "Kite,0.00,12,0,0,11,0"))
+    write_file("farm/readings.csv", header + slanted_lines("A1", [kw; 12], each(2.4, -2.4)))
+    write_file("farm/robots.csv", log_of("Kite", passes: 12).replace("22:00", "12:00"))
+    write_file("farm/ratings.csv", "row,clean_kw\nA1,100\n")
+    expect listed("robots farm") == [robot]
+  })
+}

@@ -2,7 +2,8 @@
 // against those from whole ones.
 import time
 import ./audit { RowAudit, Settings }
-import ./farm { Farm, Hour, Output, Pass, Reading, Row }
+import ./daily
+import ./farm { Farm, Hour, Output, Pass, Period, Reading, Row }
 import ./helpers { at, defaults, is_near }
 
 const day_count = 20
@@ -86,11 +87,11 @@ fn percent_on(day: Int, row: RowAudit) -> F64? {
   )?.percent
 }
 
-test "no limit or missing hour moves a day's performance, on the row or on the clean row" (
+test "no hole or pass by day moves a day's performance, on the row or on the clean row" (
   plan: Plan,
   is_on_clean_row: Bool,
 ) {
-  whole = Plan { ..plan, holes: [] }
+  whole = Plan { ..plan, holes: [], pass_hour: none }
   (found, expected) = if is_on_clean_row {
     dusty = whole.row("A1", 0.5, clean_kw: 100.0)
     (
@@ -116,6 +117,50 @@ test "no hole costs a clean row energy, fails its passes, or credits a dead robo
   clean = audit_first([plan.row("A1", 0.0)])
   expect clean.loss.lost_wh == 0 and clean.failures() == 0
   expect audit_first([plan.row("A1", 0.5)]).recoveries.is_empty()
+}
+
+// A pass or a hand wash is a moment, on the hour or at half past, and rain lasts for an hour.
+data Wash { day: DayNumber, hour: BrightHour, is_half_past: Bool, is_rain: Bool, works: Bool }
+
+fn Wash.during(self) -> Period {
+  start = at(@day, @hour) + if @is_half_past { 30m } else { 0s }
+  Period { start, end: if @is_rain { start + 1h } else { start } }
+}
+
+// Each night brings a point of dust, and a wash that works removes it all.
+fn clean_share_at(moment: Moment, washes: [Wash]) -> F64 {
+  last = washes.filter(wash => wash.works and wash.during().end <= moment).max_by(wash => wash.day)
+  1.0 - 0.01 * F64(time.days_between(time.date(at(last?.day else 0, 0)), time.date(moment)))
+}
+
+// Each measured day has to show the dust on its measured side, and nothing else.
+fn Plan.check_sides(self, washes: [Wash]) {
+  whole = Plan { ..self, holes: [] }.row("A1", 0.0)
+  clean_kw = daily.measure(whole.hours, [], 0.35)[0].capacity_kw
+  hours = @row("A1", 0.0).hours.map(hour => {
+    :producing(output) = hour.reading else return hour
+    Hour { ..hour, reading: made(2.0 * output.energy_kwh * clean_share_at(hour.start, washes)) }
+  })
+
+  for day in daily.measure(hours, washes.map(wash => wash.during()), 0.35) {
+    expect is_near(day.capacity_kw, clean_kw * clean_share_at(day.measured.start, washes))
+  }
+}
+
+test "a day that's measured on one side of a wash shows just that side's dust" (
+  plan: Plan,
+  washes: List<Wash>,
+) {
+  plan.check_sides(washes.filter(wash => wash.day != plan.free_day))
+}
+
+test "washes that do nothing move no day's performance, even if no day is whole" (
+  plan: Plan,
+  pass_hours: [BrightHour; day_count],
+) {
+  Plan { ..plan, holes: [] }.check_sides(List.filled_by(day_count, day => {
+    Wash { day, hour: pass_hours[day], is_half_past: true, is_rain: false, works: false }
+  }))
 }
 
 type LowSunPercent = Int where 85 <= it <= 94

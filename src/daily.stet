@@ -16,8 +16,8 @@ pub type HeatLoss = F64 where 0.0 <= it <= 1.0, "must be from 0 to 1"
 // `capacity_kw` is what the row would have made in standard conditions, with that day's dust on it.
 pub data Day { measured: Period, capacity_kw: F64 }
 
-// `share` is how much of its day's capacity this hour is expected to show.
-data Sample { start: Moment, output: Output, share: F64 = 1.0 }
+// A bright hour. `kwh_per_kw` is what each kW of its day's capacity is expected to make in it.
+data Sample { start: Moment, sunlight: F64, energy_kwh: F64, kwh_per_kw: F64 }
 
 // `samples` are a day's bright hours, and it's measured on those in `stretch`. `missing` are the
 // hours of the clock that should have been bright too.
@@ -39,12 +39,15 @@ pub fn yield_per_kw(output: Output, heat_loss: HeatLoss) -> F64 {
 // better than others, so the fullest days are measured first, and the hours that a part day has are
 // compared with the same hours of the days that are fuller.
 pub fn measure(hours: [Hour], washes: [Period], heat_loss: HeatLoss) -> List<Day> {
-  days = sampled_days(hours, washes).sorted_by(day => day.shortfall())
-  var measured = List<Day>(), fuller = Profile(), far_side = Profile()
-  for alike in days.chunks_by(day => day.shortfall()) {
+  days = sampled_days(hours, washes, heat_loss)
+  var measured = List<Day>(), fuller = Profile(), guessed: Profile? = none
+  for alike in days.sorted_by(day => day.shortfall()).chunks_by(day => day.shortfall()) {
     capacities = alike.map(day => {
-      compared = with_shares(day.stretch, fuller) else with_shares(day.stretch, far_side)
-      capacity(compared else day.stretch, heat_loss)
+      if day.is_whole() { return capacity(day.stretch) }
+      if with_shares(day.stretch, fuller) is some(compared) { return capacity(compared) }
+      if guessed is none { guessed = guess_profile(days) }
+      usual = guessed else panic("it was just guessed")
+      capacity(with_shares(day.stretch, usual) else day.stretch)
     })
 
     for i, day in alike {
@@ -53,24 +56,58 @@ pub fn measure(hours: [Hour], washes: [Period], heat_loss: HeatLoss) -> List<Day
 
     if measured.size == days.size { break }  // No day is left to compare with these.
 
-    // An hour on the far side of a wash also differs from its day by the dust that was removed, but
-    // it may be all that there is, if a robot passes every noon.
-    for i, day in alike {
-      during = period_of(day.stretch)
-      for sample in day.samples {
-        edit chosen = if during.start <= sample.start < during.end { fuller } else { far_side }
-        chosen.add(sample.start, sample.capacity_kw(heat_loss) / capacities[i])
-      }
-    }
+    // An hour on the far side of a wash is no guide, since it had other dust.
+    for i, day in alike { add_shares(edit fuller, day.stretch, capacities[i]) }
   }
 
   measured.sorted_by(day => day.measured.start)
 }
 
-fn sampled_days(hours: [Hour], washes: [Period]) -> List<SampledDay> {
+// This is for a part day that has no fuller one to compare with, as when a robot passes every noon.
+// Each day is pieced together, from both sides of its washes and from other days. So however its
+// two sides usually differ is put down to the sun, and not to the wash.
+fn guess_profile(days: [SampledDay]) -> Profile {
+  var usual = Profile()
+  if days.size == 1 { return usual }  // One day can't show what's usual.
+  for i, day in days {
+    if day.is_limited { continue }
+    borrowed = day.missing.filter_map(clock_hour => borrow_hour(clock_hour, days, i))
+    add_shares(edit usual, day.samples, capacity(day.samples + borrowed))
+  }
+
+  usual
+}
+
+// Returns what the day at `position` would have made in a missing hour. That's told by the nearest
+// day that has the hour, and has some of this day's hours to scale it by.
+fn borrow_hour(clock_hour: Int, days: [SampledDay], position: Int) -> Sample? {
+  own = days[position].samples
+  for distance in 1..days.size {
+    for near in [position - distance, position + distance] {
+      other = days.get(near) else continue
+      lent = other.samples.first_where(sample => sample.clock_hour() == clock_hour) else continue
+      common = at_hours_of(other.samples, own)
+      if common.is_empty() { continue }
+      scale = capacity(at_hours_of(own, common)) / capacity(common)
+      return Sample { ..lent, energy_kwh: lent.energy_kwh * scale }
+    }
+  }
+
+  none
+}
+
+fn at_hours_of(samples: [Sample], others: [Sample]) -> List<Sample> {
+  samples.filter(sample => others.any(other => other.clock_hour() == sample.clock_hour()))
+}
+
+fn add_shares(edit usual: Profile, samples: [Sample], day_kw: F64) {
+  for sample in samples { usual.add(sample.start, sample.capacity_kw() / day_kw) }
+}
+
+fn sampled_days(hours: [Hour], washes: [Period], heat_loss: HeatLoss) -> List<SampledDay> {
   var days = List<SampledDay>()
   for same_day in hours.chunks_by(hour => time.date(hour.start)) {
-    samples = bright_samples(same_day)
+    samples = bright_samples(same_day, heat_loss)
     if samples.is_empty() { continue }
     whole_day = period_of(samples)
     stretch = sunniest_stretch(samples, washes.filter(wash => wash.interrupts(whole_day)))
@@ -95,25 +132,30 @@ fn hours_with_no_limit(days: [SampledDay]) -> Set<Int> {
   var found = Set<Int>()
   for day in days {
     if day.hours.any(hour => hour.reading is :limited) { continue }
-    for sample in day.samples { found.add(hour_of_day(sample.start)) }
+    for sample in day.samples { found.add(sample.clock_hour()) }
   }
 
   found
 }
 
-// A day with no limit is fuller than any that has one, and otherwise it goes by the missing hours.
-fn SampledDay.shortfall(self) -> (Bool, Int) { (@is_limited, @missing.size) }
+// A day with no limit is fuller than any that has one. Otherwise it goes by the hours that are
+// missing, or on the far side of a wash.
+fn SampledDay.shortfall(self) -> (Bool, Int) {
+  (@is_limited, @missing.size + @samples.size - @stretch.size)
+}
+
+fn SampledDay.is_whole(self) -> Bool { @shortfall() == (false, 0) }
 
 // Returns the samples that the profile has a share for, or none if there are none.
 fn with_shares(samples: [Sample], usual: Profile) -> List<Sample>? {
   known = samples.filter_map(sample => {
-    some(Sample { ..sample, share: try usual.share_at(sample.start) })
+    some(Sample { ..sample, kwh_per_kw: sample.kwh_per_kw * (try usual.share_at(sample.start)) })
   })
 
   if known.is_empty() { none } else { known }
 }
 
-fn bright_samples(hours: [Hour]) -> List<Sample> {
+fn bright_samples(hours: [Hour], heat_loss: HeatLoss) -> List<Sample> {
   // Every sample is from an hour that wasn't limited.
   claim every sample in result {
     any hour in hours { hour.start == sample.start and hour.reading is :producing(_) }
@@ -122,7 +164,12 @@ fn bright_samples(hours: [Hour]) -> List<Sample> {
   hours.filter_map(hour => {
     :producing(output) = hour.reading else return none
     if not daylight.is_bright(output) { return none }
-    some(Sample { start: hour.start, output })
+    some(Sample {
+      start: hour.start,
+      sunlight: output.sunlight,
+      energy_kwh: output.energy_kwh,
+      kwh_per_kw: yield_per_kw(output, heat_loss),
+    })
   })
 }
 
@@ -147,25 +194,23 @@ fn sunniest_stretch(samples: [Sample], washes: [Period]) -> List<Sample> {
   copy best
 }
 
-fn total_sunlight(samples: [Sample]) -> F64 { samples.sum(sample => sample.output.sunlight) }
+fn total_sunlight(samples: [Sample]) -> F64 { samples.sum(sample => sample.sunlight) }
 
-fn Sample.kwh_per_kw(self, heat_loss: HeatLoss) -> F64 { yield_per_kw(@output, heat_loss) * @share }
+fn Sample.clock_hour(self) -> Int { hour_of_day(@start) }
 
-fn Sample.capacity_kw(self, heat_loss: HeatLoss) -> F64 {
-  @output.energy_kwh / @kwh_per_kw(heat_loss)
-}
+fn Sample.capacity_kw(self) -> F64 { @energy_kwh / @kwh_per_kw }
 
 // An hour that's further than this from the day's median had a shadow or a fault.
 const hour_tolerance = 0.05
 
-fn capacity(samples: [Sample], heat_loss: HeatLoss) -> F64 {
-  ratios = samples.map(sample => sample.capacity_kw(heat_loss))
+fn capacity(samples: [Sample]) -> F64 {
+  ratios = samples.map(sample => sample.capacity_kw())
   median = ratios.sorted()[ratios.size / 2]
   var energy = 0.0, per_kw = 0.0
   for i, sample in samples {
     if (ratios[i] - median).abs() <= hour_tolerance * median {
-      energy += sample.output.energy_kwh
-      per_kw += sample.kwh_per_kw(heat_loss)
+      energy += sample.energy_kwh
+      per_kw += sample.kwh_per_kw
     }
   }
 

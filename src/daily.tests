@@ -121,3 +121,13 @@ test "an hour that's missing for a long time doesn't spoil those days for compar
   days = [early] + List.filled(5, late) + [holed] + List.filled(5, late)
   expect capacities(days).all(kw => is_near(kw, 100.0))
 }
+
+test "with a pass every noon, the dust that just one of them removed isn't taken for the sun" {
+  clean = [made(98.0), made(98.0), made(102.0), made(102.0)]
+  stormy = [made(94.08), made(94.08), made(102.0), made(102.0)]
+  passes = List.filled_by(5, day => Period { start: at(day, 10), end: at(day, 10) })
+  found = capacities([clean, clean, stormy, clean, clean].map(day => copy day[..]), passes)
+  for day, kw in found {
+    expect is_near(kw, if day == 2 { 96.0 } else { 100.0 })
+  }
+}

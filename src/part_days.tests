@@ -21,12 +21,14 @@ type Absence = limited | blank | zero | no_line
 data Hole { days: (DayNumber, DayNumber), hours: (BrightHour, BrightHour), absence: Absence }
 type Holes = List<Hole> where it.size <= 4
 
-// `shape` is what each bright hour makes of its sunlight. No hole applies on `free_day`. A robot
-// passes every day, at `pass_hour` or else by night.
+// `shape` is what each bright hour makes of its sunlight. No hole applies on `free_day`. With
+// `has_dropouts`, no day is whole, since each hour is blank in turn. A robot passes every day, at
+// `pass_hour` or else by night.
 data Plan {
   shape: [HourPercent; hour_count],
   holes: Holes,
   free_day: DayNumber,
+  has_dropouts: Bool,
   pass_hour: BrightHour?,
 }
 
@@ -35,8 +37,17 @@ fn is_between(value: Int, ends: (Int, Int)) -> Bool {
 }
 
 fn Plan.absence(self, day: Int, hour: Int) -> Absence? {
+  if @has_dropouts {
+    if hour == first_hour + day % hour_count { return :blank }
+    if day == (@free_day + 1) % day_count { return none }  // It has the hour that `free_day` lacks.
+  }
+
   if day == @free_day { return none }
   @holes.first_where(hole => is_between(day, hole.days) and is_between(hour, hole.hours))?.absence
+}
+
+fn Plan.with_whole_days(self) -> Plan {
+  Plan { ..self, holes: [], has_dropouts: false, pass_hour: none }
 }
 
 fn Plan.has_two_hours(self, day: Int) -> Bool {
@@ -91,7 +102,7 @@ test "no hole or pass by day moves a day's performance, on the row or on the cle
   plan: Plan,
   is_on_clean_row: Bool,
 ) {
-  whole = Plan { ..plan, holes: [], pass_hour: none }
+  whole = plan.with_whole_days()
   (found, expected) = if is_on_clean_row {
     dusty = whole.row("A1", 0.5, clean_kw: 100.0)
     (
@@ -105,9 +116,11 @@ test "no hole or pass by day moves a day's performance, on the row or on the cle
     )
   }
 
+  // A day with no other to compare it with is measured on its side of a pass, as it is.
+  is_lone_side = plan.pass_hour is not none and found.performance.sawtooth.points.size == 1
   for day in 0..day_count {
     expect (percent_on(day, found) is not none) == plan.has_two_hours(day)
-    if percent_on(day, found) is some(percent) {
+    if percent_on(day, found) is some(percent) and not is_lone_side {
       expect percent_on(day, expected) is some(unmoved) and is_near(percent, unmoved)
     }
   }
@@ -135,14 +148,16 @@ fn clean_share_at(moment: Moment, washes: [Wash]) -> F64 {
 
 // Each measured day has to show the dust on its measured side, and nothing else.
 fn Plan.check_sides(self, washes: [Wash]) {
-  whole = Plan { ..self, holes: [] }.row("A1", 0.0)
+  whole = @with_whole_days().row("A1", 0.0)
   clean_kw = daily.measure(whole.hours, [], 0.35)[0].capacity_kw
   hours = @row("A1", 0.0).hours.map(hour => {
     :producing(output) = hour.reading else return hour
     Hour { ..hour, reading: made(2.0 * output.energy_kwh * clean_share_at(hour.start, washes)) }
   })
 
-  for day in daily.measure(hours, washes.map(wash => wash.during()), 0.35) {
+  days = daily.measure(hours, washes.map(wash => wash.during()), 0.35)
+  if days.size == 1 { return }  // It has no other day to compare with.
+  for day in days {
     expect is_near(day.capacity_kw, clean_kw * clean_share_at(day.measured.start, washes))
   }
 }
@@ -151,14 +166,14 @@ test "a day that's measured on one side of a wash shows just that side's dust" (
   plan: Plan,
   washes: List<Wash>,
 ) {
-  plan.check_sides(washes.filter(wash => wash.day != plan.free_day))
+  Plan { ..plan, has_dropouts: false }.check_sides(washes.filter(wash => wash.day != plan.free_day))
 }
 
 test "washes that do nothing move no day's performance, even if no day is whole" (
   plan: Plan,
   pass_hours: [BrightHour; day_count],
 ) {
-  Plan { ..plan, holes: [] }.check_sides(List.filled_by(day_count, day => {
+  plan.check_sides(List.filled_by(day_count, day => {
     Wash { day, hour: pass_hours[day], is_half_past: true, is_rain: false, works: false }
   }))
 }

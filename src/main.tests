@@ -1062,3 +1062,23 @@ test "a pass every noon fails over dusty panels, and not over clean ones" with s
     expect listed("robots farm") == [robot]
   })
 }
+
+test "eight quiet nights off don't make recoveries of the other nights' noise" with scenarios {
+  with_farm(() => {
+    write_row([
+      99.6, 99.3, 100.3, 99.1, 100.1, 99.7, 99.1, 100.0, 99.1, 99.9, 99.1, 99.2,
+      99.8, 100.7, 99.2, 99.4, 100.3, 100.9, 100.2, 99.8, 101.0, 99.1, 100.7, 99.6,
+      99.3, 99.2, 99.6, 100.6, 99.4, 100.2, 100.3, 99.7, 100.1, 99.1, 99.1, 99.4,
+      100.4, 99.9, 99.6, 100.0, 100.1, 100.0, 99.9, 100.0, 100.1, 100.0, 99.9, 100.0,
+      100.5, 99.6, 101.0, 99.2, 99.8, 100.5, 99.3, 100.0, 99.1, 100.3, 100.5, 100.1,
+      100.8, 99.6, 100.4, 100.2, 100.2, 99.9, 100.7, 100.9, 99.9, 100.3, 99.1, 100.4,
+      100.3, 101.0, 100.6, 99.6, 99.8, 100.3, 99.0, 99.9, 99.3, 99.2, 99.1, 100.5,
+      99.3, 99.5, 99.8, 100.7, 99.2, 99.9,
+    ])
+    nights = List.filled_by(89, day => day).filter(day => not 39 <= day < 47)
+    passes = nights.map(day => "{time_on(day, 22)},Falcon,A1\n")
+    write_file("farm/robots.csv", "time,robot,row\n{passes.join("")}")
+    write_file("farm/ratings.csv", "row,clean_kw\nA1,100\n")
+    expect listed("recoveries farm").is_empty()
+  })
+}

@@ -192,3 +192,38 @@ test "a wash too small to find doesn't lift the reference, or fail a pass over c
     if capacities[i] >= 98.0 { expect not judged.verdict.is_failure }
   }
 }
+
+// Returns the days of a year that follow a pass, if the robot takes this many nights off.
+fn with_nights_off(count: Int, is_scattered: Bool, seed: Int) -> List<Int> {
+  var passed = schedule(365), rng = random.new(seed + 1000)
+  if is_scattered { rng.shuffle(edit passed) }
+  passed.remove_range(30, 30 + count)
+  passed.sorted()
+}
+
+test "however many nights a robot takes off, noise gives about what it does with seven" {
+  set_time_limit(120s)
+  (seed, is_scattered) = (each(0..20), each(false, true))
+  capacities = with_noise([100.0; 365], 1.0, seed)
+  seven = audit_of(capacities, with_nights_off(7, is_scattered, seed))
+  for count in [8, 12, 30, 90, 180, 320] {
+    found = audit_of(capacities, with_nights_off(count, is_scattered, seed))
+    expect found.recoveries.size <= seven.recoveries.size + 4 and found.failures() == 0
+    expect is_near(found.performance.sawtooth.scatter.noise, 1.0, 0.25)
+    expect found.loss.percent() is some(percent) and percent < 1.0
+  }
+}
+
+test "however many nights a robot takes off, its real recoveries are found" {
+  set_time_limit(120s)
+  (seed, is_scattered) = (each(0..5), each(false, true))
+  passed = with_nights_off(each(8, 30, 180, 320), is_scattered, seed)
+  dust =
+    List.filled_by(365, day => 0.2 * F64(day - (passed.last_where(last => last <= day) else 0)))
+  found = audit_of(with_noise(dust.map(points => 100.0 - points), 0.25, seed), passed)
+  for day in passed {
+    if dust[day - 1] >= 1.5 {
+      expect found.recoveries.any(recovery => recovery.gap.during.end == at(day, 11))
+    }
+  }
+}

@@ -227,3 +227,8 @@ test "however many nights a robot takes off, its real recoveries are found" {
     }
   }
 }
+
+test "a long calm after a nightly robot stops hides none of a storm's dust" {
+  found = audit_of(List.filled(20, 100.0) + List.filled(300, 95.0), schedule(20))
+  expect found.performance.clean_kw is some(clean_kw) and is_near(clean_kw, 100.0)
+}

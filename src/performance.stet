@@ -105,15 +105,16 @@ fn estimate_from(days: [Day], washes: [Period]) -> F64 {
 
   // This fit has no washes, so that logging more of them can't make a row look level.
   level = level_stretches(fit_against(rough_kw, days, []))
+  nightly = level.filter(stretch => has_nightly_washes(stretch, logged.points))
   counted = washes_within(washes, recovered + level)
   all_days = Period { start: days[0].measured.start, end: days[days.size - 1].measured.end }
-  if counted == washes_within(washes, [all_days]) { return best_kw(rough_kw, logged) }
+  if counted == washes_within(washes, [all_days]) { return best_kw(rough_kw, logged, nightly) }
 
   // Among many washes that did nothing, noise gives a few a false recovery. So here, logging a
   // recovery's wash may raise the reference, but never lowers it.
   max(
-    best_kw(rough_kw, fit_against(rough_kw, days, counted)),
-    best_kw(rough_kw, fit_against(rough_kw, days, washes_within(washes, level))),
+    best_kw(rough_kw, fit_against(rough_kw, days, counted), nightly),
+    best_kw(rough_kw, fit_against(rough_kw, days, washes_within(washes, level)), nightly),
   )
 }
 
@@ -137,14 +138,25 @@ fn level_stretches(sawtooth: Sawtooth) -> List<Period> {
   })
 }
 
+// A robot is nightly if it washes before this many measured days running.
+const least_nights = 7
+
+fn has_nightly_washes(stretch: Period, points: [Point]) -> Bool {
+  points
+    .filter(point => point.measured.is_within(stretch))
+    .chunks_by(point => point.follows_wash)
+    .any(run => run[0].follows_wash and run.size >= least_nights)
+}
+
 fn washes_within(washes: [Period], periods: [Period]) -> List<Period> {
   washes.filter(wash => periods.any(period => wash.is_within(period)))
 }
 
 // A row is taken to be clean when it does its best after a wash or a step. The very best of those
 // are passed over, since one spell with a dirty light sensor would make the whole year look dusty,
-// and every pass a failure.
-fn best_kw(rough_kw: F64, rough: Sawtooth) -> F64 {
+// and every pass a failure. Each day counts in the `nightly` stretches, which stayed level whether
+// or not the robot came. Otherwise, the more nights it took off, the more a lucky week would weigh.
+fn best_kw(rough_kw: F64, rough: Sawtooth, nightly: [Period]) -> F64 {
   // A tooth of a single day has nothing to confirm it.
   confirmed = rough.teeth.filter(tooth => tooth.end - tooth.first > 1)
   trusted = if confirmed.is_empty() { rough.teeth } else { confirmed }
@@ -156,7 +168,8 @@ fn best_kw(rough_kw: F64, rough: Sawtooth) -> F64 {
       and starts_lower(rough, trusted[position - 2], trusted[position - 1])
       and starts_lower(rough, trusted[position - 1], tooth)
     for i, point in rough.points[tooth.first..tooth.end] {
-      if point.follows_wash or (i == 0 and not is_still_falling) {
+      is_held = nightly.any(stretch => point.measured.is_within(stretch))
+      if point.follows_wash or is_held or (i == 0 and not is_still_falling) {
         peaks.push(tooth.line.percent_at(point.measured.middle()))
       }
     }

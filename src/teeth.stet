@@ -200,7 +200,8 @@ const enough_changes = 8
 const unknown_noise = 0.5
 pub const least_noise = 0.1
 
-data Change { days: F64, percent: F64, was_washed: Bool }
+// `was_washed_before` says that the change before this one had a wash.
+data Change { days: F64, percent: F64, was_washed: Bool, was_washed_before: Bool }
 
 // Uses medians of the changes from one point to the next, which a few steps don't move.
 pub fn estimate_scatter(points: [Point], assumed_noise: F64 = unknown_noise) -> Scatter {
@@ -211,21 +212,34 @@ pub fn estimate_scatter(points: [Point], assumed_noise: F64 = unknown_noise) -> 
       days: points[i].day() - points[i - 1].day(),
       percent: points[i].percent - points[i - 1].percent,
       was_washed: points[i].follows_wash,
+      was_washed_before: points[i - 1].follows_wash,
     })
   }
 
-  if changes.count(change => not change.was_washed) >= enough_changes {
-    changes.retain(change => not change.was_washed)
-  }
-
   if changes.is_empty() { return Scatter { daily_change: 0.0, noise: assumed_noise } }
-  daily_change = min(median(changes.map(change => change.percent / change.days)), 0.0)
-  deviation = median(changes.map(change => (change.percent - daily_change * change.days).abs()))
+  unwashed = changes.filter(change => not change.was_washed)
+  usual = if unwashed.size >= enough_changes { unwashed } else { changes }
+  var deviations = deviations_of(usual)
+
+  // A wash just after another has no built-up dust to remove, so it shows the noise too. Without
+  // those, a nightly robot's few nights off would speak for its whole year.
+  rewashed = changes.filter(change => change.was_washed and change.was_washed_before)
+  if min(unwashed.size, rewashed.size) >= enough_changes { deviations += deviations_of(rewashed) }
 
   // Normal noise has a median size of 0.6745 deviations, and a change holds two points' noise.
-  noise = deviation / 0.6745 / (2.0).sqrt()
+  noise = median(deviations) / 0.6745 / (2.0).sqrt()
   floor = if changes.size >= enough_changes { least_noise } else { assumed_noise }
-  Scatter { daily_change, noise: max(noise, floor) }
+  Scatter { daily_change: daily_change_of(usual), noise: max(noise, floor) }
+}
+
+fn daily_change_of(changes: [Change]) -> F64 {
+  min(median(changes.map(change => change.percent / change.days)), 0.0)
+}
+
+// Returns how far each change is from what's usual among them.
+fn deviations_of(changes: [Change]) -> List<F64> {
+  daily_change = daily_change_of(changes)
+  changes.map(change => (change.percent - daily_change * change.days).abs())
 }
 
 pub fn median(values: [F64]) -> F64 {

@@ -1082,3 +1082,30 @@ test "eight quiet nights off don't make recoveries of the other nights' noise" w
     expect listed("recoveries farm").is_empty()
   })
 }
+
+// Three rows recover on the tenth night, A1 and B1 from 98.5% and C1 from 90%. That's the first of
+// 11 nightly passes by Dune, 10 by Hawk and 12 by Falcon.
+fn write_farm_of_single_recoveries() {
+  var lines = "{header}", passes = "time,robot,row\n"
+  rows = [("A1", 98.5, "Dune", 11), ("B1", 98.5, "Hawk", 10), ("C1", 90.0, "Falcon", 12)]
+  for (name, first_kw, robot, count) in rows {
+    lines.add(two_hours_a_day(name, spells([(first_kw, 10), (100.0, 12)])))
+    for day in 9..9 + count { passes.add("{time_on(day, 22)},{robot},{name}\n") }
+  }
+
+  write_file("farm/readings.csv", lines)
+  write_file("farm/robots.csv", passes)
+  write_file("farm/ratings.csv", "row,clean_kw\nA1,100\nB1,100\nC1,100\n")
+}
+
+test "a score takes a tenth of a robot's passes in the report, or clearly dirty panels"
+    with scenarios {
+  with_farm(() => {
+    write_farm_of_single_recoveries()
+    expect listed("robots farm")
+      == ["Falcon,100.00,12,1,0,0,11", "Hawk,100.00,10,1,0,0,9", "Dune,,11,1,0,0,10"]
+    expect listed("robots farm --to 2026-03-19")
+      == ["Dune,100.00,10,1,0,0,9", "Falcon,100.00,10,1,0,0,9", "Hawk,100.00,10,1,0,0,9"]
+    expect listed("robots farm --clean-within 1").has("Dune,100.00,11,1,0,0,10")
+  })
+}

@@ -195,8 +195,11 @@ pub fn audit(farm: Farm, settings: Settings) -> Audit {
 
   // The ranking covers every row's passes.
   claim if succeeds {
-    ranking.accounts_for(result.robots, result.rows.flat_map(row => row.passes))
-      and ranking.is_worst_first(result.robots)
+    ranking.accounts_for(
+      result.robots,
+      result.rows.flat_map(row => row.passes),
+      settings.clean_within,
+    ) and ranking.is_worst_first(result.robots)
   }
 
   // No pass outside the range counts in a robot's score.
@@ -240,7 +243,7 @@ pub fn audit(farm: Farm, settings: Settings) -> Audit {
   }
 
   prove every judged in passes { settings.range.covers(judged.pass.at) }
-  Audit { robots: ranking.rank(passes), rows, rain }
+  Audit { robots: ranking.rank(passes, settings.clean_within), rows, rain }
 }
 
 // A record counts if enough fell within this time of it, so a shower isn't split by the hour or at

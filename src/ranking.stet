@@ -1,6 +1,6 @@
 // Ranks the robots by how little their passes recovered.
 import ./gaps { Gap, Percent }
-import ./verdicts { JudgedPass, Verdict }
+import ./verdicts { JudgedPass, Tolerance, Verdict }
 
 // `removed` is the percentage of the dust that its ranked passes removed, or none if it has none.
 pub data Standing { robot: Text, removed: Percent?, passes: List<JudgedPass> }
@@ -23,18 +23,30 @@ spec fn scored_gaps(passes: [JudgedPass]) -> [Gap] {
     .filter(gap => not gap.has_storm)
 }
 
+// A score takes a tenth of the robot's passes, or one that met clearly dirty panels.
+spec fn earns_score(passes: [JudgedPass], tolerance: Tolerance) -> Bool {
+  scored = scored_gaps(passes)
+  scored.size > 0
+    and (10 * scored.size >= passes.size
+      or scored.any(gap => gap.before + gap.margin + tolerance < 100))
+}
+
 // A score is the dust that was removed as a percentage of the dust that was met, to the nearest
 // hundredth. A pass met at least as much as it removed.
-spec fn is_score_of(score: Percent?, passes: [JudgedPass]) -> Bool {
+spec fn is_score_of(score: Percent?, passes: [JudgedPass], tolerance: Tolerance) -> Bool {
   scored = scored_gaps(passes)
-  percent = score else return scored.size == 0
+  percent = score else return not earns_score(passes, tolerance)
   removed = max(scored.sum(gap => gap.after.units - gap.before.units), 0)
   met = scored.sum(gap => max(10_000, gap.after.units) - gap.before.units)
-  scored.size > 0 and 2 * (percent.units * met - 10_000 * removed).abs() <= met.abs()
+  earns_score(passes, tolerance) and 2 * (percent.units * met - 10_000 * removed).abs() <= met.abs()
 }
 
 // Each robot that made a pass is listed once, with just its own passes and their score.
-pub spec fn accounts_for(standings: [Standing], passes: [JudgedPass]) -> Bool {
+pub spec fn accounts_for(
+  standings: [Standing],
+  passes: [JudgedPass],
+  tolerance: Tolerance,
+) -> Bool {
   (every judged in passes {
     any standing in standings { standing.robot == judged.pass.robot }
   })
@@ -44,7 +56,7 @@ pub spec fn accounts_for(standings: [Standing], passes: [JudgedPass]) -> Bool {
     and (every standing in standings {
       standing.passes.size > 0
         and standing.passes == passes.filter(judged => judged.pass.robot == standing.robot)
-        and is_score_of(standing.removed, standing.passes)
+        and is_score_of(standing.removed, standing.passes, tolerance)
     })
 }
 
@@ -59,14 +71,14 @@ pub spec fn is_worst_first(standings: [Standing]) -> Bool {
   }
 }
 
-pub fn rank(passes: [JudgedPass]) -> List<Standing> {
-  claim accounts_for(result, passes)
+pub fn rank(passes: [JudgedPass], tolerance: Tolerance) -> List<Standing> {
+  claim accounts_for(result, passes, tolerance)
   claim is_worst_first(result)
 
   by_robot = passes.group_by(judged => judged.pass.robot)
   var standings = List<Standing>()
   for robot, own in by_robot {
-    standings.push(Standing { robot, removed: dust_removed(own), passes: own })
+    standings.push(Standing { robot, removed: dust_removed(own, tolerance), passes: own })
   }
 
   // The first sort only settles ties in the second.
@@ -75,8 +87,8 @@ pub fn rank(passes: [JudgedPass]) -> List<Standing> {
   standings
 }
 
-fn dust_removed(passes: [JudgedPass]) -> Percent? {
-  claim is_score_of(result, passes)
+fn dust_removed(passes: [JudgedPass], tolerance: Tolerance) -> Percent? {
+  claim is_score_of(result, passes, tolerance)
 
   // However noisy the readings are, no robot removes more than all the dust, or less than none.
   claim if result is some(percent)

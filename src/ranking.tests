@@ -2,7 +2,7 @@ import ./helpers { night }
 
 fn ranked(nights: [Gap]) -> List<Text> {
   passes = nights.flat_map(gap => verdicts.judge_passes(gap.passes, [gap], 2.0))
-  rank(passes).map(standing => "{standing.robot} {standing.removed?.text() else "-"}")
+  rank(passes, 2.0).map(standing => "{standing.robot} {standing.removed?.text() else "-"}")
 }
 
 test "the robot that removed the least comes first, and one that met no dust comes last" {

@@ -202,6 +202,13 @@ pub fn audit(farm: Farm, settings: Settings) -> Audit {
     ) and ranking.is_worst_first(result.robots)
   }
 
+  // Every robot with a failed pass has a score.
+  claim if succeeds {
+    every standing in result.robots {
+      if standing.passes.any(judged => judged.verdict.is_failure) { standing.removed is not none }
+    }
+  }
+
   // No pass outside the range counts in a robot's score.
   claim if succeeds {
     every standing in result.robots {

@@ -75,9 +75,8 @@ fn robot_line(rank: Int, standing: Standing, y: F64) -> List<Html> {
 }
 
 fn bar(standing: Standing, y: F64) -> List<Html> {
-  removed = standing.removed else return [
-    svg.text(Spot(bar_left, y), "no pass over dirty panels could be judged", :small, :muted),
-  ]
+  removed = standing.removed
+    else return [svg.text(Spot(bar_left, y), why_unscored(standing), :small, :muted)]
   percent = removed.to_int(:half_up)
   color: Color = if standing.failures() == 0 {
     :robot
@@ -93,6 +92,18 @@ fn bar(standing: Standing, y: F64) -> List<Html> {
     svg.rect(corner, bar_width * F64(percent) / 100.0, 14.0, color),
     svg.text(Spot(bar_left + bar_width + 44.0, y), "{percent}%", :strong, color, :end),
   ]
+}
+
+fn why_unscored(standing: Standing) -> Text {
+  scored = standing.scored_passes()
+  if scored > 0 {
+    counts = "{scored.with_commas()} of {standing.passes.size.with_commas()}"
+    "too few passes count ({counts}), and none on clearly dirty panels"
+  } else if standing.count(:cleaned) > 0 {
+    "it only cleaned on the nights of storms, which never count"
+  } else {
+    "no pass over dirty panels could be judged"
+  }
 }
 
 const longest_name = 18

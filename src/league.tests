@@ -1,7 +1,9 @@
 import ./audit
 import ./farm { Pass }
-import ./helpers { at }
+import ./helpers { at, night }
+import ./ranking
 import ./tables
+import ./gaps { Gap }
 import ./verdicts { JudgedPass }
 
 // Has a different number of each verdict. Each verdict's passes are on the days from 1 January.
@@ -44,4 +46,18 @@ test "each of a robot's counts is under its own heading" {
     "robot,dust_removed_percent,passes,cleaned,weak,no_effect,already_clean",
     "R1,61.50,38,11,2,3,4",
   ]
+}
+
+test "a robot with no score is told why" {
+  clean = List.filled(10, night(100.0, 100.0))
+  (last, reason) = each(
+    (night(100.0, 100.0), "no pass over dirty panels could be judged"),
+    (night(98.5, 100.0), "too few passes count (1 of 11), and none on clearly dirty panels"),
+    (
+      Gap { ..night(90.0, 100.0), has_storm: true },
+      "it only cleaned on the nights of storms, which never count",
+    ),
+  )
+  passes = (clean + [last]).flat_map(gap => verdicts.judge_passes(gap.passes, [gap], 2.0))
+  expect words_in(bar(ranking.rank(passes, 2.0)[0], 0.0)) == [reason]
 }

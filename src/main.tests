@@ -1107,5 +1107,6 @@ test "a score takes a tenth of a robot's passes in the report, or clearly dirty 
     expect listed("robots farm --to 2026-03-19")
       == ["Dune,100.00,10,1,0,0,9", "Falcon,100.00,10,1,0,0,9", "Hawk,100.00,10,1,0,0,9"]
     expect listed("robots farm --clean-within 1").has("Dune,100.00,11,1,0,0,10")
+    expect run_command("chart farm").stdout.contains(">too few passes count (1 of 11), and none")
   })
 }

@@ -2,7 +2,8 @@
 import ./gaps { Gap, Percent }
 import ./verdicts { JudgedPass, Tolerance, Verdict }
 
-// `removed` is the percentage of the dust that its ranked passes removed, or none if it has none.
+// `removed` is the percentage of the dust that its ranked passes removed, or none if they show too
+// little.
 pub data Standing { robot: Text, removed: Percent?, passes: List<JudgedPass> }
 
 pub fn Standing.count(self, verdict: Verdict) -> Int {
@@ -10,6 +11,8 @@ pub fn Standing.count(self, verdict: Verdict) -> Int {
 }
 
 pub fn Standing.failures(self) -> Int { @passes.count(judged => judged.verdict.is_failure) }
+
+pub fn Standing.scored_passes(self) -> Int { evidence_of(@passes).size }
 
 pub fn Standing.last_failure(self) -> Moment? {
   @passes.filter(judged => judged.verdict.is_failure).map(judged => judged.pass.at).max()
@@ -87,6 +90,19 @@ pub fn rank(passes: [JudgedPass], tolerance: Tolerance) -> List<Standing> {
   standings
 }
 
+// On a storm's night, the gain is only what's left of the robot's work.
+fn evidence_of(passes: [JudgedPass]) -> List<Gap> {
+  claim identical(result, scored_gaps(passes))
+
+  passes
+    .filter(judged => judged.verdict.is_ranked)
+    .filter_map(judged => judged.gap)
+    .filter(gap => not gap.has_storm)
+}
+
+// Unless a robot met clearly dirty panels, at least one pass in this many has to count.
+const passes_per_scored = 10
+
 fn dust_removed(passes: [JudgedPass], tolerance: Tolerance) -> Percent? {
   claim is_score_of(result, passes, tolerance)
 
@@ -96,13 +112,12 @@ fn dust_removed(passes: [JudgedPass], tolerance: Tolerance) -> Percent? {
     0 <= percent <= 100
   }
 
-  // On a storm's night, the gain is only what's left of the robot's work.
-  evidence: List<Gap> = passes
-    .filter(judged => judged.verdict.is_ranked)
-    .filter_map(judged => judged.gap)
-    .filter(gap => not gap.has_storm)
-  prove identical(evidence, scored_gaps(passes))
+  evidence = evidence_of(passes)
   if evidence.is_empty() { return none }
+
+  // Among many passes over panels that are about clean, noise gives a few a recovery.
+  is_rare = evidence.size * passes_per_scored < passes.size
+  if is_rare and not evidence.any(gap => gap.dust() - gap.margin > tolerance) { return none }
 
   // Noise can make a pass seem to remove more dust than there was, or a robot less than none.
   dust = evidence.sum(gap => max(gap.dust(), gap.gain()))

@@ -33,3 +33,10 @@ test "a score is from 0 to 100" {
 test "a tie goes by the number of failures, and then by name" {
   expect ranked([night(90.0, 90.0, ["B", "C", "A", "C"])]) == ["C 0.00", "A 0.00", "B 0.00"]
 }
+
+test "among many passes, one is only a score if it met clearly dirty panels" {
+  clean = List.filled(50, night(100.0, 100.0))
+  expect ranked(clean + [night(97.6, 100.0)]) == ["R1 -"]
+  expect ranked(clean + [night(97.59, 100.0)]) == ["R1 100.00"]
+  expect ranked(clean + [night(97.59, 97.59)]) == ["R1 0.00"]
+}

@@ -6,9 +6,10 @@ import ./teeth { Point, Sawtooth, Tooth }
 pub type Percent = Decimal(2)
 pub type Margin = Percent where it >= 0
 
+// Each judged pass keeps its gap, and a long gap has many passes, so they share one list of them.
 pub data Gap {
   during: Period,
-  passes: List<Pass>,
+  passes: Frozen<List<Pass>>,
   has_rain: Bool,
   has_hand_wash: Bool = false,
   has_storm: Bool = false,  // This is set later, from what happened to all the rows.
@@ -157,7 +158,7 @@ pub fn find(
       (left_at, right_at) = moments_to_compare(during, inside, hand_wash)
       gaps.push(Gap {
         during,
-        passes: inside,
+        passes: Frozen.of(inside),
         has_rain: rain.any(fall => fall.interrupts(during)),
         has_hand_wash: hand_wash is not none,
         is_step,

@@ -25,7 +25,7 @@ pub fn daily_points(percents: [F64], washed: [Int] = []) -> List<Point> {
 pub fn night(before: Percent, after: Percent, robots: [Str] = ["R1"]) -> Gap {
   Gap {
     during: Period { start: at(0, 16), end: at(1, 8) },
-    passes: robots.map(robot => Pass { at: at(0, 22), robot }),
+    passes: Frozen.of(robots.map(robot => Pass { at: at(0, 22), robot })),
     has_rain: false,
     is_step: before != after,
     before,

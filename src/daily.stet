@@ -17,7 +17,7 @@ pub type HeatLoss = F64 where 0.0 <= it <= 1.0, "must be from 0 to 1"
 pub data Day { measured: Period, capacity_kw: F64 }
 
 // A bright hour. `kwh_per_kw` is what each kW of its day's capacity is expected to make in it.
-data Sample { start: Moment, sunlight: F64, energy_kwh: F64, kwh_per_kw: F64 }
+data Sample { start: Moment, clock_hour: Int, sunlight: F64, energy_kwh: F64, kwh_per_kw: F64 }
 
 // `samples` are a day's bright hours, and it's measured on those in `stretch`. `missing` are the
 // hours of the clock that should have been bright too.
@@ -85,7 +85,7 @@ fn borrow_hour(clock_hour: Int, days: [SampledDay], position: Int) -> Sample? {
   for distance in 1..days.size {
     for near in [position - distance, position + distance] {
       other = days.get(near) else continue
-      lent = other.samples.first_where(sample => sample.clock_hour() == clock_hour) else continue
+      lent = other.samples.first_where(sample => sample.clock_hour == clock_hour) else continue
       common = at_hours_of(other.samples, own)
       if common.is_empty() { continue }
       scale = capacity(at_hours_of(own, common)) / capacity(common)
@@ -97,7 +97,7 @@ fn borrow_hour(clock_hour: Int, days: [SampledDay], position: Int) -> Sample? {
 }
 
 fn at_hours_of(samples: [Sample], others: [Sample]) -> List<Sample> {
-  samples.filter(sample => others.any(other => other.clock_hour() == sample.clock_hour()))
+  samples.filter(sample => others.any(other => other.clock_hour == sample.clock_hour))
 }
 
 fn add_shares(edit usual: Profile, samples: [Sample], day_kw: F64) {
@@ -132,7 +132,7 @@ fn hours_with_no_limit(days: [SampledDay]) -> Set<Int> {
   var found = Set<Int>()
   for day in days {
     if day.hours.any(hour => hour.reading is :limited) { continue }
-    for sample in day.samples { found.add(sample.clock_hour()) }
+    for sample in day.samples { found.add(sample.clock_hour) }
   }
 
   found
@@ -166,6 +166,7 @@ fn bright_samples(hours: [Hour], heat_loss: HeatLoss) -> List<Sample> {
     if not daylight.is_bright(output) { return none }
     some(Sample {
       start: hour.start,
+      clock_hour: hour_of_day(hour.start),
       sunlight: output.sunlight,
       energy_kwh: output.energy_kwh,
       kwh_per_kw: yield_per_kw(output, heat_loss),
@@ -195,8 +196,6 @@ fn sunniest_stretch(samples: [Sample], washes: [Period]) -> List<Sample> {
 }
 
 fn total_sunlight(samples: [Sample]) -> F64 { samples.sum(sample => sample.sunlight) }
-
-fn Sample.clock_hour(self) -> Int { hour_of_day(@start) }
 
 fn Sample.capacity_kw(self) -> F64 { @energy_kwh / @kwh_per_kw }
 

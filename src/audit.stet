@@ -243,14 +243,33 @@ pub fn audit(farm: Farm, settings: Settings) -> Audit {
     rows.push(audit_row(row, tracked[i], marked, settings, proof_only(rain)))
   }
 
+  prove every i, row in farm.rows { rows[i].is_true_to(row, rain, settings) }
+  prove every row in farm.rows {
+    any audited in rows { audited.is_true_to(row, rain, settings) }
+  }
+
   rows.sort_by(row => (-row.loss.lost_wh, row.name[..]))
+  prove every row in farm.rows {
+    any audited in rows { audited.is_true_to(row, rain, settings) }
+  }
+
+  prove every audited in rows {
+    any row in farm.rows { audited.is_true_to(row, rain, settings) }
+  }
+
   passes = rows.flat_map(row => row.passes)
   prove every row in rows {
     every judged in row.passes { settings.range.covers(judged.pass.at) }
   }
 
   prove every judged in passes { settings.range.covers(judged.pass.at) }
-  Audit { robots: ranking.rank(passes, settings.clean_within), rows, rain }
+  prove every row in rows {
+    every judged in row.passes { ranking.fails_only_on_dust(judged, settings.clean_within) }
+  }
+
+  robots = ranking.rank(passes, settings.clean_within)
+  proof ranking.failures_are_scored(robots, passes, settings.clean_within)
+  Audit { robots, rows, rain }
 }
 
 // A record counts if enough fell within this time of it, so a shower isn't split by the hour or at

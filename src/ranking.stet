@@ -74,6 +74,27 @@ pub spec fn is_worst_first(standings: [Standing]) -> Bool {
   }
 }
 
+// If the pass failed, it met clearly dirty panels, and not on a storm's night.
+pub spec fn fails_only_on_dust(judged: JudgedPass, tolerance: Tolerance) -> Bool {
+  if judged.verdict.is_failure {
+    judged.gap is some(gap) and not gap.has_storm and gap.before + gap.margin + tolerance < 100
+  }
+}
+
+// So one failure is enough for a score.
+pub proof fn failures_are_scored(
+  standings: [Standing],
+  passes: [JudgedPass],
+  tolerance: Tolerance,
+) {
+  require accounts_for(standings, passes, tolerance)
+  require every judged in passes { fails_only_on_dust(judged, tolerance) }
+
+  claim every standing in standings {
+    if standing.passes.any(judged => judged.verdict.is_failure) { standing.removed is not none }
+  }
+}
+
 pub fn rank(passes: [JudgedPass], tolerance: Tolerance) -> List<Standing> {
   claim accounts_for(result, passes, tolerance)
   claim is_worst_first(result)

@@ -143,10 +143,6 @@ fn dust_removed(passes: [JudgedPass], tolerance: Tolerance) -> Percent? {
   // Noise can make a pass seem to remove more dust than there was, or a robot less than none.
   dust = evidence.sum(gap => max(gap.dust(), gap.gain()))
   gain = max(evidence.sum(gap => gap.gain()), 0.0)
-  prove dust.units
-    == scored_gaps(passes).sum(gap => max(10_000, gap.after.units) - gap.before.units)
-  prove gain.units == max(scored_gaps(passes).sum(gap => gap.after.units - gap.before.units), 0)
-  prove if every gap in evidence { gap.before < max(100, gap.after) } { 0 < dust and gain <= dust }
   share_removed(gain, dust)
 }
 

@@ -243,20 +243,7 @@ pub fn audit(farm: Farm, settings: Settings) -> Audit {
     rows.push(audit_row(row, tracked[i], marked, settings, proof_only(rain)))
   }
 
-  prove every i, row in farm.rows { rows[i].is_true_to(row, rain, settings) }
-  prove every row in farm.rows {
-    any audited in rows { audited.is_true_to(row, rain, settings) }
-  }
-
-  rows.sort_by(row => (-row.loss.lost_wh, row.name[..]))
-  prove every row in farm.rows {
-    any audited in rows { audited.is_true_to(row, rain, settings) }
-  }
-
-  prove every audited in rows {
-    any row in farm.rows { audited.is_true_to(row, rain, settings) }
-  }
-
+  rows = by_loss(rows, proof_only(farm.rows), proof_only(rain), proof_only(settings))
   passes = rows.flat_map(row => row.passes)
   prove every row in rows {
     every judged in row.passes { settings.range.covers(judged.pass.at) }
@@ -270,6 +257,29 @@ pub fn audit(farm: Farm, settings: Settings) -> Audit {
   robots = ranking.rank(passes, settings.clean_within)
   proof ranking.failures_are_scored(robots, passes, settings.clean_within)
   Audit { robots, rows, rain }
+}
+
+// The other parameters are only for the claims, which say that sorting loses no row's audit.
+fn by_loss(
+  take audits: List<RowAudit>,
+  rows: ProofOnly<List<Row>>,
+  rain: ProofOnly<List<Period>>,
+  settings: ProofOnly<Settings>,
+) -> List<RowAudit> {
+  proved require audits.size == rows.size
+    and every i in 0..rows.size { audits[i].is_true_to(rows[i], rain, settings) }
+
+  claim result.size == rows.size
+  claim every row in rows {
+    any audited in result { audited.is_true_to(row, rain, settings) }
+  }
+
+  claim every audited in result {
+    any row in rows { audited.is_true_to(row, rain, settings) }
+  }
+
+  audits.sort_by(row => (-row.loss.lost_wh, row.name[..]))
+  audits
 }
 
 // A record counts if enough fell within this time of it, so a shower isn't split by the hour or at

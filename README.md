@@ -17,7 +17,8 @@ robots, worst first. In a browser, point at a pass, a recovery or a hand wash to
 
 `list` prints the numbers behind the chart as CSV, for `robots`, `rows`, `days`, `declines`,
 `recoveries`, `passes` or `washes`. The exit code is 1 for a bad record, and 2 for a bad option or a
-file that can't be read or written. A year of 1,000 rows takes about 10 seconds and 1 GB of memory.
+file that can't be read or written. A year of 1,000 rows takes about 10 seconds and 1 GB of memory,
+however long its readings are blank or in a fault.
 
 | Option | Default | Meaning |
 |-|-|-|
@@ -122,25 +123,38 @@ readings on those dates count as blank, so they're never dust loss.
   rating. A level also carries its week's noise: about three quarters of one day's.
 - A storm on the clean row alone makes every other row look cleaner. Log a fault on that row too.
 
-## Limited days
+## Part days
 
-Panels do worse in low sun, so the hours that a midday limit leaves would look dusty by themselves.
-**On a day with a limit, each remaining hour is scaled by how that hour compares with its whole day
-on the row's nearest days with no limit,** before and after. The clean row's days are scaled too.
+Panels do worse in low sun, and mornings can differ from afternoons, so part of a day could look
+dustier or cleaner than all of it. A day is a part day if some of its hours were limited, if some are
+missing, or if a pass, rain or a hand wash splits it, so that it's measured on one side. An hour is
+missing if it's blank, reads 0 or has no line, when the days before or after had sun in it.
 
-That takes low sun to cost what it did on those days. If it costs more or less, the difference looks
-like dust or like cleaner panels, and can fail a pass over clean ones. That can happen under a very
-different sky, in a limit that lasts for months at the start or the end of the records, or if there
-are only a day or two to compare with, and they had a shadow. With no day to compare with, a limited
-day is measured as it is. So a row that's limited every midday is still judged, but against a rating
-or a clean row, its low sun counts as dust.
+**Each hour that a part day has is scaled by how that hour compares with its whole day on the row's
+nearest fuller days,** before and after. The clean row's days are scaled too.
+
+That takes each hour to do as well as it did on those days. If it does better or worse, the difference
+looks like dust or like cleaner panels, and can fail a pass over clean ones. That can happen under a
+very different sky, when part days last for months at the start or the end of the records, or if there
+are only a day or two to compare with, and they had a shadow.
+
+With no other day to compare with, a day is measured as it is. So a row that's limited or blank every
+midday is still judged, but against a rating or a clean row, its low sun counts as dust.
+
+**If no day is whole, as when a robot passes every noon, the usual difference between a day's two
+sides is put down to the sun, and not to the pass.** The row then reads as the mean of both sides. So
+passes over clean panels don't fail, and a dead robot's do once the row is dusty. The limit is that
+what such a robot removes every day can't be seen. It gets no credit for that, and if so much falls
+each night that the mean is dirty, at about twice `--clean-within`, its good passes can fail. A few
+days with no pass by day give it whole ones to compare with.
 
 ## The clean reference
 
 A row with no rating and no level is taken to be clean at its best after a wash, so if it never got clean, its
 loss is understated. A pass or rain only counts for this if it brought a recovery, or if the row was
 level. So a dead robot's passes over a declining row don't lower the reference, and a row that
-nightly passes hold level keeps that level, even if one week in a hundred days reads too high.
+nightly passes hold level keeps that level, even if one week in a hundred days reads too high, or the
+robot takes months off.
 
 **A row is level where it stays at its usual best for 14 measured days or more, from one step to the
 next, and doesn't clearly fall by one percentage point in all that time.** Its usual best is its
@@ -187,19 +201,33 @@ A dust storm that isn't in the diary is only known by the rows that it makes dro
 cleaned that night and none drops, its dust is blamed on the robots. One of several days is blamed on
 a nightly robot too,** from its second night.
 
+A day with a pass in it is counted at its sunnier side's dust. So if passes come near noon, a row's
+loss is off by up to half a day's dust, or 0.3 points at 0.6 a day.
+
+## Scores
+
+A robot's score is the share of the dust that it met which it removed, in its cleaned, weak and
+no-effect passes, apart from those on a storm's night. Noise can make a few passes look "cleaned", so
+**a robot only has a score if a tenth of its passes in the report count in it, or if one that counts
+met clearly dirty panels:** its `before_percent`, its `margin` and `--clean-within` add up to less
+than 100. Any other robot comes last, and the chart says why. A robot with a failed pass always has
+a score.
+
+That rule has a limit on each side, since noise can't always be told from cleaning:
+- A good robot that keeps its rows clean every night may have no score, just like a dead one on rows
+  that something else keeps clean.
+- One false recovery can still give a dead robot a high score, if it has ten passes or fewer in the
+  report, or if noise also made the panels look clearly dirty.
+
 Two robots that share a weak recovery are each scored with all of it, so a dead robot that follows a
 worn one gets the worn one's score.
-
-A day with a pass in it is counted at its sunnier side's dust. So if passes always come near noon, a
-row's loss is off by up to half a day's dust, or 0.3 points at 0.6 a day.
 
 ## What's proved, and what's tested
 
 The proofs show that the findings follow from the program's measurements, whenever it gives an answer.
 **They don't show that the measurements are right.** So "clean", "dust" and "recovery" below mean as
-measured. Clean panels can measure as dirty when a day's sunniest hours are missing, and then a good
-pass can fail. Noise can look like a recovery, and one of those can give a dead robot a score near
-100%. REVIEWS.md shows both.
+measured. The sections above say when clean panels can measure as dirty, and when noise can give a
+dead robot a score.
 
 Proved:
 - **Limited hours.** An hour that's marked as limited never counts as loss, and its numbers aren't used
@@ -224,7 +252,8 @@ Proved:
   - Otherwise, a measured pass that changes nothing on plainly dirty panels is always "no effect".
 - **Ranking.** Each robot that made a pass in the range is listed once, with just its own passes. Its
   score is the dust that its cleaned, weak and no-effect passes removed, over the dust that they met,
-  leaving out known storms' nights. One such pass is enough for a score. The lowest score comes first,
+  leaving out known storms' nights. It has a score just when those are a tenth of its passes, or one of
+  them met clearly dirty panels. Every robot with a failed pass has one. The lowest score comes first,
   and robots with none come last.
 - **Hand washes.** Between the two measurements around one, no recovery is a robot's, and no pass is
   cleaned, weak or no effect. The days that are chosen for its level are just those in the next week
@@ -242,20 +271,22 @@ Only tested:
 - **Reading** the options and the files. That includes giving each line to its row, reading a blank
   number as no output, reading two spellings of a time alike, and counting a repeat in the diary once.
 - **Measuring** the days, and keeping them in order. That includes splitting a day at a pass or a wash,
-  what `--clean-row` cancels, and that a limit doesn't move a day's performance.
+  what `--clean-row` cancels, and that a limit, missing hours or a split don't move a day's performance.
 - **The clean reference,** with the levels and the line between them. That includes that passes which
   do nothing hide no dust, and that a single high day never sets it.
 - **Fitting** the declines, their steps and their margins. That includes that a wash or a storm gives
-  no robot a recovery on another night.
+  no robot a recovery on another night, and that a robot's nights off don't turn noise into findings.
 - **Finding** unlogged storms, adding up a shower's millimeters, and the formula for one hour's loss.
 - **The range's other effects:** cutting the declines, counting odd days and limited hours, and that it
   changes no reference or verdict.
-- **The tables and the picture,** the order of the rows, and ties between robots.
+- **The tables and the picture,** the order of the rows, ties between robots, and the reason that
+  the chart gives for no score.
+- **Memory,** through long stretches with no measured day.
 
 The tests hold each row's loss, verdicts and recoveries against generated farms whose real dust is
 known, with robots that work, are worn or are dead, and that pass by night or by day. They also try
-the sample with up to 1% of noise, generated rows whose passes or rain do nothing, storms with
-holes in the records, seasons that a clean row cancels, limits on rows that do worse at some hours,
-years with a seasonal dip and a diary of washes, a storm and a fault, and that two ranges which meet
-share out the whole record's findings. No real farm's records have been tried. The ranges of the
-numbers are checked as they're read.
+the sample with up to 1% of noise, generated rows whose passes or rain do nothing, storms with holes
+in the records, seasons that a clean row cancels, limits, missing hours and washes by day on rows that
+do worse at some hours, noisy years with 7 to 320 nights off, years with a seasonal dip and a diary of
+washes, a storm and a fault, and that two ranges which meet share out the whole record's findings. No
+real farm's records have been tried. The ranges of the numbers are checked as they're read.

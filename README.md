@@ -202,7 +202,8 @@ cleaned that night and none drops, its dust is blamed on the robots. One of seve
 a nightly robot too,** from its second night.
 
 A day with a pass in it is counted at its sunnier side's dust. So if passes come near noon, a row's
-loss is off by up to half a day's dust, or 0.3 points at 0.6 a day.
+loss is off by up to half a day's dust, or 0.3 points at 0.6 a day. Even passes that do nothing can
+put it off by three hours' dust, since such a day is dated by its side.
 
 ## Scores
 

@@ -158,8 +158,13 @@ fn TrueRow.check_loss(self, found: RowAudit, farm: FarmPlan) {
   half_days = @passes.sum(pass => pass.gain * pass.sky / 2.0)
   misplaced = if is_by_day { half_days / F64(day_count) } else { 0.0 }
 
+  // A split day reads as its whole day would, but is dated by its side's middle. So it's off by the
+  // dust that settles between there and noon.
+  hours_off = if is_by_day { 3.0 - (F64(@plan.pass_time) / 2.0 - 12.0).abs() / 2.0 } else { 0.0 }
+  misdated = F64(@plan.daily_dust) / 100.0 * hours_off / 24.0 / F64(@plan.every_days)
+
   // Noise averages out over the days, but less so in an estimated reference.
-  allowed = 0.02 + misplaced + farm.noise * if @plan.is_rated { 0.5 } else { 1.5 }
+  allowed = 0.02 + misplaced + misdated + farm.noise * if @plan.is_rated { 0.5 } else { 1.5 }
   error = 100.0 * (found.loss.lost_kwh() - @lost_kwh) / @clean_kwh
   expect -allowed - @plan.hidden_dust() <= error <= allowed
 }
@@ -209,6 +214,18 @@ test "each row's loss, verdicts and recoveries are the real ones" (
   seed: u32,
 ) {
   _ = check_farm(FarmPlan { rows, rains_on, noise: 0.0, seed })
+}
+
+test "a dead robot's daily passes by day leave the loss right, at any hour" {
+  row = RowPlan {
+    daily_dust: each(47, 60),
+    every_days: 1,
+    pass_time: each(13..36),
+    brush: :dead,
+    is_rated: true,
+  }
+
+  _ = check_farm(FarmPlan { rows: [row], rains_on: none, noise: 0.0, seed: 0 })
 }
 
 test "a nightly robot that works is never blamed, by night or by day, and the others are" {

@@ -9,16 +9,12 @@ None.
 3. A pass over panels that were already clean is never marked as a failure.
 4. No robot is credited for a row that it didn't pass over, or for what rain may have done.
 5. No robot is blamed without measurements from just before and just after its pass.
-6. Every logged pass gets one verdict, whatever the range, and of the robots with a score, the one that removed the least dust is ranked first.
+6. Every logged pass gets one verdict, whatever the range. Every robot with a failed pass has a score, and of the robots with a score, the one that removed the least dust is ranked first.
 7. Passes that do nothing while dust builds up never hide that dust, or the energy that it took.
 8. Repeating a line of the robot log, or of the diary, changes no answer.
-9. No robot is credited or blamed for a logged wash, storm or fault.
-10. A logged fault never counts as dust loss.
-11. No pass outside the range counts in a robot's score.
-12. No hour outside the range counts in the lost energy.
-13. With neither `--from` nor `--to`, the report covers every record.
-14. Missing hours never look like dust, if other days have those hours.
-15. Every robot with a failed pass has a score.
+9. No robot is credited or blamed for a logged hand wash or fault. A robot can be credited with a recovery on a logged storm's night, but that pass never fails or counts in its score.
+10. A logged fault never counts as dust loss, and missing hours never look like dust if other days have those hours.
+11. No pass outside the range counts in a robot's score, and no hour outside it counts in the lost energy.
 
 ## Other rules
 - A day is measured from its hours with at least 200 W/m², and needs two. An hour that's more than 5% from the day's median is left out.

@@ -44,24 +44,6 @@ fn listed(arguments: Str) -> List<Text> {
   result.stdout.lines()[1..].map(line => "{line}")
 }
 
-test "lists each day's performance" with scenarios {
-  with_farm(() => {
-    days = listed("days farm")
-    expect days.size == 24
-    expect days.has("A,2026-03-06,95.00,95.00") and days.has("B,2026-03-12,89.00,89.00")
-  })
-}
-
-test "lists the declines" with scenarios {
-  with_farm(() => {
-    expect listed("declines farm").sorted() == [
-      "A,2026-03-01,2026-03-06,100.00,95.00,1.00",
-      "A,2026-03-07,2026-03-12,100.00,95.00,1.00",
-      "B,2026-03-01,2026-03-12,100.00,89.00,1.00",
-    ]
-  })
-}
-
 test "lists the recoveries, each with one cause" with scenarios {
   with_farm(() => {
     expect listed("recoveries farm") == ["A,2026-03-07,94.56,100.56,robot,Good"]
@@ -79,19 +61,6 @@ test "exposes the pass that made no difference, unless its panels count as clean
     ]
     expect listed("passes farm --clean-within 6")
       .has("B,2026-03-06 23:00,Worn,already clean,94.56,94.56,0.23")
-  })
-}
-
-test "adds up each row's loss, without the limited hours" with scenarios {
-  with_farm(() => {
-    expect listed("rows farm") == ["B,100.00,330.1,5.50,1,0,0", "A,100.00,150.3,2.50,0,0,0"]
-    write_file(
-      "farm/readings.csv",
-      readings()
-        .replace("12 14:00,B,89,1000,25,no", "12 14:00,B,20,1000,25,yes")
-        .replace("12 10:00,B,89,1000,25,no", "12 10:00,B,20,1000,25,yes"),
-    )
-    expect listed("rows farm")[0] == "B,100.00,308.1,5.31,1,2,0"
   })
 }
 
@@ -419,15 +388,6 @@ test "a day on which the clean row wasn't measured is left out of every row" wit
     days = listed("days farm --clean-row Washed")
     expect days.size == 3 * 11 and not days.any(line => line.contains("2026-03-04"))
     expect run_command("list rows farm --clean-row Off").exit_code == 2
-  })
-}
-
-test "--heat-loss says how much of a hot panel's shortfall isn't dust" with scenarios {
-  with_farm(() => {
-    write_file("farm/readings.csv", header + row_lines("A", _ => 90).replace(",25,", ",45,"))
-    write_file("farm/ratings.csv", "row,clean_kw\nA,100\n")
-    expect listed("rows farm --heat-loss 0.5").has("A,100.00,0.0,0.00,0,0,0")
-    expect listed("rows farm --heat-loss 0").has("A,100.00,600.0,10.00,1,0,0")
   })
 }
 

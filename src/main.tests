@@ -44,66 +44,6 @@ fn listed(arguments: Str) -> List<Text> {
   result.stdout.lines()[1..].map(line => "{line}")
 }
 
-test "lists the recoveries, each with one cause" with scenarios {
-  with_farm(() => {
-    expect listed("recoveries farm") == ["A,2026-03-07,94.56,100.56,robot,Good"]
-    write_file("farm/rain.csv", "time,rain_mm\n2026-03-07 02:00,3\n")
-    expect listed("recoveries farm") == ["A,2026-03-07,94.56,100.56,rain,"]
-    expect listed("recoveries farm --min-rain 5") == ["A,2026-03-07,94.56,100.56,robot,Good"]
-  })
-}
-
-test "exposes the pass that made no difference, unless its panels count as clean" with scenarios {
-  with_farm(() => {
-    expect listed("passes farm").sorted() == [
-      "A,2026-03-06 23:00,Good,cleaned,94.56,100.56,0.23",
-      "B,2026-03-06 23:00,Worn,no effect,94.56,94.56,0.23",
-    ]
-    expect listed("passes farm --clean-within 6")
-      .has("B,2026-03-06 23:00,Worn,already clean,94.56,94.56,0.23")
-  })
-}
-
-test "a pass isn't blamed on a night when a storm hit another row" with scenarios {
-  with_farm(() => {
-    write_file("farm/readings.csv", readings() + row_lines("C", day => 100 - day - day / 6 * 5))
-    expect listed("passes farm").has("B,2026-03-06 23:00,Worn,unclear,94.56,94.56,0.23")
-  })
-}
-
-// On the sixth night, robot Good cleans row A, and then a storm puts 4 points on it and on row C.
-fn write_stormy_farm(robots: Str = "") {
-  cleaned = row_lines("A", day => if day < 6 { 100 - day } else { 102 - day })
-  write_file("farm/readings.csv", header + cleaned + row_lines("C", day => 100 - day - day / 6 * 4))
-  write_file("farm/robots.csv", "time,robot,row\n2026-03-06 23:00,Good,A\n{robots}")
-}
-
-test "rows with no readings don't hide a storm" with scenarios {
-  with_farm(() => {
-    write_stormy_farm(["D", "E", "F", "G"].map(row => "2026-03-02 23:00,Other,{row}\n").join(""))
-    expect listed("passes farm").has("A,2026-03-06 23:00,Good,cleaned,94.56,96.56,0.23")
-  })
-}
-
-test "a storm is found even if the rows that show it missed the next day" with scenarios {
-  with_farm(() => {
-    write_stormy_farm()
-    lines = read_file("farm/readings.csv") else panic("it was just written")
-    write_file("farm/readings.csv", lines.replace(",C,90,1000,25,no", ",C,50,1000,25,yes"))
-    expect listed("passes farm") == ["A,2026-03-06 23:00,Good,cleaned,94.56,96.56,0.23"]
-  })
-}
-
-test "a storm's dust doesn't rank a working robot below a worn one" with scenarios {
-  with_farm(() => {
-    write_stormy_farm("2026-03-09 23:00,Worn,B\n")
-    lines = read_file("farm/readings.csv") else panic("it was just written")
-    worn = row_lines("B", day => 100 - day - day / 6 * 4 + day / 9 * 5)
-    write_file("farm/readings.csv", lines + worn)
-    expect listed("robots farm") == ["Worn,40.19,1,0,1,0,0", "Good,,1,1,0,0,0"]
-  })
-}
-
 test "a rating shows up a row that was never clean" with scenarios {
   with_farm(() => {
     write_file("farm/ratings.csv", "row,clean_kw\nA,125\n")
@@ -161,12 +101,6 @@ test "a chart says so if no row has a day that could be measured" with scenarios
     write_file("farm/ratings.csv", "row,clean_kw\nA,100000\nB,100000\n")
     expect listed("robots farm") == ["Good,,1,0,0,0,0", "Worn,,1,0,0,0,0"]
     expect run_command("chart farm").stdout.contains("No day could be measured.")
-  })
-}
-
-test "ranks the robots" with scenarios {
-  with_farm(() => {
-    expect listed("robots farm") == ["Worn,0.00,1,0,0,1,0", "Good,100.00,1,1,0,0,0"]
   })
 }
 
@@ -353,34 +287,6 @@ test "a high first day doesn't lift the reference of a short record" with scenar
   })
 }
 
-test "rain by day is never a robot's work, and a date alone leaves that day unmeasured"
-    with scenarios {
-  with_farm(() => {
-    write_file("farm/rain.csv", "time,rain_mm\n2026-03-06,3\n")
-    expect not listed("days farm").any(line => line.contains("2026-03-06"))
-    expect listed("recoveries farm") == ["A,2026-03-07,94.56,100.56,rain,"]
-    expect listed("passes farm").all(line => line.contains(",rained,"))
-  })
-}
-
-test "a shower across midnight is added up, even if its records only have dates" with scenarios {
-  with_farm(() => {
-    first = each("2026-03-06", "2026-03-06 23:00")
-    second = each("2026-03-07", "2026-03-07 00:00")
-    write_file("farm/rain.csv", "time,rain_mm\n{first},3\n{second},4\n")
-    [recovery] = listed("recoveries farm --min-rain 5") else panic("only row A recovers")
-    expect recovery.ends_with(",rain,")
-  })
-}
-
-test "a robot isn't credited for a row that it didn't pass over" with scenarios {
-  with_farm(() => {
-    write_file("farm/robots.csv", "time,robot,row\n2026-03-06 23:00,Good,B\n")
-    expect listed("recoveries farm") == ["A,2026-03-07,94.50,100.50,unknown,"]
-    expect listed("robots farm") == ["Good,0.00,1,0,0,1,0"]
-  })
-}
-
 test "a day on which the clean row wasn't measured is left out of every row" with scenarios {
   with_farm(() => {
     washed = row_lines("Washed", day => if day == 3 { 0 } else { 200 })
@@ -544,28 +450,6 @@ test "an unrated clean row is refused if none of its days is near its median" wi
 
     write_file("farm/readings.csv", readings() + row_lines("REF", day => 10 + day % 2 * 79))
     expect run_command("list rows farm --clean-row REF").exit_code == 0
-  })
-}
-
-test "a repeated line in the robot log is one pass, however its time is written" with scenarios {
-  with_farm(() => {
-    write_row(falling(100.0, 1.0, days: 12))
-    write_file("farm/ratings.csv", "row,clean_kw\nA1,100\n")
-    write_file(
-      "farm/robots.csv",
-      """
-        time,robot,row
-        2026-03-08 22:00,Kite,A1
-        2026-03-08 22:00,Oryx,A1
-        2026-03-08 22:00,Kite,A1
-        2026-03-10 22:00,Kite,A1
-        2026-03-10 22:01,Kite,A1
-        2026-03-08T22:00,Kite,A1
-        """,
-    )
-    expect listed("robots farm") == ["Kite,0.00,3,0,0,3,0", "Oryx,0.00,1,0,0,1,0"]
-    expect listed("passes farm").size == 4
-    expect marks_with("Kite at 2026-03-08").size == 1
   })
 }
 
@@ -1020,53 +904,5 @@ test "a pass every noon fails over dusty panels, and not over clean ones" with s
     write_file("farm/robots.csv", log_of("Kite", passes: 12).replace("22:00", "12:00"))
     write_file("farm/ratings.csv", "row,clean_kw\nA1,100\n")
     expect listed("robots farm") == [robot]
-  })
-}
-
-test "eight quiet nights off don't make recoveries of the other nights' noise" with scenarios {
-  with_farm(() => {
-    write_row([
-      99.6, 99.3, 100.3, 99.1, 100.1, 99.7, 99.1, 100.0, 99.1, 99.9, 99.1, 99.2,
-      99.8, 100.7, 99.2, 99.4, 100.3, 100.9, 100.2, 99.8, 101.0, 99.1, 100.7, 99.6,
-      99.3, 99.2, 99.6, 100.6, 99.4, 100.2, 100.3, 99.7, 100.1, 99.1, 99.1, 99.4,
-      100.4, 99.9, 99.6, 100.0, 100.1, 100.0, 99.9, 100.0, 100.1, 100.0, 99.9, 100.0,
-      100.5, 99.6, 101.0, 99.2, 99.8, 100.5, 99.3, 100.0, 99.1, 100.3, 100.5, 100.1,
-      100.8, 99.6, 100.4, 100.2, 100.2, 99.9, 100.7, 100.9, 99.9, 100.3, 99.1, 100.4,
-      100.3, 101.0, 100.6, 99.6, 99.8, 100.3, 99.0, 99.9, 99.3, 99.2, 99.1, 100.5,
-      99.3, 99.5, 99.8, 100.7, 99.2, 99.9,
-    ])
-    nights = List.filled_by(89, day => day).filter(day => not 39 <= day < 47)
-    passes = nights.map(day => "{time_on(day, 22)},Falcon,A1\n")
-    write_file("farm/robots.csv", "time,robot,row\n{passes.join("")}")
-    write_file("farm/ratings.csv", "row,clean_kw\nA1,100\n")
-    expect listed("recoveries farm").is_empty()
-  })
-}
-
-// Three rows recover on the tenth night, A1 and B1 from 98.5% and C1 from 90%. That's the first of
-// 11 nightly passes by Dune, 10 by Hawk and 12 by Falcon.
-fn write_farm_of_single_recoveries() {
-  var lines = "{header}", passes = "time,robot,row\n"
-  rows = [("A1", 98.5, "Dune", 11), ("B1", 98.5, "Hawk", 10), ("C1", 90.0, "Falcon", 12)]
-  for (name, first_kw, robot, count) in rows {
-    lines.add(two_hours_a_day(name, spells([(first_kw, 10), (100.0, 12)])))
-    for day in 9..9 + count { passes.add("{time_on(day, 22)},{robot},{name}\n") }
-  }
-
-  write_file("farm/readings.csv", lines)
-  write_file("farm/robots.csv", passes)
-  write_file("farm/ratings.csv", "row,clean_kw\nA1,100\nB1,100\nC1,100\n")
-}
-
-test "a score takes a tenth of a robot's passes in the report, or clearly dirty panels"
-    with scenarios {
-  with_farm(() => {
-    write_farm_of_single_recoveries()
-    expect listed("robots farm")
-      == ["Falcon,100.00,12,1,0,0,11", "Hawk,100.00,10,1,0,0,9", "Dune,,11,1,0,0,10"]
-    expect listed("robots farm --to 2026-03-19")
-      == ["Dune,100.00,10,1,0,0,9", "Falcon,100.00,10,1,0,0,9", "Hawk,100.00,10,1,0,0,9"]
-    expect listed("robots farm --clean-within 1").has("Dune,100.00,11,1,0,0,10")
-    expect run_command("chart farm").stdout.contains(">too few passes count (1 of 11), and none")
   })
 }

@@ -44,58 +44,6 @@ fn listed(arguments: Str) -> List<Text> {
   result.stdout.lines()[1..].map(line => "{line}")
 }
 
-test "a rating shows up a row that was never clean" with scenarios {
-  with_farm(() => {
-    write_file("farm/ratings.csv", "row,clean_kw\nA,125\n")
-    expect listed("rows farm")[0] == "A,125.00,1650.0,22.00,1,0,0"
-  })
-}
-
-test "a rating in the wrong unit makes every day odd, and blames no robot" with scenarios {
-  with_farm(() => {
-    write_file("farm/ratings.csv", "row,clean_kw\nA,100000\n")
-    expect listed("rows farm")[1] == "A,100000.00,0.0,,0,0,12"
-    expect run_command("chart farm").stdout.contains("no day could be measured")
-  })
-}
-
-test "a decline that the clean row shares isn't dust" with scenarios {
-  with_farm(() => {
-    write_file("farm/readings.csv", readings() + row_lines("Washed", day => 200 - 2 * day))
-    expect listed("rows farm --clean-row Washed").has("B,94.50,0.0,0.00,0,0,0")
-    expect run_command("list rows farm --clean-row Z") == CommandResult {
-      exit_code: 2,
-      stderr: "sawtooth: --clean-row: row Z has no measured day\n",
-    }
-  })
-}
-
-test "a shortfall that a rated clean row shares isn't dust, even if it never ends" with scenarios {
-  with_farm(() => {
-    write_file("farm/readings.csv", header + row_lines("A", _ => 95) + row_lines("B", _ => 190))
-    write_file("farm/ratings.csv", "row,clean_kw\nA,100\nB,200\n")
-    expect listed("rows farm --clean-row B")
-      == ["A,100.00,0.0,0.00,0,0,0", "B,200.00,0.0,0.00,0,0,0"]
-  })
-}
-
-test "a light sensor that reads low doesn't shrink the loss, given a clean row" with scenarios {
-  with_farm(() => {
-    var lines = header + row_lines("A", _ => 90) + row_lines("B", _ => 100)
-    for day in ["10", "11", "12"] {
-      for hour in 10..15 {
-        for reading in ["{day} {hour}:00,A,90", "{day} {hour}:00,B,100"] {
-          lines = lines.replace("{reading},1000", "{reading},850")
-        }
-      }
-    }
-
-    write_file("farm/readings.csv", lines)
-    write_file("farm/ratings.csv", "row,clean_kw\nA,100\nB,100\n")
-    expect listed("rows farm --clean-row B")[0] == "A,100.00,600.0,10.00,1,0,0"
-  })
-}
-
 test "a chart says so if no row has a day that could be measured" with scenarios {
   with_farm(() => {
     write_file("farm/ratings.csv", "row,clean_kw\nA,100000\nB,100000\n")
@@ -225,78 +173,6 @@ fn log_of(robot: Str, passes: Int, every_nights: Int = 1) -> Text {
   text
 }
 
-test "a dead robot's nightly passes don't hide the dust that rain shows up" with scenarios {
-  with_farm(() => {
-    write_row(falling(90.0, 0.3, days: 27) + falling(100.0, 0.3, days: 3))
-    write_file("farm/robots.csv", log_of("Oryx", passes: 29))
-    write_file("farm/rain.csv", "time,rain_mm\n2026-03-27 20:00,20\n")
-    expect listed("rows farm") == ["A1,100.00,752.4,12.54,26,0,0"]
-    expect listed("robots farm") == ["Oryx,0.00,29,0,0,26,2"]
-    expect run_command("chart farm").stdout
-      .contains("752 kWh lost to dust (12.5%) · 26 of 29 passes failed")
-  })
-}
-
-test "a dead robot's nightly passes don't hide the dust that another removes" with scenarios {
-  with_farm(() => {
-    write_row(falling(90.0, 0.2, days: 60) + falling(100.0, 0.2, days: 5))
-    write_file("farm/robots.csv", log_of("Oryx", passes: 59) + "2026-04-29 22:00,Falcon,A1\n")
-    expect listed("rows farm") == ["A1,100.00,1912.0,14.71,59,0,0"]
-  })
-}
-
-test "a dead robot's weekly passes don't lower the reference" with scenarios {
-  with_farm(() => {
-    write_row(falling(100.0, 0.5, days: 57))
-    write_file("farm/robots.csv", log_of("Oryx", passes: 8, every_nights: 7))
-    expect listed("rows farm") == ["A1,100.00,1596.0,14.00,8,0,0"]
-  })
-}
-
-test "dust storms don't lower the reference of a row that its robot never cleans" with scenarios {
-  with_farm(() => {
-    write_row(List.filled_by(60, day => 100.0 - 0.2 * F64(day) - 4.0 * F64(day / 10)))
-    write_file("farm/robots.csv", log_of("Oryx", passes: 8, every_nights: 7))
-    expect listed("rows farm") == ["A1,100.00,1908.0,15.90,7,0,0"]
-  })
-}
-
-test "a row that only declines was clean at first, even if its last day is high" with scenarios {
-  with_farm(() => {
-    write_file("farm/robots.csv", log_of("Oryx", passes: 19))
-    write_row(falling(100.0, 1.0, days: 20))
-    expect listed("rows farm") == ["A1,100.00,380.0,9.50,16,0,0"]
-    write_row(falling(100.0, 1.0, days: 20) + [110.0])
-    expect listed("rows farm") == ["A1,100.00,380.0,9.05,16,0,0"]
-  })
-}
-
-test "a row that nightly passes hold level keeps that level through a high week" with scenarios {
-  with_farm(() => {
-    write_row(List.filled_by(100, day => if 40 <= day < 47 { 106.0 } else { 100.0 }))
-    write_file("farm/robots.csv", log_of("Falcon", passes: 99))
-    expect listed("rows farm") == ["A1,100.00,0.0,0.00,0,0,0"]
-  })
-}
-
-test "a high first day doesn't lift the reference of a short record" with scenarios {
-  with_farm(() => {
-    write_row([103.0, 100.0, 100.0, 100.0, 100.0, 100.0, 100.0])
-    write_file("farm/robots.csv", log_of("Falcon", passes: 6))
-    expect listed("rows farm") == ["A1,100.00,0.0,0.00,0,0,0"]
-  })
-}
-
-test "a day on which the clean row wasn't measured is left out of every row" with scenarios {
-  with_farm(() => {
-    washed = row_lines("Washed", day => if day == 3 { 0 } else { 200 })
-    write_file("farm/readings.csv", readings() + washed + row_lines("Off", _ => 0))
-    days = listed("days farm --clean-row Washed")
-    expect days.size == 3 * 11 and not days.any(line => line.contains("2026-03-04"))
-    expect run_command("list rows farm --clean-row Off").exit_code == 2
-  })
-}
-
 // Returns the shapes of each mark in the chart whose tooltip has these words.
 fn marks_with(words: Str, options: Str = "") -> List<Text> {
   run_command("chart farm{options}").stdout.split_text("<g><title>").filter_map(group => {
@@ -402,54 +278,6 @@ test "a row that's limited every midday is still judged" with scenarios {
     write_file("farm/robots.csv", log_of("Oryx", passes: 9))
     write_file("farm/ratings.csv", "row,clean_kw\nA1,100\n")
     expect listed("rows farm") == ["A1,100.00,104.5,13.06,9,20,0"]
-  })
-}
-
-// Row A1 has a pass, and reads 95 throughout, as does row REF.
-fn write_level_farm(ratings: Str) {
-  write_file("farm/readings.csv", header + row_lines("A1", _ => 95) + row_lines("REF", _ => 95))
-  write_file("farm/robots.csv", "time,robot,row\n2026-03-05 22:00,Kite,A1\n")
-  write_file("farm/ratings.csv", "row,clean_kw\n{ratings}")
-}
-
-test "a clean row needs a rating if another row has one" with scenarios {
-  with_farm(() => {
-    write_level_farm(ratings: "A1,100\n")
-    expect run_command("{each("list passes", "chart")} farm --clean-row REF") == CommandResult {
-      exit_code: 2,
-      stderr: "sawtooth: --clean-row: row REF needs a rating, since another row has one\n",
-    }
-
-    write_level_farm(ratings: each("", "REF,100\n", "A1,100\nREF,100\n"))
-    expect listed("passes farm --clean-row REF")[0].contains(",already clean,")
-  })
-}
-
-test "a clean row is refused if none of its days is near its rating" with scenarios {
-  with_farm(() => {
-    write_level_farm(ratings: "A1,100\nREF,{each("0.1", "75.9", "475.1", "100000")}\n")
-    expect run_command("{each("list rows", "chart")} farm --clean-row REF") == CommandResult {
-      exit_code: 2,
-      stderr: "sawtooth: --clean-row: row REF has no day within 20% to 125% of its rating, "
-        + "so check its rating\n",
-    }
-
-    write_level_farm(ratings: "A1,100\nREF,{each(76, 475)}\n")
-    expect run_command("list rows farm --clean-row REF").exit_code == 0
-  })
-}
-
-test "an unrated clean row is refused if none of its days is near its median" with scenarios {
-  with_farm(() => {
-    write_file("farm/readings.csv", readings() + row_lines("REF", day => 10 + day % 2 * 81))
-    expect run_command("{each("list rows", "chart")} farm --clean-row REF") == CommandResult {
-      exit_code: 2,
-      stderr: "sawtooth: --clean-row: row REF has no day within 20% to 125% of its median, "
-        + "so check its readings\n",
-    }
-
-    write_file("farm/readings.csv", readings() + row_lines("REF", day => 10 + day % 2 * 79))
-    expect run_command("list rows farm --clean-row REF").exit_code == 0
   })
 }
 

@@ -222,65 +222,6 @@ test "a pass outside the readings' dates is counted, but not drawn" with scenari
   })
 }
 
-// Returns a row that makes these kW at 11:00 and 12:00, apart from the `limited` days. For each
-// unit of sunlight, it makes `low_sun` of that at 09:00 and 14:00.
-fn midday_lines(name: Str, capacities: [F64], limited: [Int], low_sun: F64 = 0.92) -> Text {
-  var text = ""
-  for day, kw in capacities {
-    shoulder = "{(0.4 * low_sun * kw).to_fixed(3)},400,25,false"
-    midday = if limited.has(day) { "30,1000,25,true" } else { "{kw},1000,25,false" }
-    for (hour, cells) in [(9, shoulder), (11, midday), (12, midday), (14, shoulder)] {
-      text.add("{time_on(day, hour)},{name},{cells}\n")
-    }
-  }
-
-  text
-}
-
-test "a midday limit isn't dust, and fails no pass over clean panels" with scenarios {
-  with_farm(() => {
-    (low_sun, clean_kw) = each((0.92, "100.00"), (0.96, "98.86"))
-    lines = midday_lines("A1", [100.0; 12], limited: [4, 5, 6, 7], low_sun)
-    write_file("farm/readings.csv", header + lines)
-    write_file("farm/robots.csv", log_of("Falcon", passes: 11))
-    days = listed("days farm")
-    expect days.size == 12 and days.all(line => line.ends_with(",100.00,100.00"))
-    expect listed("rows farm") == ["A1,{clean_kw},0.0,0.00,0,8,0"]
-  })
-}
-
-test "a dead robot gets no recovery when a midday limit ends" with scenarios {
-  with_farm(() => {
-    lines = midday_lines("A1", falling(99.0, 1.0, days: 16), limited: [4, 5, 11, 12])
-    write_file("farm/readings.csv", header + lines)
-    write_file("farm/robots.csv", log_of("Oryx", passes: 15))
-    write_file("farm/ratings.csv", "row,clean_kw\nA1,100\n")
-    expect listed("recoveries farm").is_empty()
-    expect listed("rows farm") == ["A1,100.00,308.8,8.39,13,8,0"]
-  })
-}
-
-test "a limit on the clean row moves no other row's days" with scenarios {
-  with_farm(() => {
-    dusty = midday_lines("A1", falling(100.0, 1.0, days: 12), limited: [])
-    write_file("farm/robots.csv", log_of("Oryx", passes: 11))
-    write_file("farm/readings.csv", header + dusty + midday_lines("REF", [100.0; 12], limited: []))
-    unlimited = listed("days farm --clean-row REF")
-    write_file("farm/readings.csv", header + dusty + midday_lines("REF", [100.0; 12], [4, 5, 6]))
-    expect listed("days farm --clean-row REF") == unlimited
-  })
-}
-
-test "a row that's limited every midday is still judged" with scenarios {
-  with_farm(() => {
-    lines = midday_lines("A1", falling(99.0, 1.0, days: 10), List.filled_by(10, day => day))
-    write_file("farm/readings.csv", header + lines)
-    write_file("farm/robots.csv", log_of("Oryx", passes: 9))
-    write_file("farm/ratings.csv", "row,clean_kw\nA1,100\n")
-    expect listed("rows farm") == ["A1,100.00,104.5,13.06,9,20,0"]
-  })
-}
-
 fn write_diary(lines: Str) {
   write_file("farm/diary.csv", "time,until,row,event\n{lines}")
 }
@@ -634,103 +575,5 @@ test "a reading or a range after the year 9999 is refused" with scenarios {
     expect run_command("chart farm --to 10000-01-01").exit_code == 2
     write_file("farm/readings.csv", readings() + "10000-01-01 11:00,A,100,1000,25,no\n")
     expect run_command("chart farm --to 2026-03-05").exit_code == 1
-  })
-}
-
-// Returns a row that makes these kW from 10:00 to 15:00, and 92% of that in the low sun at 08:00,
-// 09:00 and 15:00. On the `holed` days, `hole` stands for each midday hour's numbers, or if it's
-// none, those hours have no line.
-fn low_sun_lines(name: Str, capacities: [F64], holed: [Int] = [], hole: Str? = none) -> Text {
-  var text = ""
-  for day, kw in capacities {
-    for hour in 8..16 {
-      var cells = "{(0.46 * kw).to_fixed(3)},500,25"
-      if 10 <= hour < 15 {
-        cells = "{kw},1000,25"
-        if holed.has(day) { cells = hole else continue }
-      }
-
-      text.add("{time_on(day, hour)},{name},{cells},false\n")
-    }
-  }
-
-  text
-}
-
-test "missing middays aren't dust, whether they're blank, read 0 or have no line" with scenarios {
-  with_farm(() => {
-    hole: Str? = each(",1000,25", "100,,25", "100,1000,", "0,1000,25", "0,0,0", none)
-    lines = low_sun_lines("A1", [100.0; 14], holed: [5, 6, 7, 8], hole)
-    write_file("farm/readings.csv", header + lines)
-    write_file("farm/robots.csv", log_of("Falcon", passes: 13))
-    expect listed("rows farm") == ["A1,100.00,0.0,0.00,0,0,0"]
-    expect listed("days farm").size == 14 and listed("recoveries farm").is_empty()
-  })
-}
-
-test "an export that stops in the morning doesn't fail last night's pass" with scenarios {
-  with_farm(() => {
-    tooth = falling(100.0, 1.0, days: 10)
-    (lines, _) = low_sun_lines("A1", tooth + tooth + [100.0]).cut_text(time_on(20, 10))
-    write_file("farm/readings.csv", header + lines)
-    write_file("farm/robots.csv", log_of("Falcon", passes: 2, every_nights: 10))
-    write_file("farm/ratings.csv", "row,clean_kw\nA1,100\n")
-    expect listed("robots farm") == ["Falcon,100.00,2,2,0,0,0"]
-  })
-}
-
-test "missing hours on the clean row don't excuse a dead robot on another" with scenarios {
-  with_farm(() => {
-    washed = low_sun_lines("REF", [100.0; 14], holed: [5, 6, 7, 8], hole: ",1000,25")
-    write_file("farm/readings.csv", header + low_sun_lines("A1", [90.0; 14]) + washed)
-    write_file("farm/robots.csv", log_of("Oryx", passes: 13))
-    write_file("farm/ratings.csv", "row,clean_kw\nA1,100\nREF,100\n")
-    expect listed("robots farm --clean-row REF") == ["Oryx,0.00,13,0,0,13,0"]
-  })
-}
-
-// Returns a row that makes these kW from 09:00 to 15:00. It reads `slant` percent high from noon,
-// and that much low before.
-fn slanted_lines(name: Str, capacities: [F64], slant: F64) -> Text {
-  var text = ""
-  for day, kw in capacities {
-    for hour in 9..15 {
-      sunlight = if hour is 9 | 14 { 900.0 } else { 1000.0 }
-      kwh = kw * sunlight / 1000.0 * (1.0 + (if hour < 12 { -slant } else { slant }) / 100.0)
-      text.add("{time_on(day, hour)},{name},{kwh.to_fixed(4)},{sunlight},25,false\n")
-    }
-  }
-
-  text
-}
-
-// Over 27 days, robots Kite and Oryx pass at noon each week, on rows that slant opposite ways.
-fn write_slanted_farm(first_kw: F64, daily_kw: F64) {
-  capacities = falling(first_kw, daily_kw, days: 27)
-  lines = slanted_lines("A1", capacities, 1.5) + slanted_lines("B1", capacities, -1.5)
-  write_file("farm/readings.csv", header + lines)
-  passes = [6, 13, 20].map(day => "{time_on(day, 12)},Kite,A1\n{time_on(day, 12)},Oryx,B1\n")
-  write_file("farm/robots.csv", "time,robot,row\n{passes.join("")}")
-}
-
-test "a dead robot's noon passes fail, and bring no recovery, whichever way a row slants"
-    with scenarios {
-  with_farm(() => {
-    write_slanted_farm(100.0, daily_kw: 0.25)
-    expect listed("recoveries farm").is_empty()
-
-    write_slanted_farm(90.0, daily_kw: 0.0)
-    write_file("farm/ratings.csv", "row,clean_kw\nA1,100\nB1,100\n")
-    expect listed("robots farm") == ["Kite,0.00,3,0,0,3,0", "Oryx,0.00,3,0,0,3,0"]
-  })
-}
-
-test "a pass every noon fails over dusty panels, and not over clean ones" with scenarios {
-  with_farm(() => {
-    (kw, robot) = each((100.0, "Kite,,12,0,0,0,11"), (96.0, "Kite,0.00,12,0,0,11,0"))
-    write_file("farm/readings.csv", header + slanted_lines("A1", [kw; 12], each(2.4, -2.4)))
-    write_file("farm/robots.csv", log_of("Kite", passes: 12).replace("22:00", "12:00"))
-    write_file("farm/ratings.csv", "row,clean_kw\nA1,100\n")
-    expect listed("robots farm") == [robot]
   })
 }

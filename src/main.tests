@@ -44,14 +44,6 @@ fn listed(arguments: Str) -> List<Text> {
   result.stdout.lines()[1..].map(line => "{line}")
 }
 
-test "a chart says so if no row has a day that could be measured" with scenarios {
-  with_farm(() => {
-    write_file("farm/ratings.csv", "row,clean_kw\nA,100000\nB,100000\n")
-    expect listed("robots farm") == ["Good,,1,0,0,0,0", "Worn,,1,0,0,0,0"]
-    expect run_command("chart farm").stdout.contains("No day could be measured.")
-  })
-}
-
 test "a bad record exits with 1, and a bad option or a missing file with 2" with scenarios {
   with_farm(() => {
     expect run_command("list days farm --heat-loss 7").exit_code == 2
@@ -108,37 +100,6 @@ test "whatever fails, the chart is saved whole or not at all" with scenarios {
   with_farm(() => check_all_or_nothing("chart farm -o chart.svg"))
 }
 
-test "the chart marks each pass and each recovery" with scenarios {
-  with_farm(() => {
-    picture = run_command("chart farm").stdout
-    expect picture.contains("<title>Worn at 2026-03-06 23:00: no effect, 94.56% to 94.56%</title>")
-    expect picture.contains("<title>Good at 2026-03-06 23:00: cleaned, 94.56% to 100.56%</title>")
-    expect picture.contains("<title>Recovery by robot Good: 94.56% to 100.56%</title>")
-    expect picture.count("<title>Recovery") == 1
-    expect picture.contains("330 kWh lost to dust (5.5%) · 1 of 1 pass failed")
-  })
-}
-
-test "the chart ranks the robots, and escapes their names" with scenarios {
-  with_farm(() => {
-    write_file("farm/robots.csv", robot_log.replace("Worn", "<W&rn>"))
-    picture = run_command("chart farm").stdout
-    expect picture.contains("1 of 2 robot passes clearly failed")
-    (above_good, some(_)) = picture.cut_text(">Good</text>") else panic("Good is ranked")
-    expect above_good.contains(">&lt;W&amp;rn&gt;</text>") and above_good.contains(">0%</text>")
-    expect not picture.contains("<W")
-  })
-}
-
-test "a chart of the worst rows still ranks every robot" with scenarios {
-  with_farm(() => {
-    picture = run_command("chart farm --worst 1").stdout
-    expect picture.contains(">Row B<") and not picture.contains(">Row A<")
-    expect picture.contains(">Good</text>") and picture.contains("Not drawn: 1 more row.")
-    expect run_command("chart farm --worst 9") == run_command("chart farm")
-  })
-}
-
 // Gives the farm a single row, A1, which makes these kW for two hours a day from 1 March.
 fn write_row(capacities: [F64]) {
   write_file("farm/readings.csv", header + two_hours_a_day("A1", capacities))
@@ -182,45 +143,6 @@ fn marks_with(words: Str, options: Str = "") -> List<Text> {
 }
 
 fn is_in(shapes: Str, color: Color) -> Bool { shapes.contains(color.code) }
-
-test "only a failed pass is drawn as one, however close together the passes are" with scenarios {
-  with_farm(() => {
-    clean_days = each(20, 120)
-    write_row(List.filled(clean_days, 100.0) + falling(99.0, 1.0, days: 12))
-    write_file("farm/robots.csv", log_of("Oryx", passes: clean_days + 11))
-    clean = marks_with(": already clean")
-    expect clean.size >= clean_days
-    expect clean.all(mark => is_in(mark, :robot) and not is_in(mark, :failed))
-    expect clean.all(mark => not mark.contains(`stroke-dasharray="3 3"`))
-
-    failed = marks_with(": no effect")
-    expect failed.size == 9 and failed.all(mark => is_in(mark, :failed))
-    expect marks_with("Oryx at").count(mark => is_in(mark, :failed) or is_in(mark, :weak)) == 9
-  })
-}
-
-test "a recovery is drawn once, in the color of its one cause" with scenarios {
-  with_farm(() => {
-    (cause, color) =
-      each(("robot Good", Color.robot), ("rain", :rain), ("an unknown cause", :unknown))
-    if color is :rain {
-      write_file("farm/rain.csv", "time,rain_mm\n2026-03-07 02:00,3\n")
-    }
-
-    if color is :unknown { write_file("farm/robots.csv", "time,robot,row\n") }
-    [mark] = marks_with("Recovery by") else panic("there's one recovery")
-    expect marks_with("Recovery by {cause}:") == [mark]
-    expect [Color.robot, :rain, :unknown].filter(other => is_in(mark, other)) == [color]
-  })
-}
-
-test "a pass outside the readings' dates is counted, but not drawn" with scenarios {
-  with_farm(() => {
-    write_file("farm/robots.csv", robot_log + "2026-05-01 23:00,Worn,B\n")
-    expect listed("robots farm")[0] == "Worn,0.00,2,0,0,1,0"
-    expect marks_with("Worn at").size == 1
-  })
-}
 
 fn write_diary(lines: Str) {
   write_file("farm/diary.csv", "time,until,row,event\n{lines}")

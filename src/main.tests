@@ -1,7 +1,6 @@
 // These tests run the real main on a simulated machine.
 import time
 import server/scenarios { CommandResult, check_all_or_nothing, read_file, run_command, write_file }
-import ./svg { Color }
 
 // Two rows of 100 kW lose 1% a day for twelve days. Robots pass over both on the sixth night, but
 // only row A recovers.
@@ -142,210 +141,8 @@ fn marks_with(words: Str, options: Str = "") -> List<Text> {
   })
 }
 
-fn is_in(shapes: Str, color: Color) -> Bool { shapes.contains(color.code) }
-
 fn write_diary(lines: Str) {
   write_file("farm/diary.csv", "time,until,row,event\n{lines}")
-}
-
-test "a bad line in the diary exits with 1" with scenarios {
-  with_farm(() => {
-    write_diary("2026-03-02,,A,storm\n2026-03-03,,A7,fault\n")
-    expect run_command("list rows farm") == CommandResult {
-      exit_code: 1,
-      stderr: "sawtooth: diary.csv: line 3: no other file names this row\n",
-    }
-  })
-}
-
-// Gives the farm these rows, each rated at 100 kW, and a pass by Falcon in each of their nights.
-fn write_nightly_farm(rows: [(Str, List<F64>)]) {
-  var lines = "{header}", passes = "time,robot,row\n", ratings = "row,clean_kw\n"
-  for (name, capacities) in rows {
-    lines.add(two_hours_a_day(name, capacities))
-    for day in 0..capacities.size - 1 { passes.add("{time_on(day, 22)},Falcon,{name}\n") }
-    ratings.add("{name},100\n")
-  }
-
-  write_file("farm/readings.csv", lines)
-  write_file("farm/robots.csv", passes)
-  write_file("farm/ratings.csv", ratings)
-}
-
-// Returns each of these kW for its number of days.
-fn spells(runs: [(F64, Size)]) -> List<F64> { runs.flat_map(((kw, days)) => List.filled(days, kw)) }
-
-test "a logged fault isn't dust, and fails no pass, whether or not it's repaired" with scenarios {
-  with_farm(() => {
-    write_nightly_farm([
-      ("A1", spells([(100.0, 4), (80.0, 4), (100.0, 4)])),
-      ("B1", spells([(100.0, 8), (70.0, 4)])),
-    ])
-    write_diary("2026-03-05,2026-03-08,A1,fault\n2026-03-09,,B1,fault\n")
-    expect listed("rows farm") == ["A1,100.00,0.0,0.00,0,0,0", "B1,100.00,0.0,0.00,0,0,0"]
-    expect listed("recoveries farm").is_empty()
-  })
-}
-
-test "a logged storm fails no pass and is in no score, but its dust is still lost" with scenarios {
-  with_farm(() => {
-    stormy = spells([(100.0, 5), (94.0, 3), (100.0, 5)])
-    write_nightly_farm([("A1", stormy), ("B1", stormy)])
-    write_diary("2026-03-06,2026-03-08,,storm\n")
-    expect listed("robots farm") == ["Falcon,,24,2,0,0,18"]
-    expect listed("rows farm") == ["A1,100.00,36.0,1.38,0,0,0", "B1,100.00,36.0,1.38,0,0,0"]
-
-    write_diary("2026-03-06,2026-03-08,A1,storm\n")
-    expect listed("rows farm") == ["A1,100.00,36.0,1.38,0,0,0", "B1,100.00,36.0,1.38,2,0,0"]
-  })
-}
-
-// Rows A1 and B1 recover on the eighth night. Robot Good cleans B1 then, and robot Dead passes A1.
-fn write_washed_farm() {
-  washed = two_hours_a_day("A1", spells([(90.0, 8), (100.0, 8)]))
-  cleaned = two_hours_a_day("B1", spells([(92.0, 8), (100.0, 8)]))
-  write_file("farm/readings.csv", header + washed + cleaned)
-  write_file("farm/robots.csv", log_of("Dead", 3, every_nights: 4) + "2026-03-08 22:00,Good,B1\n")
-  write_diary("2026-03-08 20:00,,A1,wash\n")
-}
-
-test "no robot is credited for a hand wash" with scenarios {
-  with_farm(() => {
-    write_washed_farm()
-    expect listed("recoveries farm")
-      == ["A1,2026-03-09,90.00,100.00,unknown,", "B1,2026-03-09,92.00,100.00,robot,Good"]
-    expect listed("robots farm") == ["Dead,0.00,3,0,0,1,1", "Good,100.00,1,1,0,0,0"]
-
-    write_file("farm/rain.csv", "time,rain_mm\n2026-03-09 02:00,3\n")
-    expect listed("recoveries farm")[0] == "A1,2026-03-09,90.00,100.00,rain,"
-  })
-}
-
-test "a hand wash splits its day, or leaves it unmeasured if it has no time" with scenarios {
-  with_farm(() => {
-    lines = row_lines("A", day => if day < 6 { 90 } else { 100 })
-    write_file("farm/readings.csv", header + lines.replace("07 10:00,A,100", "07 10:00,A,97"))
-    write_diary("2026-03-07 11:00,,A,wash\n")
-    expect listed("days farm").has("A,2026-03-07,100.00,100.00")
-
-    write_diary("2026-03-07,,A,wash\n")
-    expect listed("days farm").size == 11
-    expect listed("recoveries farm") == ["A,2026-03-08,90.00,100.00,unknown,"]
-  })
-}
-
-test "hand washes show that a seasonal dip isn't dust" with scenarios {
-  with_farm(() => {
-    write_row(falling(100.0, 0.4, days: 15) + spells([(94.4, 7)]))
-    write_file("farm/robots.csv", log_of("Falcon", passes: 21))
-    write_diary("2026-02-28 20:00,,A1,wash\n2026-03-14 20:00,,A1,wash\n")
-    expect listed("robots farm") == ["Falcon,,21,0,0,0,21"]
-    expect listed("rows farm") == ["A1,94.40,0.0,0.00,0,0,0"]
-  })
-}
-
-test "levels replace a rating, and the loss follows the line between them" with scenarios {
-  with_farm(() => {
-    write_row(spells([(100.0, 3), (0.0, 7), (76.0, 1), (0.0, 9), (90.0, 3)]))
-    write_file("farm/robots.csv", "time,robot,row\n")
-    write_file("farm/ratings.csv", "row,clean_kw\nA1,{each(100, 100_000)}\n")
-    write_diary("2026-02-28 20:00,,A1,wash\n2026-03-20 20:00,,A1,wash\n")
-    expect listed("rows farm") == ["A1,90.00,38.0,2.86,0,0,0"]
-    expect listed("days farm").has("A1,2026-03-11,80.00,80.00")
-  })
-}
-
-test "the clean row's share is canceled before a level is fitted" with scenarios {
-  with_farm(() => {
-    washed = two_hours_a_day("A1", spells([(90.0, 8), (95.0, 4)]))
-    clean = two_hours_a_day("REF", spells([(200.0, 8), (190.0, 4)]))
-    write_file("farm/readings.csv", header + washed + clean)
-    write_file("farm/robots.csv", "time,robot,row\n")
-    write_diary("2026-03-08 20:00,,{each("A1", "")},wash\n")
-    expect listed("rows farm --clean-row REF")
-      == ["A1,100.00,160.0,6.78,0,0,0", "REF,200.00,0.0,0.00,0,0,0"]
-  })
-}
-
-test "lists each hand wash once, with its level and the dust that it met" with scenarios {
-  with_farm(() => {
-    write_nightly_farm([
-      ("A1", spells([(85.0, 8), (95.0, 8)])),
-      ("B1", spells([(90.0, 8), (100.0, 8)])),
-    ])
-    write_file("farm/robots.csv", "time,robot,row\n")
-    expect run_command("list washes farm").stdout == "row,time,clean_kw,before_percent\n"
-
-    write_diary("""
-      2026-03-15 20:00,,,wash
-      2026-03-08,,B1,wash
-      2026-03-08 20:00,,A1,wash
-      2026-03-15T20:00,,A1,wash
-      """)
-    expect listed("washes farm") == [
-      "A1,2026-03-08 20:00,95.00,89.47",
-      "A1,2026-03-15 20:00,,100.00",
-      "B1,2026-03-08,100.00,90.00",
-      "B1,2026-03-15 20:00,,100.00",
-    ]
-  })
-}
-
-test "washes are listed by their row's loss, even outside the measured days" with scenarios {
-  with_farm(() => {
-    write_diary("2026-02-28,,,wash\n2026-04-01 08:30,,A,wash\n")
-    expect listed("washes farm")
-      == ["B,2026-02-28,100.00,", "A,2026-02-28,100.00,", "A,2026-04-01 08:30,,"]
-  })
-}
-
-test "the chart marks a hand wash, with its numbers, and names it in its recovery" with scenarios {
-  with_farm(() => {
-    write_washed_farm()
-    write_diary("2026-03-08 20:00,,A1,wash\n2026-03-16,,B1,wash\n2026-03-17,,,wash\n")
-    expect marks_with("Hand wash").map(mark => is_in(mark, :hand_wash)) == [true, true]
-    expect marks_with("Hand wash at 2026-03-08 20:00: 90.00% before, 100.00 kW when clean").size
-      == 1
-    expect marks_with("Hand wash at 2026-03-16: unmeasured, no level").size == 1
-
-    [rise] = marks_with("Recovery by a hand wash: 90.00% to 100.00%") else panic("A1 recovers")
-    expect is_in(rise, :hand_wash) and not is_in(rise, :unknown)
-    expect marks_with("Recovery by").size == 2
-
-    write_file("farm/rain.csv", "time,rain_mm\n2026-03-09 02:00,3\n")
-    expect marks_with("Recovery by rain, across a hand wash: ").map(mark => is_in(mark, :rain))
-      == [true]
-  })
-}
-
-// The chart's twelve days are 90 pixels wide, from x = 80.
-test "the chart marks a row's storms and faults, as far as its dates go" with scenarios {
-  with_farm(() => {
-    write_diary("2026-02-20,2026-03-02,,storm\n2026-03-10,,B,fault\n2026-03-13,,A,fault\n")
-    storms = marks_with("Dust storm from 2026-02-20 to 2026-03-02")
-    expect storms.size == 2
-      and storms.all(mark => is_in(mark, :storm) and mark.contains("M80,44 L260,44"))
-
-    [fault] = marks_with("Fault") else panic("only row B's is in the chart's dates")
-    expect marks_with("Fault from 2026-03-10, not yet repaired") == [fault]
-    expect is_in(fault, :fault) and fault.contains("M890,44 L1160,44")
-  })
-}
-
-test "the key explains the diary's marks, and an empty diary changes no answer" with scenarios {
-  with_farm(() => {
-    labels = [">hand wash<", ">by a hand wash<", ">dust storm<", ">fault, not counted<"]
-    commands: [Text] = ["chart farm"] + Topic.all.map(topic => "list {topic} farm")
-    without = commands.map(command => run_command(command))
-    expect not labels.any(label => without[0].stdout.contains(label))
-
-    write_diary("")
-    expect commands.map(command => run_command(command)) == without
-
-    write_diary("2026-03-03,,A,{each("wash", "storm", "fault")}\n")
-    picture = run_command("chart farm").stdout
-    expect labels.all(label => picture.contains(label))
-  })
 }
 
 // Three rated rows run from 1 to 20 March. Falcon does nothing on the 15th, and Hawk always works.

@@ -2,6 +2,7 @@
 import server/scenarios { CommandResult, run_command, write_file }
 import ../main
 import ../svg { Color }
+import ../tables { Topic }
 import ./lines { twelve_days }
 
 // The lines of each file, without its header.
@@ -62,6 +63,11 @@ pub fn Folder.list(self, topic: Str, options: Str = "") -> List<Text> {
 }
 
 pub fn Folder.chart(self, options: Str = "") -> Text { @output("chart farm {options}") }
+
+// Returns the chart and every table.
+pub fn Folder.every_answer(self, options: Str = "") -> List<Text> {
+  [@chart(options)] + Topic.all.map(topic => @output("list {topic} farm {options}"))
+}
 
 // Returns the shapes of each mark in the chart whose tooltip has these words.
 pub fn marks_with(words: Str, picture: Str) -> List<Text> {

@@ -1,5 +1,5 @@
 import random
-import ./helpers { at, defaults, is_near, row_of }
+import ./helpers { at, defaults, is_near, row_named, row_of }
 import ./sample
 
 fn hourly_rain(amounts: [Millimeters]) -> List<Rain> {
@@ -39,8 +39,8 @@ test "verdicts agree with what really happened, however noisy the readings are" 
   made_up = sample.simulate(each(0..12), daily_noise)
   found = audit(made_up.records.parse(), defaults)
   for truth in made_up.passes {
-    row = found.rows.first_where(other => other.name == truth.row) else panic("each row is audited")
-    judged = row.passes.first_where(other => other.pass.at == truth.at) else panic("and each pass")
+    judged = row_named(truth.row, found).passes.first_where(other => other.pass.at == truth.at)
+      else panic("each pass is judged")
     if truth.dust <= 2.0 or truth.gain >= truth.dust / 2.0 { expect not judged.verdict.is_failure }
     if judged.verdict is :rained | :unmeasured { continue }
     if truth.gain >= 6.0 { expect judged.verdict == :cleaned }

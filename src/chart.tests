@@ -1,7 +1,7 @@
 import time
 import ./audit { Settings }
 import ./farm { Energy, Farm, Hour, Output, Pass, Period, Rain, Row }
-import ./helpers { at }
+import ./helpers { at, defaults }
 import ./ranges { DateRange }
 import ./tables { Topic }
 
@@ -60,9 +60,7 @@ fn farm_after(events: [Event]) -> Farm {
 
 test "any history can be drawn and listed" (events: List<Event>, has_clean_row: Bool) {
   chosen = Settings {
-    heat_loss: 0.35,
-    min_rain_mm: 1.0,
-    clean_within: 2.0,
+    ..defaults,
     clean_row: if has_clean_row and events.any(event => event is :day(_, _)) { "B" } else { none },
   }
 
@@ -104,7 +102,7 @@ test "any range with a reading can be drawn within its axis, and listed" (
 
   (a, b) = (hours[picks.0 % hours.size].start, hours[picks.1 % hours.size].start)
   range = DateRange { from: time.date(min(a, b)), to: time.date(max(a, b)) }
-  found = audit.audit(built, Settings { ..helpers.defaults, range })
+  found = audit.audit(built, Settings { ..defaults, range })
 
   picture = draw(found)
   expect picture.contains("{long_date(time.date(min(a, b)))} to {long_date(time.date(max(a, b)))}")

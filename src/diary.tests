@@ -4,7 +4,7 @@ import math { pi }
 import random
 import time
 import ./audit { Audit, RowAudit }
-import ./helpers { at, defaults, is_near }
+import ./helpers { at, defaults, is_near, row_named }
 import ./records { Records, format_time }
 
 const day_count = 365
@@ -77,9 +77,7 @@ fn Year.simulate(self, noise: F64 = 0.0, seed: Int = 0) -> Simulated {
   Simulated { found: audit.audit(farm, defaults), lost_kwh }
 }
 
-fn Simulated.row(self, robot: Robot) -> RowAudit {
-  @found.rows.first_where(row => row.name == robot.name) else panic("each row is audited")
-}
+fn Simulated.row(self, robot: Robot) -> RowAudit { row_named(robot.name, @found) }
 
 fn Simulated.check_ranking(self) {
   expect @row(:nightly).failures() == 0 and @row(:weekly).failures() == 0

@@ -1,6 +1,6 @@
-import ./audit { Audit, RowAudit, Settings }
+import ./audit { Audit, Settings }
 import ./farm { Farm, Row }
-import ./helpers { defaults, is_near, row_of }
+import ./helpers { defaults, is_near, row_named, row_of }
 
 // What the season and the light sensor do to every row's output on one day, as a percentage.
 // No day is over 125% of another, which would make it an odd day.
@@ -23,10 +23,6 @@ fn audit_in(season: Season, is_rated: Bool) -> Audit {
   })
 
   audit.audit(Farm { rows, rain: [] }, Settings { ..defaults, clean_row: "Washed" })
-}
-
-fn row_named(name: Str, found: Audit) -> RowAudit {
-  found.rows.first_where(row => row.name == name) else panic("each row is audited")
 }
 
 test "whatever all rows share with the clean row changes no day's performance, and no verdict" (

@@ -1,9 +1,13 @@
-import ./audit { Settings }
+import ./audit { Audit, RowAudit, Settings }
 import ./farm { Hour, Output, Pass, Period, Row }
 import ./gaps { Gap, Percent }
 import ./teeth { Point }
 
 pub const defaults = Settings { heat_loss: 0.35, min_rain_mm: 1.0, clean_within: 2.0 }
+
+pub fn row_named(name: Str, found: Audit) -> RowAudit {
+  found.rows.first_where(row => row.name == name) else panic("each row is audited")
+}
 
 // Returns this hour of a day, where day 0 is 1970-01-01.
 pub fn at(day: Int, hour: Int) -> Moment { Moment.epoch() + 24h * day + 1h * hour }

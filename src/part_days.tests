@@ -4,7 +4,7 @@ import time
 import ./audit { RowAudit, Settings }
 import ./daily
 import ./farm { Farm, Hour, Output, Pass, Period, Reading, Row }
-import ./helpers { at, defaults, is_near }
+import ./helpers { at, defaults, is_near, row_named }
 
 const day_count = 20
 const first_hour = 7
@@ -88,8 +88,7 @@ fn Plan.row(self, name: Str, daily_dust: F64, clean_kw: F64? = none) -> Row {
 // Audits the first of these rows. The second, if there is one, is the clean row.
 fn audit_first(rows: [Row]) -> RowAudit {
   settings = Settings { ..defaults, clean_row: rows.get(1)?.name }
-  audit.audit(Farm { rows, rain: [] }, settings).rows.first_where(row => row.name == rows[0].name)
-    else panic("each row is audited")
+  row_named(rows[0].name, audit.audit(Farm { rows, rain: [] }, settings))
 }
 
 fn percent_on(day: Int, row: RowAudit) -> F64? {

@@ -1,6 +1,6 @@
-import ./audit { Audit, RowAudit, Settings }
+import ./audit { Audit, Settings }
 import ./farm { Farm, Period }
-import ./helpers { at, defaults, row_of }
+import ./helpers { at, defaults, row_named, row_of }
 import ./losses
 import ./sample
 import ./tables
@@ -70,10 +70,6 @@ test "a decline is cut to its measured days in the range, and keeps its line" {
   expect lines_of(:declines, audit_in(days(7, 9), made_up))
     == ["A,1970-01-10,1970-01-10,96.00,96.00,1.00"]
   expect lines_of(:declines, audit_in(days(7, 8), made_up)).is_empty()
-}
-
-fn row_named(name: Str, found: Audit) -> RowAudit {
-  found.rows.first_where(row => row.name == name) else panic("every row is listed")
 }
 
 test "two ranges that meet share out the findings of the whole record" {

@@ -1,9 +1,9 @@
 // Simulates farms hour by hour, and holds the findings for each row against what really happened.
 // It shares no code with the sample or with the analysis.
 import random
-import ./audit { Audit, RowAudit, Settings }
+import ./audit { Audit, RowAudit }
 import ./farm { Pass }
-import ./helpers { at }
+import ./helpers { at, defaults, row_named }
 import ./records { Records, format_time }
 
 table Brush | removes: F64 {
@@ -124,10 +124,9 @@ fn simulate_row(
 
 fn check_farm(plan: FarmPlan) -> Audit {
   simulated = simulate_farm(plan)
-  settings = Settings { heat_loss: 0.35, min_rain_mm: 1.0, clean_within: 2.0 }
-  found = audit.audit(simulated.records.parse(), settings)
+  found = audit.audit(simulated.records.parse(), defaults)
   for truth in simulated.rows {
-    row = found.rows.first_where(other => other.name == truth.name) else panic("each is audited")
+    row = row_named(truth.name, found)
     truth.check_loss(row, plan)
     truth.check_verdicts(row, plan)
     truth.check_recoveries(row, plan)

@@ -2,6 +2,7 @@
 // feature.
 import server/scenarios { CommandResult, check_all_or_nothing, read_file, run_command }
 import ./command/folder { Folder, two_rows }
+import ./command/lines { readings_of }
 
 with scenarios
 
@@ -15,6 +16,17 @@ test "a bad record exits with 1, and a bad option or a missing file with 2" {
   expect Folder { ..two_rows(), rain: "2026-03-01,-4\n" }.run("list days farm") == CommandResult {
     exit_code: 1,
     stderr: "sawtooth: rain.csv: rain_mm: must be from 0 to 2,000, on line 2\n",
+  }
+}
+
+test "two readings for one hour exit with 1, however their times are written" {
+  farm = Folder {
+    readings: readings_of("A1", [100.0; 3]) + "2026-03-02T11:00,A1,100,1000,25,false\n",
+  }
+
+  expect farm.run("chart farm") == CommandResult {
+    exit_code: 1,
+    stderr: "sawtooth: readings.csv: row A1 has two readings for 2026-03-02 11:00\n",
   }
 }
 

@@ -43,6 +43,17 @@ test "a logged storm fails no pass and is in no score, but its dust is still los
   expect farm.list("rows") == ["A1,100.00,36.0,1.38,0,0,0", "B1,100.00,36.0,1.38,2,0,0"]
 }
 
+test "a robot can be credited on a logged storm's night, but that pass isn't in its score" {
+  farm = Folder {
+    readings: readings_of("A1", spells([(90.0, 6), (80.0, 1), (90.0, 6)])),
+    robots: passes_by("Oryx", "A1", [2, 6]),
+    ratings: "A1,100\n",
+    diary: "2026-03-07,,,storm\n",
+  }
+
+  expect farm.list("robots") == ["Oryx,0.00,2,1,0,1,0"]
+}
+
 // Rows A1 and B1 recover on the eighth night. Robot Good cleans B1 then, and robot Dead passes A1.
 fn washed_farm() -> Folder {
   Folder {

@@ -1,7 +1,7 @@
 // A row's days, its declines and the energy that it lost.
 import server/scenarios
 import ./folder { Folder, two_rows }
-import ./lines { twelve_days, with_cells }
+import ./lines { readings_of, spells, twelve_days, with_cells }
 
 with scenarios
 
@@ -36,4 +36,15 @@ test "--heat-loss says how much of a hot panel's shortfall isn't dust" {
 
   expect farm.list("rows", "--heat-loss 0.5").has("A,100.00,0.0,0.00,0,0,0")
   expect farm.list("rows", "--heat-loss 0").has("A,100.00,600.0,10.00,1,0,0")
+}
+
+test "a hot row's lone dip is an odd day, and costs it nothing" {
+  dusty = readings_of("A1", [81.0; 10])
+  dipped = readings_of("B1", spells([(90.0, 4), (60.0, 1), (90.0, 5)]))
+  farm = Folder { readings: (dusty + dipped).replace(",25,", ",45,"), ratings: "A1,100\nB1,100\n" }
+  expect farm.output("list rows farm --heat-loss 0.5").lines() == [
+    "row,clean_kw,lost_kwh,lost_percent,failed_passes,limited_hours,odd_days",
+    "A1,100.00,180.0,10.00,0,0,0",
+    "B1,100.00,0.0,0.00,0,0,1",
+  ]
 }

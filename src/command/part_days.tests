@@ -126,3 +126,15 @@ test "a pass every noon fails over dusty panels, and not over clean ones" {
 
   expect farm.list("robots") == [robot]
 }
+
+test "of two robots that pass every noon, just the one on a dusty row fails and has a score" {
+  each_day = slanted(2.4, first_and_last_sunlight: 1000.0)
+  farm = Folder {
+    readings: readings_of("A1", [100.0; 12], each_day) + readings_of("B1", [95.0; 12], each_day),
+    robots: passes_by("Kite", "A1", schedule(12), hour: 12)
+      + passes_by("Oryx", "B1", schedule(12), hour: 12),
+    ratings: "A1,100\nB1,100\n",
+  }
+
+  expect farm.list("robots") == ["Oryx,0.00,12,0,0,11,0", "Kite,,12,0,0,0,11"]
+}

@@ -1,7 +1,7 @@
 // Each recovery, and whether it's credited to a robot, to rain or to neither.
 import server/scenarios
 import ./folder { Folder, two_rows }
-import ./lines { passes_by, readings_of, schedule }
+import ./lines { passes_by, readings_of, schedule, spells }
 
 with scenarios
 
@@ -32,6 +32,22 @@ test "a shower across midnight is added up, even if its records only have dates"
   farm = Folder { ..two_rows(), rain: "{first},3\n{second},4\n" }
   [recovery] = farm.list("recoveries", "--min-rain 5") else panic("only row A recovers")
   expect recovery.ends_with(",rain,")
+}
+
+test "a shower wins a recovery over a robot, lighter rain doesn't, and two robots get none" {
+  farm = Folder {
+    readings: readings_of("A1", spells([(80.0, 4), (86.0, 4), (92.0, 4), (100.0, 4)])),
+    robots: passes_by("Falcon", "A1", [3, 7, 11]) + passes_by("Oryx", "A1", [11]),
+    rain: "2026-03-04 23:00,3\n2026-03-05 00:00,2\n2026-03-08 23:00,4.9\n",
+    ratings: "A1,100\n",
+  }
+
+  expect farm.output("list recoveries farm --min-rain 5").lines() == [
+    "row,first_seen,before_percent,after_percent,cause,robot",
+    "A1,2026-03-05,80.00,86.00,rain,",
+    "A1,2026-03-09,86.00,92.00,robot,Falcon",
+    "A1,2026-03-13,92.00,100.00,unknown,",
+  ]
 }
 
 test "eight quiet nights off don't make recoveries of the other nights' noise" {

@@ -15,6 +15,40 @@ test "exposes the pass that made no difference, unless its panels count as clean
     .has("B,2026-03-06 23:00,Worn,already clean,94.56,94.56,0.23")
 }
 
+test "a rated row's pass is cleaned, weak, no effect or already clean, or unmeasured if misspelled" {
+  var farm = Folder { readings: "", ratings: "A1,100\nB1,100\nC1,100\nD1,100\n" }
+  for (row, robot, before_kw, after_kw) in [
+    ("A1", "Falcon", 90.0, 100.0),
+    ("B1", "Gazelle", 90.0, 93.0),
+    ("C1", "Oryx", 90.0, 90.0),
+    ("D1", "Ibex", 100.0, 100.0),
+  ] {
+    farm.readings.add(readings_of(row, spells([(before_kw, 6), (after_kw, 6)])))
+    farm.robots.add(passes_by(robot, row, [5]))
+  }
+
+  farm.robots.add(passes_by("Kite", "c1", [5]))
+  expect farm.output("list passes farm").lines() == [
+    "row,time,robot,verdict,before_percent,after_percent,margin",
+    "C1,2026-03-06 22:00,Oryx,no effect,90.00,90.00,0.23",
+    "B1,2026-03-06 22:00,Gazelle,weak,90.00,93.00,0.23",
+    "A1,2026-03-06 22:00,Falcon,cleaned,90.00,100.00,0.23",
+    "D1,2026-03-06 22:00,Ibex,already clean,100.00,100.00,0.23",
+    "c1,2026-03-06 22:00,Kite,unmeasured,,,",
+  ]
+}
+
+test "panels are clean up to --clean-within, and a pass only fails beyond its margin" {
+  var farm = Folder { readings: "", ratings: "A1,100\nB1,100\nC1,100\n" }
+  for (row, robot, kw) in [("A1", "Ibex", 95.0), ("B1", "Kite", 94.9), ("C1", "Oryx", 94.7)] {
+    farm.readings.add(readings_of(row, [kw; 12]))
+    farm.robots.add(passes_by(robot, row, [5]))
+  }
+
+  expect farm.list("robots", "--clean-within 5")
+    == ["Oryx,0.00,1,0,0,1,0", "Ibex,,1,0,0,0,1", "Kite,,1,0,0,0,0"]
+}
+
 test "a repeated line in the robot log is one pass, however its time is written" {
   farm = Folder {
     readings: readings_of("A1", falling(100.0, 1.0, days: 12)),

@@ -391,7 +391,7 @@ proof fn is_fair_by_evidence(audited: RowAudit, row: Row, rain: [Period], settin
   }
 }
 
-fn washes_of(row: Row, rain: [Period]) -> List<Period> {
+fn cleanings_of(row: Row, rain: [Period]) -> List<Period> {
   row.passes.map(pass => pass.during()) + rain + row.diary.hand_washes
 }
 
@@ -405,7 +405,7 @@ fn find_drift(rows: [Row], rain: [Period], settings: Settings) -> Drift? {
     fail UnusableCleanRow { name, problem: :unrated }
   }
 
-  days = daily.measure(row.hours, washes_of(row, rain), settings.heat_loss)
+  days = daily.measure(row.hours, cleanings_of(row, rain), settings.heat_loss)
   if days.is_empty() { fail UnusableCleanRow { name, problem: :unmeasured } }
   Drift.of(days, row.clean_kw) else fail UnusableCleanRow {
     name,
@@ -414,14 +414,14 @@ fn find_drift(rows: [Row], rain: [Period], settings: Settings) -> Drift? {
 }
 
 fn track(row: Row, rain: [Period], shared_drift: Drift?, settings: Settings) -> Performance {
-  washes = washes_of(row, rain)
-  var days = daily.measure(row.hours, washes, settings.heat_loss)
+  cleanings = cleanings_of(row, rain)
+  var days = daily.measure(row.hours, cleanings, settings.heat_loss)
   if shared_drift is some(known) { days = known.cancel(days) }
   found = levels.find(days, row, rain)
   tracked = if found.is_empty() {
-    performance.track(days, washes, row.clean_kw, row.diary)
+    performance.track(days, cleanings, row.clean_kw, row.diary)
   } else {
-    performance.track_levels(days, washes, found, row.diary)
+    performance.track_levels(days, cleanings, found, row.diary)
   }
 
   Performance { ..tracked, drift: shared_drift }

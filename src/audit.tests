@@ -101,9 +101,9 @@ type DustyDays = Int where 20 <= it <= 60
 type Interval = Int where 1 <= it <= 7
 
 // A row of 100 kW starts out with some dust, and gathers more. It may then stay as it is in calm
-// weather, or be washed for once and start to decline again.
+// weather, or be cleaned for once and start to decline again.
 data Neglect { first_dust: UpToTen, daily_dust: Hundredths, days: DustyDays, ending: Ending }
-type Ending = dusty | calm(DustyDays) | washed(UpToTen)
+type Ending = dusty | calm(DustyDays) | cleaned(UpToTen)
 
 fn Neglect.decline(self, from_kw: F64, days: Size) -> List<F64> {
   List.filled_by(days, day => from_kw - F64(@daily_dust * day) / 100.0)
@@ -114,20 +114,24 @@ fn Neglect.capacities(self) -> List<F64> {
   match @ending {
     :dusty => dusty
     :calm(days) => dusty + List.filled(days, dusty[@days - 1])
-    :washed(days) => dusty + @decline(100.0, 2 + days)  // A single high day isn't believed.
+    :cleaned(days) => dusty + @decline(100.0, 2 + days)  // A single high day isn't believed.
   }
 }
 
-test "washes that do nothing hide no dust" (neglect: Neglect, interval: Interval, is_rain: Bool) {
+test "cleanings that do nothing hide no dust" (
+  neglect: Neglect,
+  interval: Interval,
+  is_rain: Bool,
+) {
   capacities = neglect.capacities()
-  washed = schedule(capacities.size, interval)
-  found = if is_rain { audit_of(capacities, [], washed) } else { audit_of(capacities, washed) }
+  days = schedule(capacities.size, interval)
+  found = if is_rain { audit_of(capacities, [], days) } else { audit_of(capacities, days) }
 
   best_kw = capacities.max() else panic("there are days")
   expect found.performance.clean_kw is some(clean_kw) and is_near(clean_kw, best_kw, 0.01)
   expect is_near(found.loss.lost_kwh() / capacities.sum(kw => 2.0 * (best_kw - kw)), 1.0, 0.005)
   for i, judged in found.passes {
-    dust = 100.0 * (1.0 - max(capacities[washed[i] - 1], capacities[washed[i]]) / best_kw)
+    dust = 100.0 * (1.0 - max(capacities[days[i] - 1], capacities[days[i]]) / best_kw)
     if dust <= 2.0 { expect not judged.verdict.is_failure }
     if dust >= 4.0 { expect judged.verdict.is_failure }
   }
@@ -168,7 +172,7 @@ test "a year of dead passes doesn't lower the reference, even where noise looks 
   expect logged_kw >= unlogged_kw and is_near(logged_kw, 100.0, 2.0)
 }
 
-test "a high week makes no failures of the passes that hold a row level, even if they then die" {
+test "a high week makes no failures of the passes that hold a row flat, even if they then die" {
   high_from = each(0, 5, 26, 53)
   daily_dust = each(0.0, 0.3)
   readings = List.filled_by(100, day => {
@@ -184,7 +188,7 @@ test "a high week makes no failures of the passes that hold a row level, even if
   expect not found.passes[..69].any(judged => judged.verdict.is_failure)
 }
 
-test "a wash too small to find doesn't lift the reference, or fail a pass over clean panels" {
+test "a cleaning too small to find doesn't lift the reference, or fail a pass over clean panels" {
   capacities = List.filled_by(60, day => 100.0 - 0.1 * F64(if day < 2 { day } else { day - 2 }))
   found = audit_of(capacities, schedule(60), rained: [2])
   expect found.performance.clean_kw is some(clean_kw) and is_near(clean_kw, 100.0)

@@ -5,7 +5,7 @@ import ./helpers { at, defaults }
 import ./ranges { DateRange }
 import ./tables { Topic }
 
-table Level    | energy_kwh: Energy {
+table Yield    | energy_kwh: Energy {
   tiny         | 1e-320
   low          | 25.0
   dusty        | 90.0
@@ -18,7 +18,7 @@ table Level    | energy_kwh: Energy {
 type RowNumber = Int where 0 <= it <= 1
 
 type Event =
-  | day(Level, Level)
+  | day(Yield, Yield)
   | pass(RowNumber)
   | rain
   | wait(u16)
@@ -31,8 +31,8 @@ fn farm_after(events: [Event]) -> Farm {
   for event in events {
     match event {
       :day(a, b) => {
-        for i, level in [a, b] {
-          output = Output { energy_kwh: level.energy_kwh, sunlight: 900.0, panel_celsius: 50.0 }
+        for i, made in [a, b] {
+          output = Output { energy_kwh: made.energy_kwh, sunlight: 900.0, panel_celsius: 50.0 }
           for hour in 11..13 {
             built.rows[i].hours.push(Hour { start: at(today, hour), reading: :producing(output) })
           }

@@ -35,11 +35,11 @@ pub fn yield_per_kw(output: Output, heat_loss: HeatLoss) -> F64 {
   output.sunlight / standard_sunlight * heat_factor
 }
 
-// `washes` are the passes and the rain. Leaves out a day with too few bright hours. Some hours do
-// better than others, so the fullest days are measured first, and the hours that a part day has are
-// compared with the same hours of the days that are fuller.
-pub fn measure(hours: [Hour], washes: [Period], heat_loss: HeatLoss) -> List<Day> {
-  days = sampled_days(hours, washes, heat_loss)
+// `cleanings` are the passes, the rain and the hand washes. Leaves out a day with too few bright
+// hours. Some hours do better than others, so the fullest days are measured first, and the hours
+// that a part day has are compared with the same hours of the days that are fuller.
+pub fn measure(hours: [Hour], cleanings: [Period], heat_loss: HeatLoss) -> List<Day> {
+  days = sampled_days(hours, cleanings, heat_loss)
   var measured = List<Day>(), fuller = Profile(), guessed: Profile? = none
   for alike in days.sorted_by(day => day.shortfall()).chunks_by(day => day.shortfall()) {
     capacities = alike.map(day => {
@@ -56,7 +56,7 @@ pub fn measure(hours: [Hour], washes: [Period], heat_loss: HeatLoss) -> List<Day
 
     if measured.size == days.size { break }  // No day is left to compare with these.
 
-    // An hour on the far side of a wash is no guide, since it had other dust.
+    // An hour on the far side of a cleaning is no guide, since it had other dust.
     for i, day in alike { add_shares(edit fuller, day.stretch, capacities[i]) }
   }
 
@@ -64,8 +64,8 @@ pub fn measure(hours: [Hour], washes: [Period], heat_loss: HeatLoss) -> List<Day
 }
 
 // This is for a part day that has no fuller one to compare with, as when a robot passes every noon.
-// Each day is pieced together, from both sides of its washes and from other days. So however its
-// two sides usually differ is put down to the sun, and not to the wash.
+// Each day is pieced together, from both sides of its cleanings and from other days. So however its
+// two sides usually differ is put down to the sun, and not to the cleaning.
 fn guess_profile(days: [SampledDay]) -> Profile {
   var usual = Profile()
   if days.size == 1 { return usual }  // One day can't show what's usual.
@@ -104,13 +104,14 @@ fn add_shares(edit usual: Profile, samples: [Sample], day_kw: F64) {
   for sample in samples { usual.add(sample.start, sample.capacity_kw() / day_kw) }
 }
 
-fn sampled_days(hours: [Hour], washes: [Period], heat_loss: HeatLoss) -> List<SampledDay> {
+fn sampled_days(hours: [Hour], cleanings: [Period], heat_loss: HeatLoss) -> List<SampledDay> {
   var days = List<SampledDay>()
   for same_day in hours.chunks_by(hour => time.date(hour.start)) {
     samples = bright_samples(same_day, heat_loss)
     if samples.is_empty() { continue }
     whole_day = period_of(samples)
-    stretch = sunniest_stretch(samples, washes.filter(wash => wash.interrupts(whole_day)))
+    stretch =
+      sunniest_stretch(samples, cleanings.filter(cleaning => cleaning.interrupts(whole_day)))
     if stretch.size >= least_hours { days.push(SampledDay { hours: same_day, samples, stretch }) }
   }
 
@@ -139,7 +140,7 @@ fn hours_with_no_limit(days: [SampledDay]) -> Set<Int> {
 }
 
 // A day with no limit is fuller than any that has one. Otherwise it goes by the hours that are
-// missing, or on the far side of a wash.
+// missing, or on the far side of a cleaning.
 fn SampledDay.shortfall(self) -> (Bool, Int) {
   (@is_limited, @missing.size + @samples.size - @stretch.size)
 }
@@ -180,12 +181,13 @@ fn period_of(samples: [Sample]) -> Period {
   Period { start: samples[0].start, end: samples[samples.size - 1].start + 1h }
 }
 
-// A day is measured on just one side of a wash, so that it never mixes dirty hours with clean
-// ones, and so that every wash falls between two measurements.
-fn sunniest_stretch(samples: [Sample], washes: [Period]) -> List<Sample> {
+// A day is measured on just one side of a cleaning, so that it never mixes dirty hours with clean
+// ones, and so that every cleaning falls between two measurements.
+fn sunniest_stretch(samples: [Sample], cleanings: [Period]) -> List<Sample> {
   var best = samples[..0], first = 0
   for end in 1..=samples.size {
-    while first < end and washes.any(wash => wash.interrupts(period_of(samples[first..end]))) {
+    while first < end
+        and cleanings.any(cleaning => cleaning.interrupts(period_of(samples[first..end]))) {
       first += 1
     }
 

@@ -6,10 +6,10 @@ fn made(energy_kwh: F64, sunlight: F64 = 1000.0, panel_celsius: F64 = 25.0) -> R
 }
 
 // Measures these readings, of which the first is at 08:00.
-fn measured(readings: [Reading], washes: [Period] = []) -> List<Day> {
+fn measured(readings: [Reading], cleanings: [Period] = []) -> List<Day> {
   measure(
     List.filled_by(readings.size, i => Hour { start: at(0, 8 + i), reading: readings[i] }),
-    washes,
+    cleanings,
     0.4,
   )
 }
@@ -40,14 +40,16 @@ test "a day with a pass is measured on its sunnier side" {
 
 type HalfHour = Int where 0 <= it <= 100
 
-test "no measurement spans a wash" (given: List<(HalfHour, Bool)>) {
-  washes = given.map(((start, lasts)) => {
+test "no measurement spans a cleaning" (given: List<(HalfHour, Bool)>) {
+  cleanings = given.map(((start, lasts)) => {
     moment = at(0, 0) + 30m * start
     Period { start: moment, end: if lasts { moment + 1h } else { moment } }
   })
 
-  for day in measured(List.filled(40, made(100.0)), washes) {
-    expect washes.all(wash => wash.end <= day.measured.start or wash.start >= day.measured.end)
+  for day in measured(List.filled(40, made(100.0)), cleanings) {
+    expect cleanings.all(
+      cleaning => cleaning.end <= day.measured.start or cleaning.start >= day.measured.end
+    )
   }
 }
 
@@ -58,13 +60,13 @@ test "an hour counts from 200 W/m², and within 5% of the day's median" {
 }
 
 // Returns each day's capacity, from its readings, of which the first is at 08:00.
-fn capacities(days: [List<Reading>], washes: [Period] = []) -> List<F64> {
+fn capacities(days: [List<Reading>], cleanings: [Period] = []) -> List<F64> {
   var hours = List<Hour>()
   for day, readings in days {
     for i, reading in readings { hours.push(Hour { start: at(day, 8 + i), reading }) }
   }
 
-  measure(hours, washes, 0.4).map(day => day.capacity_kw)
+  measure(hours, cleanings, 0.4).map(day => day.capacity_kw)
 }
 
 fn free_day(first_kw: F64 = 90.0) -> List<Reading> {
@@ -97,9 +99,9 @@ test "a limited day is measured as it is, if none of its hours can be compared" 
 }
 
 test "the dust that a pass by day removed isn't taken for low sun" {
-  washed: List<Reading> = [made(72.0), made(100.0), made(100.0), made(90.0)]
+  cleaned: List<Reading> = [made(72.0), made(100.0), made(100.0), made(90.0)]
   pass = Period { start: at(0, 9), end: at(0, 9) }
-  expect is_near(capacities([washed, limited_day()], [pass])[1], 100.0)
+  expect is_near(capacities([cleaned, limited_day()], [pass])[1], 100.0)
 }
 
 test "a day with missing hours is measured as it is, if no other day has them" {

@@ -3,7 +3,7 @@ import ./helpers { at, daily_points }
 // Twenty days that each lose half a point, with a pass at midnight before day 10, which gains this.
 fn gaps_with(gain: F64, rain: [Period] = []) -> List<Gap> {
   percents = List.filled_by(20, day => 100.0 - 0.5 * F64(day) + (if day < 10 { 0.0 } else { gain }))
-  find(teeth.fit(daily_points(percents, washed: [10])), [Pass { at: at(10, 0), robot: "R" }], rain)
+  find(teeth.fit(daily_points(percents, cleaned: [10])), [Pass { at: at(10, 0), robot: "R" }], rain)
 }
 
 test "both sides are measured at the moment of the pass" {

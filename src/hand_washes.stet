@@ -14,7 +14,7 @@ pub fn measure(logged: [Period], levels: [Level], gaps: [Gap]) -> List<HandWash>
 
   logged.map(during => HandWash {
     during,
-    level_kw: levels.first_where(level => level.wash == during)?.kw,
+    level_kw: levels.first_where(level => level.hand_wash == during)?.kw,
     before: gaps.first_where(gap => during.is_within(gap.during))?.before,
   })
 }

@@ -16,12 +16,12 @@ pub fn is_near(actual: F64, expected: F64, tolerance: F64 = 0.000001) -> Bool {
   (actual - expected).abs() <= tolerance
 }
 
-// Returns a point for each day from day 0. A wash comes just before each of the `washed` days.
-pub fn daily_points(percents: [F64], washed: [Int] = []) -> List<Point> {
+// Returns a point for each day from day 0. A cleaning comes just before each of the `cleaned` days.
+pub fn daily_points(percents: [F64], cleaned: [Int] = []) -> List<Point> {
   List.filled_by(percents.size, day => Point {
     measured: Period { start: at(day, 8), end: at(day, 16) },
     percent: percents[day],
-    follows_wash: washed.has(day),
+    follows_cleaning: cleaned.has(day),
   })
 }
 

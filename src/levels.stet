@@ -5,22 +5,23 @@ import ./farm { Diary, Period, Row }
 import ./gaps
 import ./teeth
 
-// `kw` is the row's capacity on `date`, which is its first measured day after the wash.
-pub data Level { wash: Period, date: time.Date, kw: F64 }
+// `kw` is the row's capacity on `date`, which is its first measured day after the hand wash.
+pub data Level { hand_wash: Period, date: time.Date, kw: F64 }
 
 const week = 168h
 const least_days = 3
 
 // Returns the level of each hand wash that has one, in order.
 pub fn find(days: [Day], row: Row, rain: [Period]) -> List<Level> {
-  washes = rain + row.diary.hand_washes
-  cleanings = [washes, washes + row.passes.map(pass => pass.during())]
+  // A robot may be dead, so the cleanings are tried both without its passes and with them.
+  without_passes = rain + row.diary.hand_washes
+  choices = [without_passes, without_passes + row.passes.map(pass => pass.during())]
   row.diary.hand_washes.filter_map(wash => {
     following = try days_after(wash, days, row.diary)
     some(Level {
-      wash,
+      hand_wash: wash,
       date: time.date(following[0].measured.start),
-      kw: first_kw(following, cleanings),
+      kw: first_kw(following, choices),
     })
   })
 }
@@ -59,13 +60,14 @@ data Fit { kw: F64, misfit: F64 }
 // A cleaning is only taken to have worked if that leaves less than this share of the misfit.
 const clearly_better = 0.8
 
-// The week is one straight line, unless it clearly starts again at each of some `cleanings`.
-// Nothing says yet whether they worked, and a line through a recovery would miss its first day.
-fn first_kw(days: [Day], cleanings: [List<Period>]) -> F64 {
+// The week is one straight line, unless it clearly starts again at each cleaning in one of the
+// `choices`. Nothing says yet whether those worked, and a line through a recovery would miss its
+// first day.
+fn first_kw(days: [Day], choices: [List<Period>]) -> F64 {
   var best = fit(with_ages(days, []))
   if days.size > least_days {  // Three days can't show both a recovery and an odd day.
-    for tried in cleanings {
-      other = fit(with_ages(days, tried))
+    for cleanings in choices {
+      other = fit(with_ages(days, cleanings))
       if other.misfit < clearly_better * best.misfit { best = other }
     }
   }
@@ -77,7 +79,10 @@ fn first_kw(days: [Day], cleanings: [List<Period>]) -> F64 {
 fn with_ages(days: [Day], cleanings: [Period]) -> List<Aged> {
   var aged = List<Aged>(), cleaned = days[0].measured.middle()
   for i, day in days {
-    if i > 0 and cleanings.any(wash => wash.is_within(days[i - 1].measured.gap_to(day.measured))) {
+    if i > 0
+        and cleanings.any(
+          cleaning => cleaning.is_within(days[i - 1].measured.gap_to(day.measured))
+        ) {
       cleaned = day.measured.middle()
     }
 

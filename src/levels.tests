@@ -87,7 +87,7 @@ test "whatever the days read, a level is above the lowest" (week_kw: Week, night
 
 test "the reference runs straight between levels, and is flat outside them" {
   levels = [(10, 0.0), (10, 100.0), (30, 0.0), (30, 90.0), (34, 98.0)].map(((day, kw)) => {
-    Level { wash: first_night, date: time.date(at(day, 0)), kw }
+    Level { hand_wash: first_night, date: time.date(at(day, 0)), kw }
   })
 
   (day, kw) =

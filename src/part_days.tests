@@ -132,48 +132,52 @@ test "no hole costs a clean row energy, fails its passes, or credits a dead robo
 }
 
 // A pass or a hand wash is a moment, on the hour or at half past, and rain lasts for an hour.
-data Wash { day: DayNumber, hour: BrightHour, is_half_past: Bool, is_rain: Bool, works: Bool }
+data Cleaning { day: DayNumber, hour: BrightHour, is_half_past: Bool, is_rain: Bool, works: Bool }
 
-fn Wash.during(self) -> Period {
+fn Cleaning.during(self) -> Period {
   start = at(@day, @hour) + if @is_half_past { 30m } else { 0s }
   Period { start, end: if @is_rain { start + 1h } else { start } }
 }
 
-// Each night brings a point of dust, and a wash that works removes it all.
-fn clean_share_at(moment: Moment, washes: [Wash]) -> F64 {
-  last = washes.filter(wash => wash.works and wash.during().end <= moment).max_by(wash => wash.day)
+// Each night brings a point of dust, and a cleaning that works removes it all.
+fn clean_share_at(moment: Moment, cleanings: [Cleaning]) -> F64 {
+  last = cleanings
+    .filter(cleaning => cleaning.works and cleaning.during().end <= moment)
+    .max_by(cleaning => cleaning.day)
   1.0 - 0.01 * F64(time.days_between(time.date(at(last?.day else 0, 0)), time.date(moment)))
 }
 
 // Each measured day has to show the dust on its measured side, and nothing else.
-fn Plan.check_sides(self, washes: [Wash]) {
+fn Plan.check_sides(self, cleanings: [Cleaning]) {
   whole = @with_whole_days().row("A1", 0.0)
   clean_kw = daily.measure(whole.hours, [], 0.35)[0].capacity_kw
   hours = @row("A1", 0.0).hours.map(hour => {
     :producing(output) = hour.reading else return hour
-    Hour { ..hour, reading: made(2.0 * output.energy_kwh * clean_share_at(hour.start, washes)) }
+    Hour { ..hour, reading: made(2.0 * output.energy_kwh * clean_share_at(hour.start, cleanings)) }
   })
 
-  days = daily.measure(hours, washes.map(wash => wash.during()), 0.35)
+  days = daily.measure(hours, cleanings.map(cleaning => cleaning.during()), 0.35)
   if days.size == 1 { return }  // It has no other day to compare with.
   for day in days {
-    expect is_near(day.capacity_kw, clean_kw * clean_share_at(day.measured.start, washes))
+    expect is_near(day.capacity_kw, clean_kw * clean_share_at(day.measured.start, cleanings))
   }
 }
 
-test "a day that's measured on one side of a wash shows just that side's dust" (
+test "a day that's measured on one side of a cleaning shows just that side's dust" (
   plan: Plan,
-  washes: List<Wash>,
+  cleanings: List<Cleaning>,
 ) {
-  Plan { ..plan, has_dropouts: false }.check_sides(washes.filter(wash => wash.day != plan.free_day))
+  Plan { ..plan, has_dropouts: false }.check_sides(
+    cleanings.filter(cleaning => cleaning.day != plan.free_day)
+  )
 }
 
-test "washes that do nothing move no day's performance, even if no day is whole" (
+test "cleanings that do nothing move no day's performance, even if no day is whole" (
   plan: Plan,
   pass_hours: [BrightHour; day_count],
 ) {
   plan.check_sides(List.filled_by(day_count, day => {
-    Wash { day, hour: pass_hours[day], is_half_past: true, is_rain: false, works: false }
+    Cleaning { day, hour: pass_hours[day], is_half_past: true, is_rain: false, works: false }
   }))
 }
 

@@ -7,9 +7,9 @@ fn days_of(capacities: [F64]) -> List<Day> {
   })
 }
 
-// Tracks a row that was washed in the night before each of the `washed` days.
-fn tracked(capacities: [F64], washed: [Int] = []) -> Performance {
-  track(days_of(capacities), washed.map(day => Period { start: at(day, 2), end: at(day, 2) }))
+// Tracks a row that was cleaned in the night before each of the `cleaned` days.
+fn tracked(capacities: [F64], cleaned: [Int] = []) -> Performance {
+  track(days_of(capacities), cleaned.map(day => Period { start: at(day, 2), end: at(day, 2) }))
 }
 
 fn Performance.is_rated(self, kw: F64) -> Bool { @clean_kw is some(found) and is_near(found, kw) }
@@ -22,7 +22,7 @@ test "the reference is the top of the teeth, even if the records begin with dirt
 
 test "a week with a dirty light sensor doesn't raise the reference" {
   capacities = List.filled_by(100, day => if 40 <= day < 47 { 53.0 } else { 50.0 })
-  expect tracked(capacities, washed: List.filled_by(100, day => day)).is_rated(50.0)
+  expect tracked(capacities, cleaned: List.filled_by(100, day => day)).is_rated(50.0)
 }
 
 test "one odd day is left out" {
@@ -32,9 +32,9 @@ test "one odd day is left out" {
   expect performance.sawtooth.teeth.size == 1
 }
 
-test "a storm just before a wash, or just after one, is kept" {
-  expect tracked([50.0, 50.0, 50.0, 45.0, 50.0, 50.0], washed: [4]).odd_days.size == 0
-  expect tracked([50.0, 49.0, 48.0, 47.0, 50.0, 45.0, 44.0], washed: [4]).odd_days.size == 0
+test "a storm just before a cleaning, or just after one, is kept" {
+  expect tracked([50.0, 50.0, 50.0, 45.0, 50.0, 50.0], cleaned: [4]).odd_days.size == 0
+  expect tracked([50.0, 49.0, 48.0, 47.0, 50.0, 45.0, 44.0], cleaned: [4]).odd_days.size == 0
 }
 
 test "no days give no reference, and one day is its own" {
@@ -48,15 +48,15 @@ test "a spike on the first or the last day doesn't become the reference" {
     .is_rated(50.0)
 }
 
-// Tracks a row that's washed every night, and falls from 100 kW by `fall_kw` before two high days.
+// Tracks a row that's cleaned every night, and falls from 100 kW by `fall_kw` before two high days.
 // Then it's at 90 kW, so that the high days are well under a tenth of all.
 fn falls_then_reads_high(days: Size, fall_kw: F64) -> Performance {
   decline = List.filled_by(days, day => 100.0 - fall_kw * F64(day) / F64(days - 1))
   capacities = decline + List.filled(2, 106.0) + List.filled(20, 90.0)
-  tracked(capacities, washed: List.filled_by(capacities.size, day => day))
+  tracked(capacities, cleaned: List.filled_by(capacities.size, day => day))
 }
 
-test "a row is held level by 14 days without a clear fall of one point" {
+test "a row is held flat by 14 days without a clear fall of one point" {
   expect falls_then_reads_high(days: 14, fall_kw: 0.0).is_rated(100.0)
   expect falls_then_reads_high(days: 13, fall_kw: 0.0).is_rated(106.0)
 
@@ -65,18 +65,19 @@ test "a row is held level by 14 days without a clear fall of one point" {
   expect falls_then_reads_high(days, fall_kw: 1.2).clean_kw?.round() == 106.0
 }
 
-// Returns the days that follow a wash, if there's one every so many nights. With 0, there's none.
-fn washed_every(nights: Int, days: Size) -> List<Int> {
+// Returns the days that follow a cleaning, if there's one every so many nights. With 0, there's
+// none.
+fn cleaned_every(nights: Int, days: Size) -> List<Int> {
   List.filled_by(days, day => day).filter(day => nights > 0 and day % nights == 0)
 }
 
-test "a single high day never sets a level row's reference, however short the record" {
+test "a single high day never sets a flat row's reference, however short the record" {
   days = each(2..20)
-  washed = washed_every(each(0, 1, 3), days)
+  cleaned = cleaned_every(each(0, 1, 3), days)
   for high_day in 0..days {
     for high_kw in [100.5, 101.0, 102.0, 103.0, 106.0, 124.0, 200.0, 1000.0] {
       capacities = List.filled_by(days, day => if day == high_day { high_kw } else { 100.0 })
-      expect tracked(capacities, washed).is_rated(100.0)
+      expect tracked(capacities, cleaned).is_rated(100.0)
     }
   }
 }
@@ -84,16 +85,16 @@ test "a single high day never sets a level row's reference, however short the re
 test "a decline keeps its first day as the reference, and a single high day doesn't move that" {
   days = each(3..20)
   daily_kw = each(0.1, 0.3, 1.0)
-  washed = washed_every(each(0, 1, 3), days)
+  cleaned = cleaned_every(each(0, 1, 3), days)
   decline = List.filled_by(days, day => 100.0 - daily_kw * F64(day))
-  expect tracked(decline, washed).is_rated(100.0)
+  expect tracked(decline, cleaned).is_rated(100.0)
   for high_day in 0..days {
     for high_kw in [100.5, 101.0, 102.0, 103.0, 106.0, 124.0, 200.0, 1000.0] {
       capacities = List.filled_by(days, day => if day == high_day { high_kw } else { decline[day] })
 
       // If it's the first day that reads high, the second may be the best that's left.
       least_kw = if high_day == 0 { decline[1] } else { 100.0 }
-      clean_kw = tracked(capacities, washed).clean_kw else panic("it has days")
+      clean_kw = tracked(capacities, cleaned).clean_kw else panic("it has days")
       expect least_kw - 0.000001 <= clean_kw <= 100.000001
     }
   }

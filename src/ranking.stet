@@ -2,7 +2,7 @@
 import ./gaps { Gap, Percent }
 import ./verdicts { JudgedPass, Tolerance, Verdict }
 
-// `removed` is the percentage of the dust that its ranked passes removed, or none if they show too
+// `removed` is the percentage of the dust that its scored passes removed, or none if they show too
 // little.
 pub data Standing { robot: Text, removed: Percent?, passes: List<JudgedPass> }
 
@@ -116,7 +116,7 @@ fn evidence_of(passes: [JudgedPass]) -> List<Gap> {
   claim identical(result, scored_gaps(passes))
 
   passes
-    .filter(judged => judged.verdict.is_ranked)
+    .filter(judged => judged.verdict.is_scorable)
     .filter_map(judged => judged.gap)
     .filter(gap => not gap.has_storm)
 }
@@ -147,7 +147,7 @@ fn dust_removed(passes: [JudgedPass], tolerance: Tolerance) -> Percent? {
 }
 
 fn share_removed(gain: Percent, dust: Percent) -> Percent {
-  require dust > 0  // A ranked pass met dust or made a gain.
+  require dust > 0  // A scored pass met dust or made a gain.
 
   claim 2 * (result.units * dust.units - 10_000 * gain.units).abs() <= dust.units
   claim if 0 <= gain <= dust { 0 <= result <= 100 }

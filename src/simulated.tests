@@ -143,10 +143,10 @@ fn RowPlan.hidden_dust(self) -> F64 {
   match @brush {
     // Some settles before the first measurement.
     :dead => daily
-    // Teeth of under a point may be fitted as one level line, through the mean of their days.
+    // Teeth of under a point may be fitted as one flat line, through the mean of their days.
     :working => if tooth < 1.0 { (daily + tooth) / 2.0 } else { daily }
     // The row never gets back to its first peak, which is then passed over as one of the top tenth.
-    // It can also be held level at up to a point below its usual best.
+    // It can also be held flat at up to a point below its usual best.
     :worn => max(tooth, daily * F64(day_count / 10)) + daily + 1.0
   }
 }

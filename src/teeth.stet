@@ -4,12 +4,12 @@ import time
 import ./farm { Period }
 import ./ranges { DateRange }
 
-// One day's performance, as a percentage of the clean reference. `follows_wash` says that a pass
-// or rain, or a hand wash, was logged since the point before. The other two are from the diary.
+// One day's performance, as a percentage of the clean reference. `follows_cleaning` says that a
+// pass, rain or a hand wash was logged since the point before. The other two are from the diary.
 pub data Point {
   measured: Period,
   percent: F64,
-  follows_wash: Bool,
+  follows_cleaning: Bool,
   follows_hand_wash: Bool = false,
   follows_storm: Bool = false,
 }
@@ -84,8 +84,8 @@ fn day_of(moment: Moment) -> F64 { F64(moment.ms()) / F64(24h.ms()) }
 
 pub fn Point.day(self) -> F64 { day_of(@measured.middle()) }
 
-// What a step has to save in squared error, in units of the noise. Where a wash was logged a step
-// is expected, so it needs less evidence.
+// What a step has to save in squared error, in units of the noise. Where a cleaning was logged a
+// step is expected, so it needs less evidence.
 const logged_step_cost = 7.0
 const unlogged_step_cost = 22.0
 
@@ -137,7 +137,7 @@ pub fn fit(take points: List<Point>) -> Sawtooth {
 
 fn Point.step_cost(self) -> F64 {
   if @follows_hand_wash or @follows_storm { return diary_step_cost }
-  if @follows_wash { logged_step_cost } else { unlogged_step_cost }
+  if @follows_cleaning { logged_step_cost } else { unlogged_step_cost }
 }
 
 pub fn fit_line(points: [Point], scatter: Scatter) -> Line {
@@ -176,7 +176,7 @@ fn Sums.add(edit self, x: F64, y: F64) {
   @yy += dy * (y - @mean_y)
 }
 
-// Dust only builds up, so a line may fall or stay level, and any gain has to be a step.
+// Dust only builds up, so a line may fall or stay flat, and any gain has to be a step.
 fn Sums.slope(self, scatter: Scatter) -> F64 {
   min((@xy + scatter.pull() * scatter.daily_change) / (@xx + scatter.pull()), 0.0)
 }
@@ -200,8 +200,8 @@ const enough_changes = 8
 const unknown_noise = 0.5
 pub const least_noise = 0.1
 
-// `was_washed_before` says that the change before this one had a wash.
-data Change { days: F64, percent: F64, was_washed: Bool, was_washed_before: Bool }
+// `had_cleaning_before` says that the change before this one had a cleaning.
+data Change { days: F64, percent: F64, has_cleaning: Bool, had_cleaning_before: Bool }
 
 // Uses medians of the changes from one point to the next, which a few steps don't move.
 pub fn estimate_scatter(points: [Point], assumed_noise: F64 = unknown_noise) -> Scatter {
@@ -211,20 +211,22 @@ pub fn estimate_scatter(points: [Point], assumed_noise: F64 = unknown_noise) -> 
     changes.push(Change {
       days: points[i].day() - points[i - 1].day(),
       percent: points[i].percent - points[i - 1].percent,
-      was_washed: points[i].follows_wash,
-      was_washed_before: points[i - 1].follows_wash,
+      has_cleaning: points[i].follows_cleaning,
+      had_cleaning_before: points[i - 1].follows_cleaning,
     })
   }
 
   if changes.is_empty() { return Scatter { daily_change: 0.0, noise: assumed_noise } }
-  unwashed = changes.filter(change => not change.was_washed)
-  usual = if unwashed.size >= enough_changes { unwashed } else { changes }
+  uncleaned = changes.filter(change => not change.has_cleaning)
+  usual = if uncleaned.size >= enough_changes { uncleaned } else { changes }
   var deviations = deviations_of(usual)
 
-  // A wash just after another has no built-up dust to remove, so it shows the noise too. Without
-  // those, a nightly robot's few nights off would speak for its whole year.
-  rewashed = changes.filter(change => change.was_washed and change.was_washed_before)
-  if min(unwashed.size, rewashed.size) >= enough_changes { deviations += deviations_of(rewashed) }
+  // A cleaning just after another has no built-up dust to remove, so it shows the noise too.
+  // Without those, a nightly robot's few nights off would speak for its whole year.
+  recleaned = changes.filter(change => change.has_cleaning and change.had_cleaning_before)
+  if min(uncleaned.size, recleaned.size) >= enough_changes {
+    deviations += deviations_of(recleaned)
+  }
 
   // Normal noise has a median size of 0.6745 deviations, and a change holds two points' noise.
   noise = median(deviations) / 0.6745 / (2.0).sqrt()

@@ -25,23 +25,23 @@ test "a dust storm is a step down, and not a steep decline" {
   expect sawtooth.teeth.all(tooth => is_near(tooth.line.daily_change, -0.2))
 }
 
-test "a small step is only believed where a wash was logged" {
+test "a small step is only believed where a cleaning was logged" {
   percents = List.filled_by(20, day => (if day < 10 { 99.6 } else { 100.0 }) - 0.2 * F64(day))
   expect starts(fit(daily_points(percents))) == [0]
-  expect starts(fit(daily_points(percents, washed: [10]))) == [0, 10]
+  expect starts(fit(daily_points(percents, cleaned: [10]))) == [0, 10]
 }
 
-type Level = Int where 20 <= it <= 125
+type Height = Int where 20 <= it <= 125
 
-test "each point is in one tooth, and no tooth rises" (levels: List<Level>) {
+test "each point is in one tooth, and no tooth rises" (heights: List<Height>) {
   var covered = 0
-  for tooth in fit(daily_points(levels.map(level => F64(level)))).teeth {
+  for tooth in fit(daily_points(heights.map(height => F64(height)))).teeth {
     expect covered == tooth.first < tooth.end
     expect tooth.line.daily_change <= 0.0
     covered = tooth.end
   }
 
-  expect covered == levels.size
+  expect covered == heights.size
 }
 
 // The cost of one tooth, added up point by point.
@@ -67,7 +67,7 @@ test "no other way to cut the points is cheaper" (seed: u32) {
   var rng = random.new(seed)
   points = daily_points(
     List.filled_by(9, day => 100.0 - F64(day % 4) + 0.6 * rng.normal()),
-    washed: [rng.below(9)],
+    cleaned: [rng.below(9)],
   )
   sawtooth = fit(points)
   cost = sawtooth.teeth.sum(tooth => plain_cost(points[tooth.first..tooth.end], sawtooth.scatter))

@@ -3,7 +3,8 @@ import ./farm { Pass }
 import ./gaps { Gap, Percent }
 import ./recoveries
 
-pub table Verdict | label: Str      | is_failure: Bool | is_ranked: Bool {
+// A pass with a scorable verdict counts in its robot's score, unless it came on a storm's night.
+pub table Verdict | label: Str      | is_failure: Bool | is_scorable: Bool {
   cleaned         | "cleaned"       | false            | true
   weak            | "weak"          | true             | true
   no_effect       | "no effect"     | true             | true
@@ -95,7 +96,7 @@ fn judge(gap: Gap, tolerance: Tolerance) -> Verdict {
   claim if gap.after - gap.before >= 100 - gap.after { not result.is_failure }
 
   // A robot is only praised or blamed in dry weather, between measurements at most 72 hours apart.
-  claim if result.is_ranked or result.is_failure {
+  claim if result.is_scorable or result.is_failure {
     not gap.has_rain and gap.during.end - gap.during.start <= 72h
   }
 

@@ -54,7 +54,7 @@ test "a row that only declines was clean at first, even if its last day is high"
     == ["A1,100.00,380.0,9.05,16,0,0"]
 }
 
-test "a row that nightly passes hold level keeps that level through a high week" {
+test "a row that nightly passes hold flat keeps that reference through a high week" {
   capacities = List.filled_by(100, day => if 40 <= day < 47 { 106.0 } else { 100.0 })
   expect unrated_row(capacities, "Falcon", schedule(99)).list("rows")
     == ["A1,100.00,0.0,0.00,0,0,0"]

@@ -15,7 +15,7 @@ test "exposes the pass that made no difference, unless its panels count as clean
     .has("B,2026-03-06 23:00,Worn,already clean,94.56,94.56,0.23")
 }
 
-test "a rated row's pass is cleaned, weak, no effect or already clean, or unmeasured if misspelled" {
+test "a pass is cleaned, weak, no effect or already clean, or unmeasured on a misspelled row" {
   var farm = Folder { readings: "", ratings: "A1,100\nB1,100\nC1,100\nD1,100\n" }
   for (row, robot, before_kw, after_kw) in [
     ("A1", "Falcon", 90.0, 100.0),

@@ -2,6 +2,7 @@
 import time
 import ./farm { Period }
 import ./svg { right_edge }
+import ./times { month_of, whole_days }
 
 pub const plot_left = 80.0
 
@@ -9,9 +10,7 @@ pub data Axes { first: time.Date, last: time.Date, pixels_per_percent: F64 }
 
 pub data Tick { x: F64, label: Text }
 
-pub fn Axes.period(self) -> Period {
-  Period { start: @first.start_of_day(), end: @last.start_of_day() + 24h }
-}
+pub fn Axes.period(self) -> Period { whole_days(@first, @last) }
 
 pub fn Axes.x(self, moment: Moment) -> F64 {
   period = @period()
@@ -40,7 +39,3 @@ fn Axes.tick(self, date: time.Date, label: Str) -> Tick {
 fn thinned(dates: [time.Date]) -> List<time.Date> {
   dates.chunks(dates.size.ceil_div(most_ticks)).map(chunk => chunk[0])
 }
-
-fn month_of(date: time.Date) -> Text { time.month_names[date.month - 1].first_bytes(3) }
-
-pub fn long_date(date: time.Date) -> Text { "{date.day} {month_of(date)} {date.year}" }

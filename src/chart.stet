@@ -1,11 +1,12 @@
 // Lays out the whole picture.
 import ./audit { Audit, RowAudit }
-import ./axes { Axes, long_date }
+import ./axes { Axes }
 import ./league
 import ./losses
 import ./marks
 import ./panel
 import ./svg { Block, Spot, left_edge }
+import ./times { long_date }
 
 const title = "Dust and cleaning sawtooth"
 

@@ -1,8 +1,9 @@
 // Turns a row's hours into one measurement for each day.
 import time
-import ./daylight { hour_of_day }
+import ./daylight
 import ./farm { Hour, Output, Period }
 import ./profile { Profile }
+import ./times { hour_of_day }
 
 // Panels are rated at this sunlight, in W/m², and this temperature.
 const standard_sunlight = 1000.0

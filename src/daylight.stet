@@ -1,13 +1,11 @@
 // Tells which hours are bright enough to measure, and which of those a day is missing.
-import time
 import ./farm { Hour, Output }
+import ./times { hour_of_day }
 
 // In dimmer light, shade and the sun's angle matter more than dust.
 const least_sunlight = 200.0
 
 pub fn is_bright(output: Output) -> Bool { output.sunlight >= least_sunlight }
-
-pub fn hour_of_day(start: Moment) -> Int { time.time_of_day(start).hour }
 
 // An hour that has been dim this many times running is out of season, and not just under a cloud.
 const fading_days = 5

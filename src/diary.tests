@@ -5,7 +5,8 @@ import random
 import time
 import ./audit { Audit, RowAudit }
 import ./helpers { at, defaults, is_near, row_named }
-import ./records { Records, format_time }
+import ./records { Records }
+import ./times { format_time }
 
 const day_count = 365
 

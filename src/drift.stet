@@ -3,7 +3,7 @@
 import time
 import ./daily { Day }
 import ./performance
-import ./teeth
+import ./statistics { median }
 
 // For each date, the clean row's capacity as a share of its rating, or else of its usual one.
 pub type Drift { shares: Map<time.Date, F64> }
@@ -14,7 +14,7 @@ pub fn Drift.of(clean_days: [Day], rated_kw: F64?) -> Drift? {
   claim if result is some(found) { not found.shares.is_empty() }
 
   if clean_days.is_empty() { return none }
-  clean_kw = rated_kw else teeth.median(clean_days.map(day => day.capacity_kw))
+  clean_kw = rated_kw else median(clean_days.map(day => day.capacity_kw))
   var shares =
     Map.of(clean_days, day => (time.date(day.measured.start), day.capacity_kw / clean_kw))
   shares.retain((_, share) => performance.is_believable(100.0 * share))

@@ -3,7 +3,7 @@ import time
 import ./farm { Period }
 import ./gaps { Gap, Percent }
 import ./levels { Level }
-import ./records { format_time }
+import ./times { format_time }
 
 // `before` is none if the wash came before the first measured day, or after the last.
 pub data HandWash { during: Period, level_kw: F64?, before: Percent? }

@@ -1,10 +1,10 @@
 // Draws the ranking of the robots.
 import markup
 import time
-import ./axes { long_date }
 import ./marks
 import ./ranking { Standing }
 import ./svg { Block, Color, Spot, left_edge, right_edge }
+import ./times { long_date }
 import ./verdicts { Verdict }
 
 const line_height = 28.0

@@ -3,7 +3,7 @@ import time
 import ./daily { Day }
 import ./farm { Diary, Period, Row }
 import ./gaps
-import ./teeth
+import ./statistics { median }
 
 // `kw` is the row's capacity on `date`, which is its first measured day after the hand wash.
 pub data Level { hand_wash: Period, date: time.Date, kw: F64 }
@@ -99,7 +99,7 @@ const most_misfit = 0.015
 // Fits a line by medians (Theil and Sen's method), which a single day doesn't move.
 fn fit(days: [Aged]) -> Fit {
   slope = usual_slope(days)
-  kw = teeth.median(days.map(day => day.kw - slope * day.age))
+  kw = median(days.map(day => day.kw - slope * day.age))
   Fit {
     kw,
     misfit: days.sum(day => min(((kw + slope * day.age) / day.kw - 1.0).abs(), most_misfit)),

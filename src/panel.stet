@@ -7,10 +7,10 @@ import ./farm { Period }
 import ./hand_washes { HandWash }
 import ./losses { DayLoss }
 import ./marks { Spell }
-import ./records { format_time }
 import ./recoveries { Recovery }
 import ./svg { Block, Color, Spot, left_edge, right_edge }
 import ./teeth { Line, Point, Sawtooth }
+import ./times { format_time, whole_day }
 import ./verdicts { JudgedPass }
 
 const plot_top = 44.0
@@ -57,7 +57,7 @@ fn opening_foot(row: RowAudit) -> F64? {
 fn closing_dust(row: RowAudit) -> F64? {
   sawtooth = row.performance.sawtooth
   date = (try row.days.last_where(day => day.loss.clean_wh > 0)).date
-  end = date.start_of_day() + 24h
+  end = whole_day(date).end
   if row.declines.last() is some(tooth) and end <= sawtooth.days_of(tooth).end { return none }
   sawtooth.line_on(date)?.percent_at(end)
 }
@@ -151,7 +151,7 @@ fn Frame.hand_wash(self, wash: HandWash) -> Html? {
 // A day's width is shared between its limited hours and its producing ones, so that no dust is
 // shaded for the limited ones.
 fn limited_part(day: DayLoss) -> Period {
-  end = day.date.start_of_day() + 24h
+  end = whole_day(day.date).end
   if day.limited_hours == 0 { return Period { start: end, end } }
   Period { start: end - 24h * day.limited_hours / (day.limited_hours + day.producing_hours), end }
 }

@@ -5,6 +5,7 @@ import ./drift { Drift }
 import ./farm { Diary, Period }
 import ./gaps
 import ./levels { Level }
+import ./statistics { median }
 import ./teeth { Point, Sawtooth, Tooth }
 
 // `clean_kw` is the reference, which takes a rating or a measured day. `odd_days` are the dates
@@ -183,7 +184,7 @@ fn best_kw(rough_kw: F64, rough: Sawtooth, nightly: [Period]) -> F64 {
 
 // Whether the later tooth starts below the middle of the earlier one.
 fn starts_lower(sawtooth: Sawtooth, earlier: Tooth, later: Tooth) -> Bool {
-  sawtooth.fitted(later)[0] < teeth.median(sawtooth.fitted(earlier))
+  sawtooth.fitted(later)[0] < median(sawtooth.fitted(earlier))
 }
 
 // Returns the greatest value, apart from the top tenth of them.

@@ -1,6 +1,6 @@
 // What a row makes at each hour of the day, as a share of that day's capacity. Real panels do worse
 // in low sun. Dust takes as much from the day as from the hour, so it doesn't change a share.
-import ./daylight { hour_of_day }
+import ./times { hour_of_day }
 
 // For each hour of the clock, the shares that were seen, in order of time.
 pub type Profile { by_hour: Map<Int, List<Seen>> = Map() }

@@ -5,6 +5,7 @@ import ./farm {
   Celsius, Diary, Energy, Farm, Fault, Hour, Kilowatts, Millimeters, Output, Pass, Period, Rain,
   Reading, Row, Sunlight,
 }
+import ./times { format_time, whole_day }
 
 pub table Source | file_name: Str {
   readings       | "readings.csv"
@@ -181,10 +182,6 @@ fn parse_period(text: Str, length: Duration) -> Period {
   Period { start, end: start + length }
 }
 
-fn whole_day(date: time.Date) -> Period {
-  Period { start: date.start_of_day(), end: date.start_of_day() + 24h }
-}
-
 // Ignores a clock time, so long as it's a real one.
 fn parse_day(text: Str) -> Period { whole_day(time.date(parse_period(text, 0s).start)) }
 
@@ -218,12 +215,6 @@ fn put_in_order(edit diary: Diary) {
   diary.storms.dedup()
   diary.faults.sort_by(fault => (fault.start, fault.end else fault.start))
   diary.faults.dedup()
-}
-
-// Writes a time as the files do, to the minute.
-pub fn format_time(moment: Moment) -> Text {
-  clock = time.time_of_day(moment)
-  "{time.date(moment)} {clock.hour.zero_pad(2)}:{clock.minute.zero_pad(2)}"
 }
 
 fn in_order(take row: Row) -> Row {

@@ -3,7 +3,8 @@
 import math { pi }
 import random
 import time
-import ./records { Records, format_time }
+import ./records { Records }
+import ./times { format_time }
 
 // A robot removes `removes` of the dust, until the day that it breaks.
 table Robot | label: Str | every_days: Int | removes: F64 | breaks_on: Int? {

@@ -4,7 +4,8 @@ import random
 import ./audit { Audit, RowAudit }
 import ./farm { Pass }
 import ./helpers { at, defaults, row_named }
-import ./records { Records, format_time }
+import ./records { Records }
+import ./times { format_time }
 
 table Brush | removes: F64 {
   working   | 1.0

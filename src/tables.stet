@@ -3,7 +3,7 @@ import csv
 import time
 import ./audit { Audit, RowAudit }
 import ./ranking { Standing }
-import ./records { format_time }
+import ./times { format_time }
 
 pub table Topic | header: Str {
   robots        | "robot,dust_removed_percent,passes,cleaned,weak,no_effect,already_clean"

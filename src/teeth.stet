@@ -1,8 +1,9 @@
 // Fits a sawtooth to a row's daily performance: slow, straight declines, with sudden steps between.
-import sorted
 import time
 import ./farm { Period }
 import ./ranges { DateRange }
+import ./statistics { median }
+import ./times { whole_days }
 
 // One day's performance, as a percentage of the clean reference. `follows_cleaning` says that a
 // pass, rain or a hand wash was logged since the point before. The other two are from the diary.
@@ -43,10 +44,8 @@ pub type Line {
 
 // Returns the whole days that a tooth covers, from midnight to midnight.
 pub fn Sawtooth.days_of(self, tooth: Tooth) -> Period {
-  Period {
-    start: time.date(@points[tooth.first].measured.start).start_of_day(),
-    end: time.date(@points[tooth.end - 1].measured.start).start_of_day() + 24h,
-  }
+  (first, last) = (@points[tooth.first], @points[tooth.end - 1])
+  whole_days(time.date(first.measured.start), time.date(last.measured.start))
 }
 
 // Returns the teeth that have a measured day in the range, each cut to those days on the same line.
@@ -242,10 +241,4 @@ fn daily_change_of(changes: [Change]) -> F64 {
 fn deviations_of(changes: [Change]) -> List<F64> {
   daily_change = daily_change_of(changes)
   changes.map(change => (change.percent - daily_change * change.days).abs())
-}
-
-pub fn median(values: [F64]) -> F64 {
-  require not values.is_empty()
-
-  (sorted.quantiles(values, [0.5]) else panic("no measurement is NaN"))[0]
 }

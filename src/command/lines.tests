@@ -1,6 +1,6 @@
 // Makes up the lines of a farm's files. Day 0 is 1 March 2026.
 import time
-import ../records { format_time }
+import ../times { format_time }
 
 pub fn time_on(day: Int, hour: Int) -> Text {
   first_date = time.Date { year: 2026, month: 3, day: 1 }

@@ -20,7 +20,7 @@ pub spec fn Cause.follows_from(self, gap: Gap) -> Bool {
   }
 }
 
-pub fn find(gaps: [Gap], range: DateRange = DateRange {}) -> List<Recovery> {
+pub fn find(gaps: [Gap], range: DateRange) -> List<Recovery> {
   // Each recovery that's first seen in the range is listed once, with one cause, and nothing else
   // is listed.
   claim result.map(recovery => recovery.gap)

@@ -38,7 +38,7 @@ fn count_nights(edit counts: Map<time.Date, Int>, during: Period) {
 }
 
 // `found` are the dates that `find` gave, and `logged` are this row's storms in the diary.
-pub fn mark(take row: List<Gap>, found: [time.Date], logged: [Period] = []) -> List<Gap> {
+pub fn mark(take row: List<Gap>, found: [time.Date], logged: [Period]) -> List<Gap> {
   // A gap is marked if it has a found storm's night, or any part of a logged storm, and nothing
   // else about it changes.
   claim result.size == (old row).size

@@ -14,7 +14,7 @@ test "it takes a drop in a fifth of the rows" {
 
 test "only the storm's own night is marked" {
   day = each(0, 1, 2)
-  expect mark([night(95.0, 95.0)], [time.date(at(day, 0))])[0].has_storm == (day == 1)
+  expect mark([night(95.0, 95.0)], [time.date(at(day, 0))], [])[0].has_storm == (day == 1)
 }
 
 test "a logged storm marks the nights on both sides of its dates" {

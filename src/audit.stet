@@ -1,7 +1,7 @@
 // Works out everything that the tables and the chart show.
 import ./daily { HeatLoss }
 import ./drift { Drift }
-import ./farm { Diary, Farm, Fault, Millimeters, Pass, Period, Rain, Row }
+import ./farm { Diary, Farm, Fault, Millimeters, Pass, Period, Row }
 import ./gaps { Gap }
 import ./hand_washes { HandWash }
 import ./levels
@@ -10,6 +10,7 @@ import ./performance { Performance }
 import ./ranges { DateRange }
 import ./ranking { Standing }
 import ./recoveries { Cause, Recovery }
+import ./showers
 import ./storms
 import ./teeth { Tooth }
 import ./verdicts { JudgedPass, Tolerance }
@@ -179,7 +180,7 @@ pub fn audit(farm: Farm, settings: Settings) -> Audit {
   }
 
   claim if succeeds {
-    is_washing_rain(result.rain, farm.rain, settings.min_rain_mm)
+    showers.is_washing_rain(result.rain, farm.rain, settings.min_rain_mm)
   }
 
   // Each row is audited from its own records, and none is left out or added.
@@ -216,7 +217,7 @@ pub fn audit(farm: Farm, settings: Settings) -> Audit {
     }
   }
 
-  rain = washing_rain(farm.rain, settings.min_rain_mm)
+  rain = showers.washing_rain(farm.rain, settings.min_rain_mm)
   count = farm.rows.size
   shared_drift = find_drift(farm.rows, rain, settings)
   tracked = farm.rows.map(row => track(row, rain, shared_drift, settings))
@@ -280,39 +281,6 @@ fn by_loss(
 
   audits.sort_by(row => (-row.loss.lost_wh, row.name[..]))
   audits
-}
-
-// A record counts if enough fell within this time of it, so a shower isn't split by the hour or at
-// midnight.
-const shower_reach = 12h
-
-// Whether these are the times of just the logged records that are part of a big enough shower.
-spec fn is_washing_rain(periods: [Period], records: [Rain], min_mm: Millimeters) -> Bool {
-  periods
-    == records.filter(rain => is_enough(shower_of(rain, records), min_mm)).map(rain => rain.during)
-}
-
-spec fn shower_of(rain: Rain, records: [Rain]) -> [Rain] {
-  records.filter(other => {
-    other.during.start - rain.during.end < 12h and rain.during.start - other.during.end < 12h
-  })
-}
-
-fn washing_rain(records: [Rain], min_mm: Millimeters) -> List<Period> {
-  claim is_washing_rain(result, records, min_mm)
-
-  records.filter(rain => is_enough(shower(rain, records), min_mm)).map(rain => rain.during)
-}
-
-fn shower(rain: Rain, records: [Rain]) -> List<Rain> {
-  claim identical(result, shower_of(rain, records))
-
-  records.filter(other => rain.during.distance_to(other.during) < shower_reach)
-}
-
-// Rounding keeps ten records of 0.1 mm from adding up to less than 1 mm.
-fn is_enough(records: [Rain], min_mm: Millimeters) -> Bool {
-  (records.sum(rain => rain.mm) * 1000.0).round() / 1000.0 >= min_mm
 }
 
 // The range is only applied here, after the fit, so that what's outside it still shows what clean

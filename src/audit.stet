@@ -1,7 +1,8 @@
 // Works out everything that the tables and the chart show.
+import ./cleaning_log { CleaningLog }
 import ./daily { HeatLoss }
 import ./drift { Drift }
-import ./farm { Diary, Farm, Fault, Millimeters, Pass, Period, Row }
+import ./farm { Diary, Farm, Fault, Millimeters, Period, Row }
 import ./gaps { Gap }
 import ./hand_washes { HandWash }
 import ./levels
@@ -59,20 +60,13 @@ pub fn RowAudit.failures(self) -> Int { @passes.count(judged => judged.verdict.i
 
 // Each logged pass in the range has one verdict, which rests on all of this row's own measurements
 // and logs.
-spec fn RowAudit.judges_by(
-  self,
-  passes: [Pass],
-  rain: [Period],
-  hand_washes: [Period],
-  tolerance: Tolerance,
-  range: DateRange,
-) -> Bool {
+spec fn RowAudit.judges_by(self, log: CleaningLog, tolerance: Tolerance, range: DateRange) -> Bool {
   points = @performance.sawtooth.points
-  reported = passes.filter(pass => range.covers(pass.at))
+  reported = log.passes.filter(pass => range.covers(pass.at))
   @passes.map(judged => judged.pass) == reported and every judged in @passes {
     if judged.gap is some(gap) {
       gap.is_measured_by(points)
-        and gap.matches_logs(passes, rain, hand_washes)
+        and gap.matches_logs(log)
         and gap.during.start <= judged.pass.at <= gap.during.end
         and judged.verdict.follows_from(gap, tolerance)
     } else {
@@ -84,14 +78,14 @@ spec fn RowAudit.judges_by(
 }
 
 // So does each recovery, which is listed once, and its cause.
-spec fn RowAudit.credits_by(self, passes: [Pass], rain: [Period], hand_washes: [Period]) -> Bool {
+spec fn RowAudit.credits_by(self, log: CleaningLog) -> Bool {
   points = @performance.sawtooth.points
   gaps.are_in_order(@recoveries.map(recovery => recovery.gap), points)
     and every recovery in @recoveries {
       recovery.gap.is_step
         and recovery.gap.after >= recovery.gap.before + max(1, recovery.gap.margin)
         and recovery.gap.is_measured_by(points)
-        and recovery.gap.matches_logs(passes, rain, hand_washes)
+        and recovery.gap.matches_logs(log)
         and recovery.cause.follows_from(recovery.gap)
     }
 }
@@ -99,14 +93,14 @@ spec fn RowAudit.credits_by(self, passes: [Pass], rain: [Period], hand_washes: [
 // No robot is credited for a row that it didn't pass over at that time, or for what rain may have
 // done. None is praised for another's work. Its recovery is listed, if it's first seen in the
 // range.
-spec fn RowAudit.is_fair(self, passes: [Pass], rain: [Period], range: DateRange) -> Bool {
+spec fn RowAudit.is_fair(self, log: CleaningLog, range: DateRange) -> Bool {
   (every recovery in @recoveries {
     if recovery.cause is :robot(name) {
-      passes.any(
+      log.passes.any(
         pass => pass.robot == name
           and recovery.gap.during.start <= pass.at <= recovery.gap.during.end
       )
-        and rain.all(
+        and log.rain.all(
           fall => fall.end <= recovery.gap.during.start or recovery.gap.during.end <= fall.start
         )
     }
@@ -159,10 +153,13 @@ spec fn RowAudit.keeps_to(self, range: DateRange, hand_washes: [Period]) -> Bool
 spec fn RowAudit.is_true_to(self, row: Row, rain: [Period], settings: Settings) -> Bool {
   // No hour outside the range counts in the lost energy, and each one inside it does.
   hours = row.hours.filter(hour => settings.range.covers(hour.start))
+
+  // This doesn't call `CleaningLog.of`, so that a slip there can't change the claims too.
+  log = CleaningLog { passes: row.passes, rain, hand_washes: row.diary.hand_washes }
   @name == row.name
-    and @judges_by(row.passes, rain, row.diary.hand_washes, settings.clean_within, settings.range)
-    and @credits_by(row.passes, rain, row.diary.hand_washes)
-    and @is_fair(row.passes, rain, settings.range)
+    and @judges_by(log, settings.clean_within, settings.range)
+    and @credits_by(log)
+    and @is_fair(log, settings.range)
     and @excuses(row.diary.storms)
     and @sets_aside(row.diary.hand_washes)
     and @keeps_to(settings.range, row.diary.hand_washes)
@@ -222,7 +219,7 @@ pub fn audit(farm: Farm, settings: Settings) -> Audit {
   shared_drift = find_drift(farm.rows, rain, settings)
   tracked = farm.rows.map(row => track(row, rain, shared_drift, settings))
   evidence = List.filled_by(count, i => {
-    gaps.find(tracked[i].sawtooth, farm.rows[i].passes, rain, farm.rows[i].diary.hand_washes)
+    gaps.find(tracked[i].sawtooth, CleaningLog.of(farm.rows[i], rain))
   })
 
   storm_dates = storms.find(evidence, tracked.map(row => row.sawtooth.points))
@@ -234,13 +231,7 @@ pub fn audit(farm: Farm, settings: Settings) -> Audit {
     invariant every done in 0..i { rows[done].is_true_to(farm.rows[done], rain, settings) }
 
     marked = storms.mark(evidence[i], storm_dates, row.diary.storms)
-    prove gaps.are_evidence(
-      evidence[i],
-      tracked[i].sawtooth,
-      row.passes,
-      rain,
-      row.diary.hand_washes,
-    )
+    prove gaps.are_evidence(evidence[i], tracked[i].sawtooth, CleaningLog.of(row, rain))
     rows.push(audit_row(row, tracked[i], marked, settings, proof_only(rain)))
   }
 
@@ -292,9 +283,7 @@ fn audit_row(
   settings: Settings,
   rain: ProofOnly<List<Period>>,
 ) -> RowAudit {
-  proved require gaps.are_evidence(
-    evidence, tracked.sawtooth, row.passes, rain, row.diary.hand_washes,
-  )
+  proved require gaps.are_evidence(evidence, tracked.sawtooth, CleaningLog.of(row, rain))
   proved require every gap in evidence {
     if row.diary.storms.any(
       storm => storm.start < gap.during.end and gap.during.start < storm.end
@@ -326,8 +315,9 @@ fn audit_row(
     is_in_diary: row.diary != Diary {},
   }
 
-  prove audited.judges_by(row.passes, rain, row.diary.hand_washes, settings.clean_within, range)
-  prove audited.credits_by(row.passes, rain, row.diary.hand_washes)
+  spec log = CleaningLog.of(row, rain)
+  prove audited.judges_by(log, settings.clean_within, range)
+  prove audited.credits_by(log)
   prove audited.keeps_to(range, row.diary.hand_washes)
   prove every judged in audited.passes {
     if judged.gap is some(gap) and gap.is_recovery() and range.covers(gap.during.end) {
@@ -335,32 +325,26 @@ fn audit_row(
     }
   }
 
-  proof is_fair_by_evidence(audited, row, rain, settings)
+  proof is_fair_by_evidence(audited, log, settings)
   audited
 }
 
 // Verdicts and causes that follow from the evidence are fair, if no recovery in the range is
 // missed.
-proof fn is_fair_by_evidence(audited: RowAudit, row: Row, rain: [Period], settings: Settings) {
-  require audited.judges_by(
-    row.passes, rain, row.diary.hand_washes, settings.clean_within, settings.range,
-  )
-  require audited.credits_by(row.passes, rain, row.diary.hand_washes)
+proof fn is_fair_by_evidence(audited: RowAudit, log: CleaningLog, settings: Settings) {
+  require audited.judges_by(log, settings.clean_within, settings.range)
+  require audited.credits_by(log)
   require every judged in audited.passes {
     if judged.gap is some(gap) and gap.is_recovery() and settings.range.covers(gap.during.end) {
       any recovery in audited.recoveries { recovery.gap == gap }
     }
   }
 
-  claim audited.is_fair(row.passes, rain, settings.range)
+  claim audited.is_fair(log, settings.range)
 
   prove every judged in audited.passes {
     if judged.gap is some(gap) { gap.passes.has(judged.pass) }
   }
-}
-
-fn cleanings_of(row: Row, rain: [Period]) -> List<Period> {
-  row.passes.map(pass => pass.during()) + rain + row.diary.hand_washes
 }
 
 fn find_drift(rows: [Row], rain: [Period], settings: Settings) -> Drift? {
@@ -373,7 +357,7 @@ fn find_drift(rows: [Row], rain: [Period], settings: Settings) -> Drift? {
     fail UnusableCleanRow { name, problem: :unrated }
   }
 
-  days = daily.measure(row.hours, cleanings_of(row, rain), settings.heat_loss)
+  days = daily.measure(row.hours, CleaningLog.of(row, rain).cleanings(), settings.heat_loss)
   if days.is_empty() { fail UnusableCleanRow { name, problem: :unmeasured } }
   Drift.of(days, row.clean_kw) else fail UnusableCleanRow {
     name,
@@ -382,10 +366,11 @@ fn find_drift(rows: [Row], rain: [Period], settings: Settings) -> Drift? {
 }
 
 fn track(row: Row, rain: [Period], shared_drift: Drift?, settings: Settings) -> Performance {
-  cleanings = cleanings_of(row, rain)
+  log = CleaningLog.of(row, rain)
+  cleanings = log.cleanings()
   var days = daily.measure(row.hours, cleanings, settings.heat_loss)
   if shared_drift is some(known) { days = known.cancel(days) }
-  found = levels.find(days, row, rain)
+  found = levels.find(days, log, row.diary)
   tracked = if found.is_empty() {
     performance.track(days, cleanings, row.clean_kw, row.diary)
   } else {

@@ -1,4 +1,5 @@
 // The evidence from between two measured days: what was logged there, and how performance changed.
+import ./cleaning_log { CleaningLog }
 import ./farm { Pass, Period }
 import ./teeth { Point, Sawtooth, Tooth }
 
@@ -53,11 +54,11 @@ pub spec fn Gap.is_measured_by(self, points: [Point]) -> Bool {
 
 // The gap has just the passes and hand washes that were logged in it, and has rain if any fell in
 // any part of it.
-pub spec fn Gap.matches_logs(self, passes: [Pass], rain: [Period], hand_washes: [Period]) -> Bool {
-  @passes == passes.filter(pass => @during.start <= pass.at <= @during.end)
-    and @has_rain == rain.any(fall => fall.start < @during.end and @during.start < fall.end)
+pub spec fn Gap.matches_logs(self, log: CleaningLog) -> Bool {
+  @passes == log.passes.filter(pass => @during.start <= pass.at <= @during.end)
+    and @has_rain == log.rain.any(fall => fall.start < @during.end and @during.start < fall.end)
     and @has_hand_wash
-      == hand_washes.any(wash => @during.start <= wash.start and wash.end <= @during.end)
+      == log.hand_washes.any(wash => @during.start <= wash.start and wash.end <= @during.end)
 }
 
 // Whether the gap ends with the measured day at `next`, and starts with the one before.
@@ -94,29 +95,18 @@ pub spec fn are_in_order(gaps: [Gap], points: [Point]) -> Bool {
 
 // The gaps are true to a row's measurements and logs. No pass between two measured days is missed,
 // and nor is any step.
-pub spec fn are_evidence(
-  gaps: [Gap],
-  sawtooth: Sawtooth,
-  passes: [Pass],
-  rain: [Period],
-  hand_washes: [Period],
-) -> Bool {
+pub spec fn are_evidence(gaps: [Gap], sawtooth: Sawtooth, log: CleaningLog) -> Bool {
   (every gap in gaps {
-    gap.is_measured_by(sawtooth.points) and gap.matches_logs(passes, rain, hand_washes)
+    gap.is_measured_by(sawtooth.points) and gap.matches_logs(log)
   })
-    and hold_passes(gaps, passes, sawtooth.points, sawtooth.points.size)
+    and hold_passes(gaps, log.passes, sawtooth.points, sawtooth.points.size)
     and hold_steps(gaps, sawtooth.teeth, sawtooth.points)
     and are_in_order(gaps, sawtooth.points)
 }
 
 // Returns the gaps that hold a step, a pass or a hand wash, in order.
-pub fn find(
-  sawtooth: Sawtooth,
-  passes: [Pass],
-  rain: [Period],
-  hand_washes: [Period] = [],
-) -> List<Gap> {
-  claim are_evidence(result, sawtooth, passes, rain, hand_washes)
+pub fn find(sawtooth: Sawtooth, log: CleaningLog) -> List<Gap> {
+  claim are_evidence(result, sawtooth, log)
 
   points = sawtooth.points
   spec is_sorted = every i in 1..points.size {
@@ -135,19 +125,17 @@ pub fn find(
     }
 
     for next in max(tooth.first, 1)..tooth.end {
-      invariant every gap in gaps {
-        gap.is_measured_by(points) and gap.matches_logs(passes, rain, hand_washes)
-      }
+      invariant every gap in gaps { gap.is_measured_by(points) and gap.matches_logs(log) }
 
-      invariant hold_passes(gaps, passes, points, next)
+      invariant hold_passes(gaps, log.passes, points, next)
       invariant if next > max(tooth.first, 1) { hold_steps(gaps, [tooth], points) }
       invariant if is_sorted {
         every gap in gaps { gap.during.end <= points[next - 1].measured.start }
       }
 
       during = points[next - 1].measured.gap_to(points[next].measured)
-      inside = passes.filter(pass => pass.during().is_within(during))
-      hand_wash = hand_washes.first_where(wash => wash.is_within(during))
+      inside = log.passes.filter(pass => pass.during().is_within(during))
+      hand_wash = log.hand_washes.first_where(wash => wash.is_within(during))
       is_step = next == tooth.first
       if inside.is_empty() and hand_wash is none and not is_step { continue }
 
@@ -159,7 +147,7 @@ pub fn find(
       gaps.push(Gap {
         during,
         passes: Frozen.of(inside),
-        has_rain: rain.any(fall => fall.interrupts(during)),
+        has_rain: log.rain.any(fall => fall.interrupts(during)),
         has_hand_wash: hand_wash is not none,
         is_step,
         before: to_percent(left.percent_at(left_at)),

@@ -3,7 +3,12 @@ import ./helpers { at, daily_points }
 // Twenty days that each lose half a point, with a pass at midnight before day 10, which gains this.
 fn gaps_with(gain: F64, rain: [Period] = []) -> List<Gap> {
   percents = List.filled_by(20, day => 100.0 - 0.5 * F64(day) + (if day < 10 { 0.0 } else { gain }))
-  find(teeth.fit(daily_points(percents, cleaned: [10])), [Pass { at: at(10, 0), robot: "R" }], rain)
+  passes = [Pass { at: at(10, 0), robot: "R" }]
+  find(teeth.fit(daily_points(percents, cleaned: [10])), CleaningLog {
+    passes,
+    rain,
+    hand_washes: [],
+  })
 }
 
 test "both sides are measured at the moment of the pass" {
@@ -41,14 +46,16 @@ test "each night is listed once and in order, however many passes and steps it h
     robot: "R",
   })
 
-  found = find(teeth.fit(daily_points(percents)), passes, [])
+  found = find(teeth.fit(daily_points(percents)), CleaningLog { passes, rain: [], hand_washes: [] })
   expect found.map(gap => gap.during.end) == [3, 5, 6, 10, 15].map(day => at(day, 8))
   expect found.map(gap => gap.is_step) == [false, true, false, true, true]
 }
 
 test "the lines aren't carried into a long gap" {
   points = daily_points(List.filled_by(40, day => 100.0 - 0.5 * F64(day)))
-  found = find(teeth.fit(points[..10] + points[30..]), [Pass { at: at(20, 0), robot: "R" }], [])
+  passes = [Pass { at: at(20, 0), robot: "R" }]
+  found =
+    find(teeth.fit(points[..10] + points[30..]), CleaningLog { passes, rain: [], hand_washes: [] })
   [gap] = found else panic("there's one pass")
   expect (gap.before, gap.after, gap.is_recovery()) == (95.42, 85.08, false)
 }
@@ -58,6 +65,7 @@ test "a hand wash has its evidence, which is read at the night's first pass or w
   wash = Period { start: at(9, 20), end: at(9, 20) }
   (hours, before) = each((List<Int>(), 77.6), ([22], 77.6), ([18, 22], 77.8))
   passes = hours.map(hour => Pass { at: at(9, hour), robot: "R" })
-  [gap] = find(sawtooth, passes, [], [wash]) else panic("there's one night with anything in it")
+  [gap] = find(sawtooth, CleaningLog { passes, rain: [], hand_washes: [wash] })
+    else panic("there's one night with anything in it")
   expect gap.has_hand_wash and "{gap.before}" == before.to_fixed(2)
 }

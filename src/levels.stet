@@ -1,7 +1,8 @@
 // Finds what a row made just after each hand wash, when it was really clean.
 import time
+import ./cleaning_log { CleaningLog }
 import ./daily { Day }
-import ./farm { Diary, Period, Row }
+import ./farm { Diary, Period }
 import ./gaps
 import ./statistics { median }
 
@@ -12,12 +13,11 @@ const week = 168h
 const least_days = 3
 
 // Returns the level of each hand wash that has one, in order.
-pub fn find(days: [Day], row: Row, rain: [Period]) -> List<Level> {
+pub fn find(days: [Day], log: CleaningLog, diary: Diary) -> List<Level> {
   // A robot may be dead, so the cleanings are tried both without its passes and with them.
-  without_passes = rain + row.diary.hand_washes
-  choices = [without_passes, without_passes + row.passes.map(pass => pass.during())]
-  row.diary.hand_washes.filter_map(wash => {
-    following = try days_after(wash, days, row.diary)
+  choices = [log.without_passes(), log.cleanings()]
+  log.hand_washes.filter_map(wash => {
+    following = try days_after(wash, days, diary)
     some(Level {
       hand_wash: wash,
       date: time.date(following[0].measured.start),

@@ -1,3 +1,4 @@
+import ./farm { Row }
 import ./helpers { at, is_near, row_of }
 
 fn wash_at(day: Int, hour: Int) -> Period { Period { start: at(day, hour), end: at(day, hour) } }
@@ -22,7 +23,7 @@ fn level_of(
 
   row = Row { ..row_of("A", [], passed), diary: Diary { hand_washes: [wash], storms } }
   rain = rained.map(day => Period { start: at(day, 3), end: at(day, 4) })
-  find(days.filter(day => day.capacity_kw > 0.0), row, rain).first()?.kw
+  find(days.filter(day => day.capacity_kw > 0.0), CleaningLog.of(row, rain), row.diary).first()?.kw
 }
 
 fn is_100(level: F64?) -> Bool { level is some(kw) and is_near(kw, 100.0) }

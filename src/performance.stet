@@ -1,5 +1,6 @@
 // Compares a row's days with its clean reference, and fits their sawtooth.
 import time
+import ./cleaning_log { CleaningLog }
 import ./daily { Day }
 import ./drift { Drift }
 import ./farm { Diary, Period }
@@ -102,7 +103,9 @@ fn find_high_day(days: [Day]) -> HighDay? {
 fn estimate_from(days: [Day], cleanings: [Period]) -> F64 {
   rough_kw = near_top(days.map(day => day.capacity_kw))
   logged = fit_against(rough_kw, days, cleanings)
-  recovered = gaps.find(logged, [], []).filter(gap => gap.is_recovery()).map(gap => gap.during)
+  recovered = gaps.find(logged, CleaningLog { passes: [], rain: [], hand_washes: [] })
+    .filter(gap => gap.is_recovery())
+    .map(gap => gap.during)
 
   // This fit has no cleanings, so that logging more of them can't make a row look flat.
   flat = flat_stretches(fit_against(rough_kw, days, []))

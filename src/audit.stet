@@ -24,15 +24,6 @@ pub data Settings {
   range: DateRange = DateRange {},
 }
 
-pub data UnusableCleanRow { name: Text, problem: CleanRowProblem }
-
-pub table CleanRowProblem | message: Str {
-  unmeasured              | "has no measured day"
-  unrated                 | "needs a rating, since another row has one"
-  misrated                | "has no day within 20% to 125% of its rating, so check its rating"
-  unsteady                | "has no day within 20% to 125% of its median, so check its readings"
-}
-
 // The row that lost the most energy comes first. `rain` is only the rain that was enough to wash
 // panels.
 pub data Audit { rows: List<RowAudit>, robots: List<Standing>, rain: List<Period> }
@@ -216,7 +207,8 @@ pub fn audit(farm: Farm, settings: Settings) -> Audit {
 
   rain = showers.washing_rain(farm.rain, settings.min_rain_mm)
   count = farm.rows.size
-  shared_drift = find_drift(farm.rows, rain, settings)
+  shared_drift =
+    settings.clean_row.map(name => drift.find(name, farm.rows, rain, settings.heat_loss))
   tracked = farm.rows.map(row => track(row, rain, shared_drift, settings))
   evidence = List.filled_by(count, i => {
     gaps.find(tracked[i].sawtooth, CleaningLog.of(farm.rows[i], rain))
@@ -344,24 +336,6 @@ proof fn is_fair_by_evidence(audited: RowAudit, log: CleaningLog, settings: Sett
 
   prove every judged in audited.passes {
     if judged.gap is some(gap) { gap.passes.has(judged.pass) }
-  }
-}
-
-fn find_drift(rows: [Row], rain: [Period], settings: Settings) -> Drift? {
-  name = try settings.clean_row
-  row = rows.first_where(other => other.name == name)
-    else fail UnusableCleanRow { name, problem: :unmeasured }
-
-  // Its own median would cancel none of a lasting shortfall against the others' ratings.
-  if row.clean_kw is none and rows.any(other => other.clean_kw is not none) {
-    fail UnusableCleanRow { name, problem: :unrated }
-  }
-
-  days = daily.measure(row.hours, CleaningLog.of(row, rain).cleanings(), settings.heat_loss)
-  if days.is_empty() { fail UnusableCleanRow { name, problem: :unmeasured } }
-  Drift.of(days, row.clean_kw) else fail UnusableCleanRow {
-    name,
-    problem: if row.clean_kw is none { :unsteady } else { :misrated },
   }
 }
 

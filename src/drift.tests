@@ -1,5 +1,5 @@
 import ./audit { Audit, Settings }
-import ./farm { Farm, Row }
+import ./farm { Farm }
 import ./helpers { defaults, is_near, row_named, row_of }
 
 // What the season and the light sensor do to every row's output on one day, as a percentage.

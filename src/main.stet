@@ -4,9 +4,10 @@ import file_details
 import io
 import system
 import time
-import ./audit { Audit, Settings, UnusableCleanRow }
+import ./audit { Audit, Settings }
 import ./chart
 import ./daily { HeatLoss }
+import ./drift { UnusableCleanRow }
 import ./farm { Millimeters }
 import ./ranges { DateRange }
 import ./records { BadRecord, Records, Source }

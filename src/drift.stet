@@ -4,7 +4,7 @@ import time
 import ./cleaning_log { CleaningLog }
 import ./daily { Day, HeatLoss }
 import ./farm { Period, Row }
-import ./performance
+import ./percents
 import ./statistics { median }
 
 // For each date, the clean row's capacity as a share of its rating, or else of its usual one.
@@ -46,7 +46,7 @@ fn Drift.of(clean_days: [Day], rated_kw: F64?) -> Drift? {
   clean_kw = rated_kw else median(clean_days.map(day => day.capacity_kw))
   var shares =
     Map.of(clean_days, day => (time.date(day.measured.start), day.capacity_kw / clean_kw))
-  shares.retain((_, share) => performance.is_believable(100.0 * share))
+  shares.retain((_, share) => percents.is_believable(100.0 * share))
   if shares.is_empty() { return none }
   Drift { shares }
 }

@@ -1,4 +1,5 @@
 import ./audit { Audit, RowAudit, Settings }
+import ./daily { Day }
 import ./farm { Hour, Output, Pass, Period, Row }
 import ./gaps { Gap, Percent }
 import ./teeth { Point }
@@ -52,4 +53,12 @@ pub fn row_of(name: Str, capacities: [F64], passed: [Int] = []) -> Row {
   }
 
   row
+}
+
+// Returns a day that has each of these capacities, from day 0.
+pub fn days_of(capacities: [F64]) -> List<Day> {
+  List.filled_by(capacities.size, day => Day {
+    measured: Period { start: at(day, 8), end: at(day, 16) },
+    capacity_kw: capacities[day],
+  })
 }

@@ -1,11 +1,10 @@
 // Works out everything that the tables and the chart show.
 import ./cleaning_log { CleaningLog }
 import ./daily { HeatLoss }
-import ./drift { Drift }
+import ./drift
 import ./farm { Diary, Farm, Fault, Millimeters, Period, Row }
 import ./gaps { Gap }
 import ./hand_washes { HandWash }
-import ./levels
 import ./losses { DayLoss, Loss }
 import ./performance { Performance }
 import ./ranges { DateRange }
@@ -209,7 +208,12 @@ pub fn audit(farm: Farm, settings: Settings) -> Audit {
   count = farm.rows.size
   shared_drift =
     settings.clean_row.map(name => drift.find(name, farm.rows, rain, settings.heat_loss))
-  tracked = farm.rows.map(row => track(row, rain, shared_drift, settings))
+  tracked = farm.rows.map(row => {
+    log = CleaningLog.of(row, rain)
+    days = daily.measure(row.hours, log.cleanings(), settings.heat_loss)
+    performance.track(days, row, log, shared_drift)
+  })
+
   evidence = List.filled_by(count, i => {
     gaps.find(tracked[i].sawtooth, CleaningLog.of(farm.rows[i], rain))
   })
@@ -301,7 +305,7 @@ fn audit_row(
     days: lost.days,
     loss: lost.total,
     odd_days: tracked.odd_days.count(date => range.has(date.start_of_day())),
-    hand_washes: hand_washes.measure(washes, tracked.levels, evidence),
+    hand_washes: hand_washes.measure(washes, tracked.reference, evidence),
     logged_storms: row.diary.storms,
     faults: row.diary.faults,
     is_in_diary: row.diary != Diary {},
@@ -337,19 +341,4 @@ proof fn is_fair_by_evidence(audited: RowAudit, log: CleaningLog, settings: Sett
   prove every judged in audited.passes {
     if judged.gap is some(gap) { gap.passes.has(judged.pass) }
   }
-}
-
-fn track(row: Row, rain: [Period], shared_drift: Drift?, settings: Settings) -> Performance {
-  log = CleaningLog.of(row, rain)
-  cleanings = log.cleanings()
-  var days = daily.measure(row.hours, cleanings, settings.heat_loss)
-  if shared_drift is some(known) { days = known.cancel(days) }
-  found = levels.find(days, log, row.diary)
-  tracked = if found.is_empty() {
-    performance.track(days, cleanings, row.clean_kw, row.diary)
-  } else {
-    performance.track_levels(days, cleanings, found, row.diary)
-  }
-
-  Performance { ..tracked, drift: shared_drift }
 }

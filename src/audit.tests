@@ -98,7 +98,7 @@ test "cleanings that do nothing hide no dust" (
   found = if is_rain { audit_of(capacities, [], days) } else { audit_of(capacities, days) }
 
   best_kw = capacities.max() else panic("there are days")
-  expect found.performance.clean_kw is some(clean_kw) and is_near(clean_kw, best_kw, 0.01)
+  expect found.performance.clean_kw() is some(clean_kw) and is_near(clean_kw, best_kw, 0.01)
   expect is_near(found.loss.lost_kwh() / capacities.sum(kw => 2.0 * (best_kw - kw)), 1.0, 0.005)
   for i, judged in found.passes {
     dust = 100.0 * (1.0 - max(capacities[days[i] - 1], capacities[days[i]]) / best_kw)
@@ -131,14 +131,14 @@ test "however dust arrives, a row that started clean keeps that as its reference
   found = audit_of(capacities, interval.map(nights => schedule(capacities.size, nights)) else [])
 
   // Two spells with much the same rate may be fitted as one line, which starts a little off.
-  expect found.performance.clean_kw is some(clean_kw) and is_near(clean_kw, 100.0, 0.5)
+  expect found.performance.clean_kw() is some(clean_kw) and is_near(clean_kw, 100.0, 0.5)
 }
 
 test "a year of dead passes doesn't lower the reference, even where noise looks like a recovery" {
   decline = List.filled_by(365, day => 100.0 - 0.15 * F64(day))
   capacities = with_noise(decline, each(0.25, 1.0), seed: each(0..12))
-  logged_kw = audit_of(capacities, schedule(365)).performance.clean_kw else panic("it has days")
-  unlogged_kw = audit_of(capacities, []).performance.clean_kw else panic("it has days")
+  logged_kw = audit_of(capacities, schedule(365)).performance.clean_kw() else panic("it has days")
+  unlogged_kw = audit_of(capacities, []).performance.clean_kw() else panic("it has days")
   expect logged_kw >= unlogged_kw and is_near(logged_kw, 100.0, 2.0)
 }
 
@@ -154,14 +154,14 @@ test "a high week makes no failures of the passes that hold a row flat, even if 
   })
 
   found = audit_of(with_noise(readings, each(0.0, 0.25, 1.0), seed: each(0..6)), schedule(100))
-  expect found.performance.clean_kw is some(clean_kw) and is_near(clean_kw, 100.0, 1.5)
+  expect found.performance.clean_kw() is some(clean_kw) and is_near(clean_kw, 100.0, 1.5)
   expect not found.passes[..69].any(judged => judged.verdict.is_failure)
 }
 
 test "a cleaning too small to find doesn't lift the reference, or fail a pass over clean panels" {
   capacities = List.filled_by(60, day => 100.0 - 0.1 * F64(if day < 2 { day } else { day - 2 }))
   found = audit_of(capacities, schedule(60), rained: [2])
-  expect found.performance.clean_kw is some(clean_kw) and is_near(clean_kw, 100.0)
+  expect found.performance.clean_kw() is some(clean_kw) and is_near(clean_kw, 100.0)
   for i, judged in found.passes {
     if capacities[i] >= 98.0 { expect not judged.verdict.is_failure }
   }
@@ -204,5 +204,5 @@ test "however many nights a robot takes off, its real recoveries are found" {
 
 test "a long calm after a nightly robot stops hides none of a storm's dust" {
   found = audit_of(List.filled(20, 100.0) + List.filled(300, 95.0), schedule(20))
-  expect found.performance.clean_kw is some(clean_kw) and is_near(clean_kw, 100.0)
+  expect found.performance.clean_kw() is some(clean_kw) and is_near(clean_kw, 100.0)
 }

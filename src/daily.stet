@@ -17,6 +17,8 @@ pub type HeatLoss = F64 where 0.0 <= it <= 1.0, "must be from 0 to 1"
 // `capacity_kw` is what the row would have made in standard conditions, with that day's dust on it.
 pub data Day { measured: Period, capacity_kw: F64 }
 
+pub fn Day.date(self) -> time.Date { time.date(@measured.start) }
+
 // A bright hour. `kwh_per_kw` is what each kW of its day's capacity is expected to make in it.
 data Sample { start: Moment, clock_hour: Int, sunlight: F64, energy_kwh: F64, kwh_per_kw: F64 }
 

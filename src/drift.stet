@@ -44,8 +44,7 @@ fn Drift.of(clean_days: [Day], rated_kw: F64?) -> Drift? {
 
   if clean_days.is_empty() { return none }
   clean_kw = rated_kw else median(clean_days.map(day => day.capacity_kw))
-  var shares =
-    Map.of(clean_days, day => (time.date(day.measured.start), day.capacity_kw / clean_kw))
+  var shares = Map.of(clean_days, day => (day.date(), day.capacity_kw / clean_kw))
   shares.retain((_, share) => percents.is_believable(100.0 * share))
   if shares.is_empty() { return none }
   Drift { shares }
@@ -57,7 +56,7 @@ pub fn Drift.share_on(self, date: time.Date) -> F64 { @shares.get(date) else 1.0
 // Leaves out the days on which the clean row can't be compared with.
 pub fn Drift.cancel(self, days: [Day]) -> List<Day> {
   days.filter_map(day => {
-    share = try @shares.get(time.date(day.measured.start))
+    share = try @shares.get(day.date())
     some(Day { ..day, capacity_kw: day.capacity_kw / share })
   })
 }

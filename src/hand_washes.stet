@@ -2,19 +2,19 @@
 import time
 import ./farm { Period }
 import ./gaps { Gap, Percent }
-import ./levels { Level }
+import ./reference { Reference }
 import ./times { format_time }
 
 // `before` is none if the wash came before the first measured day, or after the last.
 pub data HandWash { during: Period, level_kw: F64?, before: Percent? }
 
-pub fn measure(logged: [Period], levels: [Level], gaps: [Gap]) -> List<HandWash> {
+pub fn measure(logged: [Period], reference: Reference?, gaps: [Gap]) -> List<HandWash> {
   // Each wash is listed once.
   claim result.map(wash => wash.during) == logged
 
   logged.map(during => HandWash {
     during,
-    level_kw: levels.first_where(level => level.hand_wash == during)?.kw,
+    level_kw: reference?.level_after(during),
     before: gaps.first_where(gap => during.is_within(gap.during))?.before,
   })
 }

@@ -18,11 +18,7 @@ pub fn find(days: [Day], log: CleaningLog, diary: Diary) -> List<Level> {
   choices = [log.without_passes(), log.cleanings()]
   log.hand_washes.filter_map(wash => {
     following = try days_after(wash, days, diary)
-    some(Level {
-      hand_wash: wash,
-      date: time.date(following[0].measured.start),
-      kw: first_kw(following, choices),
-    })
+    some(Level { hand_wash: wash, date: following[0].date(), kw: first_kw(following, choices) })
   })
 }
 

@@ -7,7 +7,8 @@ const sunny: Reading =
 // Returns the loss on this day, for a row of 100 kW that was at `percent` from day 0 to day 2.
 fn loss_on(day: Int, readings: [Reading], percent: F64 = 90.0) -> DayLoss {
   tracked = Performance {
-    clean_kw: 100.0,
+    reference: :steady(100.0),
+    drift: none,
     sawtooth: teeth.fit(daily_points([percent; 3])),
     odd_days: [],
   }

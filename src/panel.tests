@@ -15,7 +15,13 @@ fn shaded(percents: [F64], limited_hours: [Int]) -> List<Text> {
     producing_hours: 10 - limited_hours[day],
   })
 
-  tracked = Performance { clean_kw: 1.0, sawtooth: teeth.fit(daily_points(percents)), odd_days: [] }
+  tracked = Performance {
+    reference: :steady(1.0),
+    drift: none,
+    sawtooth: teeth.fit(daily_points(percents)),
+    odd_days: [],
+  }
+
   row = RowAudit {
     name: "A",
     performance: tracked,

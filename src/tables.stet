@@ -49,7 +49,7 @@ fn robot_line(standing: Standing) -> Cells {
 fn row_line(row: RowAudit) -> Cells {
   [
     row.name,
-    blank_or(row.performance.clean_kw),
+    blank_or(row.performance.clean_kw()),
     row.loss.lost_kwh().to_fixed(1),
     blank_or(row.loss.percent()),
     "{row.failures()}",

@@ -49,30 +49,50 @@ fn find_high_day(days: [Day]) -> HighDay? {
   HighDay { other_days, ceiling_kw: second_kw * ceiling / 100.0 }
 }
 
-// A cleaning only shows what clean is if it brought a recovery, or held the row flat. The others
-// are left out, or a dead robot's many passes would outnumber the few days when the row was clean.
+// Takes a row to be clean at its peaks. Those are found against a rough reference, which is only a
+// unit for the fits.
 fn estimate_from(days: [Day], cleanings: [Period]) -> F64 {
   rough_kw = near_top(days.map(day => day.capacity_kw))
-  logged = fit_against(rough_kw, days, cleanings)
-  recovered = gaps.find(logged, CleaningLog { passes: [], rain: [], hand_washes: [] })
-    .filter(gap => gap.is_recovery())
-    .map(gap => gap.during)
 
   // This fit has no cleanings, so that logging more of them can't make a row look flat.
   flat = flat_stretches(fit_against(rough_kw, days, []))
-  nightly = flat.filter(stretch => has_nightly_cleanings(stretch, logged.points))
-  counted = cleanings_within(cleanings, recovered + flat)
-  all_days = Period { start: days[0].measured.start, end: days[days.size - 1].measured.end }
-  if counted == cleanings_within(cleanings, [all_days]) {
-    return best_kw(rough_kw, logged, nightly)
-  }
+  as_logged = fit_against(rough_kw, days, cleanings)
+  nightly = flat.filter(stretch => has_nightly_cleanings(stretch, as_logged.points))
 
-  // Among many cleanings that did nothing, noise gives a few a false recovery. So here, logging a
-  // recovery's cleaning may raise the reference, but never lowers it.
-  max(
-    best_kw(rough_kw, fit_against(rough_kw, days, counted), nightly),
-    best_kw(rough_kw, fit_against(rough_kw, days, cleanings_within(cleanings, flat)), nightly),
-  )
+  fits = fits_to_trust(as_logged, flat, rough_kw, days, cleanings)
+  best = fits.map(fit => near_top(peaks(fit, nightly))).max() else panic("some fit is trusted")
+  rough_kw * best / 100.0
+}
+
+// A cleaning only shows what clean is if it brought a recovery, or held the row flat. The days are
+// fitted again without any others, or a dead robot's many passes would outnumber the few days when
+// the row was clean.
+fn fits_to_trust(
+  take as_logged: Sawtooth,
+  flat: [Period],
+  rough_kw: F64,
+  days: [Day],
+  cleanings: [Period],
+) -> List<Sawtooth> {
+  all_days = Period { start: days[0].measured.start, end: days[days.size - 1].measured.end }
+  effective = cleanings_within(cleanings, recovery_times(as_logged) + flat)
+  if effective == cleanings_within(cleanings, [all_days]) { return [as_logged] }
+
+  // Among many cleanings that did nothing, noise gives a few a false recovery. So the second fit
+  // has no recovery's cleaning, and logging one may raise the reference, but never lowers it.
+  [
+    fit_against(rough_kw, days, effective),
+    fit_against(rough_kw, days, cleanings_within(cleanings, flat)),
+  ]
+}
+
+fn cleanings_within(cleanings: [Period], periods: [Period]) -> List<Period> {
+  cleanings.filter(cleaning => periods.any(period => cleaning.is_within(period)))
+}
+
+fn recovery_times(sawtooth: Sawtooth) -> List<Period> {
+  steps = gaps.find(sawtooth, CleaningLog { passes: [], rain: [], hand_washes: [] })
+  steps.filter(gap => gap.is_recovery()).map(gap => gap.during)
 }
 
 // A tooth is flat if it has this many measured days, and doesn't clearly fall by this many points.
@@ -95,7 +115,7 @@ fn flat_stretches(sawtooth: Sawtooth) -> List<Period> {
   })
 }
 
-// A robot is nightly if it passes before this many measured days running.
+// A stretch is cleaned nightly if this many measured days running follow a cleaning.
 const least_nights = 7
 
 fn has_nightly_cleanings(stretch: Period, points: [Point]) -> Bool {
@@ -105,35 +125,35 @@ fn has_nightly_cleanings(stretch: Period, points: [Point]) -> Bool {
     .any(run => run[0].follows_cleaning and run.size >= least_nights)
 }
 
-fn cleanings_within(cleanings: [Period], periods: [Period]) -> List<Period> {
-  cleanings.filter(cleaning => periods.any(period => cleaning.is_within(period)))
-}
-
-// A row is taken to be clean when it does its best after a cleaning or a step. The very best of
-// those are passed over, since one spell with a dirty light sensor would make the whole year look
-// dusty, and every pass a failure. Each day counts in the `nightly` stretches, which stayed flat
-// whether or not the robot came. Otherwise, the more nights it took off, the more a lucky week
-// would weigh.
-fn best_kw(rough_kw: F64, rough: Sawtooth, nightly: [Period]) -> F64 {
+// Returns the fitted percentage of each day on which the row should be at its best.
+fn peaks(sawtooth: Sawtooth, nightly: [Period]) -> List<F64> {
   // A tooth of a single day has nothing to confirm it.
-  confirmed = rough.teeth.filter(tooth => tooth.end - tooth.first > 1)
-  trusted = if confirmed.is_empty() { rough.teeth } else { confirmed }
-  var peaks = List<F64>()
+  confirmed = sawtooth.teeth.filter(tooth => tooth.end - tooth.first > 1)
+  trusted = if confirmed.is_empty() { sawtooth.teeth } else { confirmed }
+  var found = List<F64>()
   for position, tooth in trusted {
-    // One fall may be the end of a high spell. Any more in a row are only dust arriving, and
-    // mustn't outnumber the peak that they fell from.
-    is_still_falling = position >= 2
-      and starts_lower(rough, trusted[position - 2], trusted[position - 1])
-      and starts_lower(rough, trusted[position - 1], tooth)
-    for i, point in rough.points[tooth.first..tooth.end] {
-      is_held = nightly.any(stretch => point.measured.is_within(stretch))
-      if point.follows_cleaning or is_held or (i == 0 and not is_still_falling) {
-        peaks.push(tooth.line.percent_at(point.measured.middle()))
+    starts_at_peak = not is_still_falling(sawtooth, trusted[..position], tooth)
+    for i, point in sawtooth.points[tooth.first..tooth.end] {
+      if (i == 0 and starts_at_peak) or point.follows_cleaning or is_held_flat(point, nightly) {
+        found.push(tooth.line.percent_at(point.measured.middle()))
       }
     }
   }
 
-  rough_kw * near_top(peaks) / 100.0
+  found
+}
+
+// The `nightly` stretches stayed flat whether or not the robot came, so each of their days is a
+// peak. Otherwise, the more nights it took off, the more a lucky week would weigh.
+fn is_held_flat(point: Point, nightly: [Period]) -> Bool {
+  nightly.any(stretch => point.measured.is_within(stretch))
+}
+
+// One fall may be the end of a high spell. Any more in a row are only dust arriving, and mustn't
+// outnumber the peak that they fell from.
+fn is_still_falling(sawtooth: Sawtooth, earlier: [Tooth], tooth: Tooth) -> Bool {
+  [first, second] = earlier.last_items(2) else return false
+  starts_lower(sawtooth, first, second) and starts_lower(sawtooth, second, tooth)
 }
 
 // Whether the later tooth starts below the middle of the earlier one.
@@ -141,7 +161,8 @@ fn starts_lower(sawtooth: Sawtooth, earlier: Tooth, later: Tooth) -> Bool {
   sawtooth.fitted(later)[0] < median(sawtooth.fitted(earlier))
 }
 
-// Returns the greatest value, apart from the top tenth of them.
+// Returns the greatest value, apart from the top tenth of them. Those are passed over since one
+// spell with a dirty light sensor would make the whole year look dusty, and every pass a failure.
 fn near_top(values: [F64]) -> F64 {
   require not values.is_empty()
 

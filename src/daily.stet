@@ -22,15 +22,21 @@ pub fn Day.date(self) -> time.Date { time.date(@measured.start) }
 // A bright hour. `kwh_per_kw` is what each kW of its day's capacity is expected to make in it.
 data Sample { start: Moment, clock_hour: Int, sunlight: F64, energy_kwh: F64, kwh_per_kw: F64 }
 
-// `samples` are a day's bright hours, and it's measured on those in `stretch`. `missing` are the
-// hours of the clock that should have been bright too.
-data SampledDay {
-  hours: [Hour],
-  samples: List<Sample>,
-  stretch: List<Sample>,
-  is_limited: Bool = false,
-  missing: List<Int> = [],
-}
+// `samples` are a day's bright hours, and it's measured on those in `stretch`.
+data SampledDay { hours: [Hour], samples: List<Sample>, stretch: List<Sample> }
+
+// A day, with what the row's other days show that it lacks. `missing` are the hours of the clock
+// that should have been bright too.
+data GradedDay { sampled: SampledDay, missing: List<Int>, shortfall: Shortfall }
+
+// The day with the lesser shortfall is the fuller one, going by these fields in order. A limit only
+// counts if it took an hour that's bright on some day with no limit. An hour is absent if it's
+// missing, or on the far side of a cleaning.
+data Shortfall { limit_took_an_hour: Bool, absent_hours: Int }
+
+Shortfall is Ordered
+
+fn Shortfall.is_whole_day(self) -> Bool { not @limit_took_an_hour and @absent_hours == 0 }
 
 // Returns the kWh that each kW of capacity makes in this hour's sunlight and heat.
 pub fn yield_per_kw(output: Output, heat_loss: HeatLoss) -> F64 {
@@ -38,44 +44,60 @@ pub fn yield_per_kw(output: Output, heat_loss: HeatLoss) -> F64 {
   output.sunlight / standard_sunlight * heat_factor
 }
 
-// `cleanings` are the passes, the rain and the hand washes. Leaves out a day with too few bright
-// hours. Some hours do better than others, so the fullest days are measured first, and the hours
-// that a part day has are compared with the same hours of the days that are fuller.
+// `cleanings` are the passes, the washing rain and the hand washes. Leaves out a day with too few
+// bright hours. Some hours do better than others, so the fullest days are measured first, and the
+// hours that a part day has are compared with the same hours of the days that are fuller.
 pub fn measure(hours: [Hour], cleanings: [Period], heat_loss: HeatLoss) -> List<Day> {
-  days = sampled_days(hours, cleanings, heat_loss)
-  var measured = List<Day>(), fuller = Profile(), guessed: Profile? = none
-  for alike in days.sorted_by(day => day.shortfall()).chunks_by(day => day.shortfall()) {
-    capacities = alike.map(day => {
-      if day.is_whole() { return capacity(day.stretch) }
-      if with_shares(day.stretch, fuller) is some(compared) { return capacity(compared) }
-      if guessed is none { guessed = guess_profile(days) }
-      usual = guessed else panic("it was just guessed")
-      capacity(with_shares(day.stretch, usual) else day.stretch)
-    })
-
-    for i, day in alike {
-      measured.push(Day { measured: period_of(day.stretch), capacity_kw: capacities[i] })
-    }
-
-    if measured.size == days.size { break }  // No day is left to compare with these.
-
-    // An hour on the far side of a cleaning is no guide, since it had other dust.
-    for i, day in alike { add_shares(edit fuller, day.stretch, capacities[i]) }
+  days = graded(sampled_days(hours, cleanings, heat_loss))
+  groups = days.sorted_by(day => day.shortfall).chunks_by(day => day.shortfall)
+  var measured = List<Day>(), guides = Guides { days }
+  for position, alike in groups {
+    found = alike.map(day => guides.measure(day))
+    is_last = position == groups.size - 1
+    if not is_last { guides.learn_from(alike, found) }
+    measured += found
   }
 
   measured.sorted_by(day => day.measured.start)
 }
 
+// What a part day is compared with: the `fuller` days that were measured before it, or else a
+// `guess` from all the row's `days`. That's slow and seldom needed, so it's none until it is.
+type Guides { days: [GradedDay], fuller: Profile = Profile(), guess: Profile? = none }
+
+fn Guides.measure(edit self, day: GradedDay) -> Day {
+  stretch = day.sampled.stretch
+  compared = if day.shortfall.is_whole_day() { none } else { @compare(stretch) }
+  Day { measured: period_of(stretch), capacity_kw: capacity(compared else stretch) }
+}
+
+// Returns the samples with their usual shares, or none if nothing is known about their hours.
+fn Guides.compare(edit self, samples: [Sample]) -> List<Sample>? {
+  if with_shares(samples, @fuller) is some(compared) { return compared }
+  guess = @guess.take() else guess_profile(@days)
+  compared = with_shares(samples, guess)
+  @guess = guess
+  compared
+}
+
+// An hour on the far side of a cleaning is no guide, since it had other dust.
+fn Guides.learn_from(edit self, days: [GradedDay], measured: [Day]) {
+  for i, day in days {
+    add_shares(edit @fuller, day.sampled.stretch, measured[i].capacity_kw)
+  }
+}
+
 // This is for a part day that has no fuller one to compare with, as when a robot passes every noon.
 // Each day is pieced together, from both sides of its cleanings and from other days. So however its
 // two sides usually differ is put down to the sun, and not to the cleaning.
-fn guess_profile(days: [SampledDay]) -> Profile {
+fn guess_profile(days: [GradedDay]) -> Profile {
   var usual = Profile()
   if days.size == 1 { return usual }  // One day can't show what's usual.
   for i, day in days {
-    if day.is_limited { continue }
+    if day.shortfall.limit_took_an_hour { continue }
+    samples = day.sampled.samples
     borrowed = day.missing.filter_map(clock_hour => borrow_hour(clock_hour, days, i))
-    add_shares(edit usual, day.samples, capacity(day.samples + borrowed))
+    add_shares(edit usual, samples, capacity(samples + borrowed))
   }
 
   usual
@@ -83,11 +105,11 @@ fn guess_profile(days: [SampledDay]) -> Profile {
 
 // Returns what the day at `position` would have made in a missing hour. That's told by the nearest
 // day that has the hour, and has some of this day's hours to scale it by.
-fn borrow_hour(clock_hour: Int, days: [SampledDay], position: Int) -> Sample? {
-  own = days[position].samples
+fn borrow_hour(clock_hour: Int, days: [GradedDay], position: Int) -> Sample? {
+  own = days[position].sampled.samples
   for distance in 1..days.size {
     for near in [position - distance, position + distance] {
-      other = days.get(near) else continue
+      other = (days.get(near) else continue).sampled
       lent = other.samples.first_where(sample => sample.clock_hour == clock_hour) else continue
       common = at_hours_of(other.samples, own)
       if common.is_empty() { continue }
@@ -118,16 +140,25 @@ fn sampled_days(hours: [Hour], cleanings: [Period], heat_loss: HeatLoss) -> List
     if stretch.size >= least_hours { days.push(SampledDay { hours: same_day, samples, stretch }) }
   }
 
+  days
+}
+
+fn graded(take days: List<SampledDay>) -> List<GradedDay> {
   missing = daylight.missing_hours(days.map(day => day.hours))
   free_hours = hours_with_no_limit(days)
-  for i, edit day in days {
-    day.missing = missing[i]
-    day.is_limited = day.hours.any(hour => {
-      hour.reading is :limited and free_hours.has(hour_of_day(hour.start))
-    })
+  var found = List<GradedDay>()
+  for i, day in take days {
+    shortfall = Shortfall {
+      limit_took_an_hour: day.hours.any(hour => {
+        hour.reading is :limited and free_hours.has(hour_of_day(hour.start))
+      }),
+      absent_hours: missing[i].size + day.samples.size - day.stretch.size,
+    }
+
+    found.push(GradedDay { sampled: day, missing: missing[i], shortfall })
   }
 
-  days
+  found
 }
 
 // Returns the hours of the clock that are bright on some day with no limit. A limit on any other
@@ -141,14 +172,6 @@ fn hours_with_no_limit(days: [SampledDay]) -> Set<Int> {
 
   found
 }
-
-// A day with no limit is fuller than any that has one. Otherwise it goes by the hours that are
-// missing, or on the far side of a cleaning.
-fn SampledDay.shortfall(self) -> (Bool, Int) {
-  (@is_limited, @missing.size + @samples.size - @stretch.size)
-}
-
-fn SampledDay.is_whole(self) -> Bool { @shortfall() == (false, 0) }
 
 // Returns the samples that the profile has a share for, or none if there are none.
 fn with_shares(samples: [Sample], usual: Profile) -> List<Sample>? {
